@@ -1,0 +1,65 @@
+// Arithmetic on sixteen packed decimal digits at once.
+
+// Each four bits hold a digit, so a word's hexadecimal form is its decimal one, and `<` orders
+// words by their values.
+pub type Word = u64
+
+pub const width = 16
+
+// The lowest bit of each digit that can receive a carry.
+const carry_bits: Word = 0x1111_1111_1111_1110
+
+// Digit 0 is the lowest.
+pub inline fn digit(word: Word, place: Int) -> Int {
+  require 0 <= place < width
+
+  Int((word >> (4 * place)) & 0xf)
+}
+
+pub inline fn is_decimal(word: Word) -> Bool {
+  // A digit is above 9 if it has its 8 bit, and also its 4 bit or its 2 bit.
+  ((word >> 3) & ((word >> 2) | (word >> 1)) & 0x1111_1111_1111_1111) == 0
+}
+
+// The sum has to fit in sixteen digits.
+pub inline fn add(a: Word, b: Word) -> Word {
+  // With 6 added, a digit carries at ten. The digits that didn't carry then give their 6 back.
+  biased = a + 0x0666_6666_6666_6666
+  sum = biased + b
+  sum - sixes_below(~(biased ^ b ^ sum) & carry_bits)
+}
+
+pub inline fn subtract(a: Word, b: Word) -> Word {
+  require a >= b
+
+  // A digit that borrowed got sixteen, which is 6 too many.
+  difference = a - b
+  difference - sixes_below((a ^ b ^ difference) & carry_bits)
+}
+
+inline fn sixes_below(carries: Word) -> Word { (carries >> 2) | (carries >> 3) }
+
+// Divides by a power of ten, and drops the remainder.
+pub inline fn shift_right(word: Word, places: Int) -> Word {
+  require places >= 0
+
+  if places < width { word >> (4 * places) } else { 0 }
+}
+
+// Multiplies by a power of ten. The product has to fit.
+pub inline fn shift_left(word: Word, places: Int) -> Word {
+  require 0 <= places < width
+
+  word << (4 * places)
+}
+
+// Keeps the lowest digits.
+pub inline fn low_digits(word: Word, count: Int) -> Word {
+  require 0 <= count < width
+
+  word & ((u64(1) << (4 * count)) - 1)
+}
+
+pub inline fn leading_zeros(word: Word) -> Int { word.leading_zeros() / 4 }
+
+pub inline fn trailing_zeros(word: Word) -> Int { word.trailing_zeros() / 4 }
