@@ -1,0 +1,140 @@
+// The numbers that go in and come out, and their packed and written forms.
+
+import ./word { Word }
+
+pub const precision = 10
+pub const max_exponent = 99
+
+pub type Exponent = Int where -max_exponent <= it <= max_exponent
+
+// The digits of every power of ten.
+pub const unit_digits: Word = 0x10_0000_0000
+
+// The value d.ddddddddd × 10^exponent, whose first digit isn't 0. Zero has no sign and no exponent,
+// so each value has just one form, and `==` compares values.
+pub type Number {
+  pub readonly is_negative: Bool,
+  pub readonly digits: Word,
+  pub readonly exponent: Exponent,
+} where is_normal(is_negative, digits, exponent)
+
+pub Number is Equal
+
+inline fn is_normal(is_negative: Bool, digits: Word, exponent: Int) -> Bool {
+  if digits == 0 { return not is_negative and exponent == 0 }
+  unit_digits <= digits <= 0x99_9999_9999 and word.is_decimal(digits)
+}
+
+pub fn Number.zero() -> Number { Number { is_negative: false, digits: 0, exponent: 0 } }
+
+pub fn Number.one() -> Number {
+  Number { is_negative: false, digits: unit_digits, exponent: 0 }
+}
+
+// Returns none unless the parts are those of a Number. For example, -12.5 is
+// `Number.from_parts(true, 0x1250000000, 1)`.
+pub fn Number.from_parts(is_negative: Bool, digits: u64, exponent: Int) -> Number? {
+  if not is_normal(is_negative, digits, exponent) { return none }
+  Number { is_negative, digits, exponent: try Exponent.of(exponent) }
+}
+
+pub fn Number.is_zero(self) -> Bool { @digits == 0 }
+
+// Returns fourteen packed digits: a sign, the ten digits, another sign and the exponent's two
+// digits. A sign is 0 for plus and 9 for minus, so -1.25e-7 is 0x9_1250000000_9_07.
+pub fn Number.packed(self) -> u64 {
+  signs = (sign_digit(@is_negative) << 52) | (sign_digit(@exponent < 0) << 8)
+  size = u64(@exponent.abs())
+  signs | (@digits << 12) | ((size / 10) << 4) | (size % 10)
+}
+
+fn sign_digit(is_negative: Bool) -> Word {
+  if is_negative { 9 } else { 0 }
+}
+
+// Returns none for anything that `packed` wouldn't return.
+pub fn Number.from_packed(packed: u64) -> Number? {
+  size = 10 * word.digit(packed, 1) + word.digit(packed, 0)
+  number = try Number.from_parts(
+    word.digit(packed, 13) != 0,
+    word.low_digits(word.shift_right(packed, 3), precision),
+    if word.digit(packed, 2) != 0 { -size } else { size },
+  )
+
+  if number.packed() == packed { number } else { none }
+}
+
+pub type ParseError = malformed | too_many_digits | out_of_range
+
+pub ParseError is Shown {
+  fn text(self) -> Text {
+    match self {
+      :malformed => "not a number"
+      :too_many_digits => "more than {precision} significant digits"
+      :out_of_range => "the exponent is outside -{max_exponent} to {max_exponent}"
+    }
+  }
+}
+
+// Reads text such as "12", "-.5" or "6.02e23". It fails rather than round.
+pub fn Number.parse(text: Str) -> Number fails ParseError {
+  (is_negative, unsigned) = split_sign(text.bytes)
+  (significand, exponent_text) = unsigned.cut(if unsigned.has('E') { 'E' } else { 'e' })
+  written_exponent = if exponent_text is some(written) { parse_exponent(written) } else { 0 }
+  (whole, fraction) = significand.cut('.')
+
+  var digits: Word = 0, count = 0, leading_zeros = 0
+  for part in [whole, fraction else ""] {
+    for character in part {
+      digit = character.to_digit(10) else fail ParseError.malformed
+      if count == 0 and digit == 0 {
+        leading_zeros += 1
+      } else if count < precision {
+        count += 1
+        digits |= word.shift_left(u64(digit), precision - count)
+      } else if digit != 0 {
+        fail ParseError.too_many_digits
+      }
+    }
+  }
+
+  if count == 0 and leading_zeros == 0 { fail ParseError.malformed }
+  if count == 0 { return Number.zero() }
+  exponent =
+    written_exponent?.checked_add(whole.size - leading_zeros - 1) else fail ParseError.out_of_range
+  Number.from_parts(is_negative, digits, exponent) else fail ParseError.out_of_range
+}
+
+fn split_sign(text: [u8]) -> (Bool, [u8]) {
+  match text.first() {
+    some('-') => (true, text[1..])
+    some('+') => (false, text[1..])
+    else => (false, text)
+  }
+}
+
+// Returns none for an exponent that's well formed, but too long for an Int.
+fn parse_exponent(text: [u8]) -> Int? fails ParseError {
+  (_, digits) = split_sign(text)
+  if digits.is_empty() or not digits.all(c => c.is_digit()) { fail ParseError.malformed }
+  text.to_int()
+}
+
+// Writes "0.025" or "1024", and for a number that's very small or large, "6.02e23".
+pub Number is Shown {
+  fn text(self) -> Text {
+    if @is_zero() { return "0" }
+    sign = if @is_negative { "-" } else { "" }
+    digits = word.shift_right(@digits, word.trailing_zeros(@digits)).hex(1)
+    match @exponent {
+      -4..=-1 => "{sign}0.{"0".repeat(-@exponent - 1)}{digits}"
+      0..=9 => "{sign}{with_point(digits, @exponent + 1)}"
+      else => "{sign}{with_point(digits, 1)}e{@exponent}"
+    }
+  }
+}
+
+fn with_point(digits: Str, whole_size: Size) -> Text {
+  if digits.size <= whole_size { return digits.pad_end(whole_size, '0') }
+  "{digits.first_bytes(whole_size)}.{digits.last_bytes(digits.size - whole_size)}"
+}
