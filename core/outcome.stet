@@ -1,0 +1,30 @@
+// What a function reports.
+
+import ./number { Number }
+
+pub type Flag = domain | overflow | underflow
+
+pub Flag is Shown {
+  fn text(self) -> Text {
+    match self {
+      :domain => "outside the function's domain"
+      :overflow => "too large"
+      :underflow => "too small"
+    }
+  }
+}
+
+// The factors run from 1 + 10^0 to 1 + 10^-13.
+pub const factor_count = 14
+
+pub data Steps {
+  // How many times two words were added or subtracted. The time goes roughly by this.
+  additions: Int = 0,
+
+  // `uses[j]` is how many times pseudo-division chose the factor 1 + 10^-j, or for a tangent, the
+  // rotation by atan(10^-j).
+  uses: [u8; factor_count] = [0; factor_count],
+}
+
+// `value` is none after an error, which is :domain or :overflow. After :underflow it's zero.
+pub data Outcome { value: Number?, flag: Flag?, steps: Steps }
