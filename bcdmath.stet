@@ -2,9 +2,37 @@
 
 pub module
 
+import ./core/logarithm
 import ./core/number
-
-pub type Exponent = number.Exponent
+import ./core/outcome
+import ./core/registers { Registers }
 
 pub type Number = number.Number
+pub type Exponent = number.Exponent
 pub type ParseError = number.ParseError
+pub type Outcome = outcome.Outcome
+pub type Flag = outcome.Flag
+pub type Steps = outcome.Steps
+
+pub type Function = ln | log10
+
+// The stored operand. Functions work on a copy of it, in registers of their own.
+pub data Calculator { x: Number = Number.zero() }
+
+// Works out a function, and stores nothing.
+pub fn Calculator.evaluate(self, function: Function) -> Outcome {
+  var registers = Registers {}
+  value = @compute(edit registers, function) catch flag {
+    value: Number? = if flag is :underflow { Number.zero() } else { none }
+    return Outcome { value, flag, steps: registers.steps }
+  }
+
+  Outcome { value, flag: none, steps: registers.steps }
+}
+
+fn Calculator.compute(self, edit r: Registers, function: Function) -> Number fails Flag {
+  match function {
+    :ln => logarithm.ln(edit r, @x)
+    :log10 => logarithm.log10(edit r, @x)
+  }
+}

@@ -44,8 +44,7 @@ pub fn Number.is_zero(self) -> Bool { @digits == 0 }
 // digits. A sign is 0 for plus and 9 for minus, so -1.25e-7 is 0x9_1250000000_9_07.
 pub fn Number.packed(self) -> u64 {
   signs = (sign_digit(@is_negative) << 52) | (sign_digit(@exponent < 0) << 8)
-  size = u64(@exponent.abs())
-  signs | (@digits << 12) | ((size / 10) << 4) | (size % 10)
+  signs | (@digits << 12) | word.of_two_digits(@exponent.abs())
 }
 
 fn sign_digit(is_negative: Bool) -> Word {

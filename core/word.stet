@@ -63,3 +63,10 @@ pub inline fn low_digits(word: Word, count: Int) -> Word {
 pub inline fn leading_zeros(word: Word) -> Int { word.leading_zeros() / 4 }
 
 pub inline fn trailing_zeros(word: Word) -> Int { word.trailing_zeros() / 4 }
+
+// Exponents are the only numbers that are kept in binary. This gives one's digits.
+pub inline fn of_two_digits(n: Int) -> Word {
+  require 0 <= n <= 99
+
+  u64(n / 10 * 16 + n % 10)
+}

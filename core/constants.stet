@@ -1,0 +1,26 @@
+// The constant table.
+
+import ./outcome { factor_count }
+import ./registers { Factor }
+import ./word { Word }
+
+// Entry j is 10^j × ln(1 + 10^-j). The scaling gives each entry fifteen significant digits.
+pub const logarithms: [Word; factor_count] = [
+  0x0693_1471_8055_9945,
+  0x0953_1017_9804_3249,
+  0x0995_0330_8531_6808,
+  0x0999_5003_3308_3533,
+  0x0999_9500_0333_3083,
+  0x0999_9950_0003_3333,
+  0x0999_9995_0000_0333,
+  0x0999_9999_5000_0003,
+  0x0999_9999_9500_0000,
+  0x0999_9999_9950_0000,
+  0x0999_9999_9995_0000,
+  0x0999_9999_9999_5000,
+  0x0999_9999_9999_9500,
+  0x0999_9999_9999_9950,
+]
+
+pub const ln_10 = Factor { fraction: 0x0230_2585_0929_9405, exponent: 1 }
+pub const log10_e = Factor { fraction: 0x0434_2944_8190_3252, exponent: 0 }

@@ -1,0 +1,86 @@
+// Natural and common logarithms.
+
+import ./constants
+import ./number { Number, unit_digits }
+import ./outcome { Flag }
+import ./pseudo
+import ./registers { Factor, Registers, one, tenth }
+import ./word { Word }
+
+pub fn ln(edit r: Registers, x: Number) -> Number fails Flag {
+  if x.is_negative or x.is_zero() { fail Flag.domain }
+  load_ln(edit r, x)
+  r.rounded(x.exponent < 0)
+}
+
+pub fn log10(edit r: Registers, x: Number) -> Number fails Flag {
+  if x.is_negative or x.is_zero() { fail Flag.domain }
+  load_ln_of_ratio(edit r, x)
+  r.multiply(constants.log10_e)
+  add_decades(edit r, decades(x), tenth)
+  r.rounded(x.exponent < 0)
+}
+
+// Loads ln |x| without its sign, which is that of x's exponent.
+pub fn load_ln(edit r: Registers, x: Number) {
+  require not x.is_zero()
+
+  load_ln_of_ratio(edit r, x)
+  add_decades(edit r, decades(x), constants.ln_10.fraction)
+}
+
+// |x|, or its reciprocal if that's larger, is 10^decades times a ratio that's at least 1 and less
+// than 10. The two logarithms then have the same sign, so nothing cancels just below x = 1.
+fn decades(x: Number) -> Int {
+  if x.exponent < 0 and x.digits != unit_digits { -x.exponent - 1 } else { x.exponent.abs() }
+}
+
+// B starts as the ratio's denominator, and is multiplied by factors until it reaches the numerator.
+// A is the gap between the two, which starts out exact however near to 1 the ratio is.
+fn load_ln_of_ratio(edit r: Registers, x: Number) {
+  require not x.is_zero()
+
+  if x.digits == unit_digits {
+    r.load(Number.zero())
+    return
+  }
+
+  (r.a, r.b) = if x.exponent < 0 {
+    (one, Factor.of(x).fraction)
+  } else {
+    (Factor.of(x).fraction, tenth)
+  }
+
+  r.a = r.difference(r.a, r.b)
+
+  // Near 1, start at the first factor that fits, so that the answer has no leading zeros.
+  var first = 0
+  while r.a < r.b {
+    r.a = word.shift_left(r.a, 1)
+    first += 1
+  }
+
+  // Treating the rest as a straight line is off by 10^-2·last, and the answer is about 10^-first.
+  last = 8 + first / 2
+  pseudo.invert(
+    edit r,
+    first,
+    last,
+    stage => constants.logarithms[stage],
+    (_, b, stage) => word.shift_right(b, stage),
+  )
+}
+
+// Adds the logarithm of 10^count. `fraction` is a tenth of the logarithm of 10.
+fn add_decades(edit r: Registers, count: Int, fraction: Word) {
+  require 0 <= count <= 99
+
+  if count == 0 { return }
+  r.align(0)
+  r.b = fraction
+  r.q = word.of_two_digits(count)
+  while r.q != 0 {
+    r.multiplication_stage()
+    r.exponent += 1
+  }
+}

@@ -1,0 +1,47 @@
+import random
+import ./helpers { display, draw, is_close, number, outcome }
+import ./reference { real }
+
+fn ln(x: Str) -> Text { display(outcome(:ln, number(x))) }
+
+fn log10(x: Str) -> Text { display(outcome(:log10, number(x))) }
+
+test ln {
+  "1"              => "0"
+  "2"              => "0.6931471806"
+  "0.5"            => "-0.6931471806"
+  "10"             => "2.302585093"
+  "0.1"            => "-2.302585093"
+  "1.000000001"    => "9.999999995e-10"
+  "0.9999999999"   => "-1e-10"
+  "9.999999999e99" => "230.2585093"
+  "1e-99"          => "-227.9559242"
+  "0"              => "domain"
+  "-1"             => "domain"
+}
+
+test log10 {
+  "2"              => "0.3010299957"
+  "0.002"          => "-2.698970004"
+  "1.000000001"    => "4.342944817e-10"
+  "9.999999999e99" => "100"
+  "0"              => "domain"
+  "-1e-99"         => "domain"
+}
+
+test "the common logarithm of every power of ten is exact" {
+  for n in -99..=99 { expect log10("1e{n}") == "{n}" }
+}
+
+test "the steps say how often each factor was used" {
+  // This is 2 × 1.1 × 1.1 × 1.01.
+  expect outcome(:ln, number("2.4442")).steps.uses == [1, 2, 1, 0, 0, 0, 0, 0, 0, 0, 0, 0, 0, 0]
+}
+
+test "logarithms agree with the series" (seed: u64) {
+  var rng = random.new(seed)
+  for x in [draw(edit rng, -99, 99), draw(edit rng, -1, 0)] {
+    expect is_close(outcome(:ln, x), reference.ln(real(x)))
+    expect is_close(outcome(:log10, x), reference.log10(real(x)))
+  }
+}

@@ -1,0 +1,68 @@
+// A plain version of each function, by power series on big integers. It shares no constant and no
+// arithmetic with the package.
+
+import bcdmath { Number }
+import big { Integer }
+
+// A Real counts units of 10^-160. That leaves sixty digits of the smallest number, and of the
+// largest angle once its turns are removed.
+pub type Real = Integer
+
+const places = 160
+
+pub fn ten_to(n: Size) -> Integer { Integer.from_int(10).pow(n) }
+
+pub fn whole(n: Int) -> Real { unit.mul_int(n) }
+
+const unit: Real = ten_to(places)
+
+pub fn real(x: Number) -> Real {
+  digits = Integer.parse_decimal(x.digits.hex(1)) else panic("a number's digits are decimal")
+  size = digits.mul(ten_to(places + x.exponent - 9))
+  if x.is_negative { size.neg() } else { size }
+}
+
+fn quotient(a: Integer, b: Integer) -> Integer {
+  (a.div_rem_truncated(b) else panic("division by zero")).quotient
+}
+
+pub fn times(a: Real, b: Real) -> Real { quotient(a.mul(b), unit) }
+
+pub fn over(a: Real, b: Real) -> Real { quotient(a.mul(unit), b) }
+
+fn part(a: Real, n: Int) -> Real { quotient(a, Integer.from_int(n)) }
+
+// z + z·ratio/3 + z·ratio²/5 + …
+fn odd_series(z: Real, ratio: Real) -> Real {
+  var total = whole(0), power = z, n = 1
+  while not power.is_zero() {
+    total = total.add(part(power, n))
+    power = times(power, ratio)
+    n += 2
+  }
+
+  total
+}
+
+fn ln_near_one(x: Real) -> Real {
+  z = over(x.sub(unit), x.add(unit))
+  odd_series(z, times(z, z)).mul_int(2)
+}
+
+const ln_2: Real = ln_near_one(whole(2))
+
+pub fn ln(x: Real) -> Real {
+  twos = x.magnitude.bit_length() - unit.magnitude.bit_length()
+  ln_near_one(if twos >= 0 { x.shr(twos) } else { x.shl(-twos) }).add(ln_2.mul_int(twos))
+}
+
+pub const ln_10: Real = ln(whole(10))
+
+pub fn log10(x: Real) -> Real { over(ln(x), ln_10) }
+
+// How far an answer is from the truth, in units of the truth's tenth digit.
+pub fn error(answer: Number, truth: Real) -> F64 {
+  miss = real(answer).sub(truth).abs()
+  last_place = ten_to(max(truth.abs().decimal().size - 10, 0))
+  miss.divide_to_float(last_place) else F64.infinity()
+}
