@@ -2,6 +2,7 @@
 
 pub module
 
+import ./core/exponential
 import ./core/logarithm
 import ./core/number
 import ./core/outcome
@@ -14,7 +15,7 @@ pub type Outcome = outcome.Outcome
 pub type Flag = outcome.Flag
 pub type Steps = outcome.Steps
 
-pub type Function = ln | log10
+pub type Function = ln | log10 | exp | exp10
 
 // The stored operand. Functions work on a copy of it, in registers of their own.
 pub data Calculator { x: Number = Number.zero() }
@@ -34,5 +35,7 @@ fn Calculator.compute(self, edit r: Registers, function: Function) -> Number fai
   match function {
     :ln => logarithm.ln(edit r, @x)
     :log10 => logarithm.log10(edit r, @x)
+    :exp => exponential.exp(edit r, @x)
+    :exp10 => exponential.exp10(edit r, @x)
   }
 }

@@ -46,3 +46,14 @@ pub inline fn invert(
 
   r.exponent = -first
 }
+
+// Divides A by the table's entries in turn, and leaves their counts in Q. A starts out scaled for
+// the stage `first`, and the remainder ends up scaled for the stage after `last`.
+pub inline fn decompose(edit r: Registers, first: Int, last: Int, entry: fn(Int) -> Word) {
+  r.q = 0
+  for stage in first..=last {
+    r.b = entry(stage)
+    count = r.division_stage()
+    finish_stage(edit r, stage, count)
+  }
+}

@@ -33,3 +33,7 @@ pub fn draw(edit rng: random.Rng, least_exponent: Int, greatest_exponent: Int) -
   exponent = least_exponent + rng.below(greatest_exponent - least_exponent + 1)
   number("{significand}e{exponent - 9}")
 }
+
+pub fn negated(x: Number) -> Number {
+  Number.from_parts(not x.is_negative, x.digits, x.exponent) else panic("zero has no sign")
+}

@@ -60,6 +60,18 @@ pub const ln_10: Real = ln(whole(10))
 
 pub fn log10(x: Real) -> Real { over(ln(x), ln_10) }
 
+pub fn exp(x: Real) -> Real {
+  if x.negative { return over(unit, exp(x.neg())) }
+  var total = whole(0), term = whole(1), n = 0
+  while not term.is_zero() {
+    total = total.add(term)
+    n += 1
+    term = part(times(term, x), n)
+  }
+
+  total
+}
+
 // How far an answer is from the truth, in units of the truth's tenth digit.
 pub fn error(answer: Number, truth: Real) -> F64 {
   miss = real(answer).sub(truth).abs()

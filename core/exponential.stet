@@ -1,0 +1,71 @@
+// Powers.
+
+import ./constants
+import ./number { Number }
+import ./outcome { Flag }
+import ./pseudo
+import ./registers { Registers, tenth }
+import ./word
+
+// After this stage, the remainder t is under 10^-7, and e^t is 1 + t to fourteen places.
+const last_stage = 7
+
+pub fn exp(edit r: Registers, x: Number) -> Number fails Flag {
+  r.load(x)
+  exponentiate(edit r, x.is_negative)
+  r.rounded(false)
+}
+
+pub fn exp10(edit r: Registers, x: Number) -> Number fails Flag {
+  r.load(x)
+  r.multiply(constants.ln_10)
+  exponentiate(edit r, x.is_negative)
+  r.rounded(false)
+}
+
+// Replaces the value t with e^t, or with e^-t.
+fn exponentiate(edit r: Registers, is_negative: Bool) fails Flag {
+  r.normalize()
+
+  // Near zero, no digit of the answer would differ from 1's.
+  if r.a == 0 or r.exponent < -11 {
+    r.load(Number.one())
+    return
+  }
+
+  // e^1000 is far out of range. Rounding decides the cases that are closer.
+  if r.exponent >= 3 {
+    fail if is_negative { Flag.underflow } else { Flag.overflow }
+  }
+
+  decades = remove_decades(edit r, is_negative)
+  pseudo.decompose(edit r, 0, last_stage, stage => constants.logarithms[stage])
+
+  // The product is kept at a tenth of its size, since it may come out at just over 10.
+  r.a = r.sum(tenth, word.shift_right(r.a, last_stage + 2))
+  for stage in reverse 0..=last_stage {
+    for _ in 0..word.digit(r.q, 0) { r.a = r.sum(r.a, word.shift_right(r.a, stage)) }
+    r.q = word.shift_right(r.q, 1)
+  }
+
+  r.exponent = decades + 1
+}
+
+// Splits t or -t into n × ln 10 and a remainder from 0 to ln 10. It returns n, and leaves the
+// remainder in A.
+fn remove_decades(edit r: Registers, is_negative: Bool) -> Int {
+  require r.exponent <= 2
+
+  // The remainder gets shifted left, so B has to be a tenth of ln 10.
+  r.align(max(r.exponent + 1, 1))
+  r.b = constants.ln_10.fraction
+  var decades = 0
+  for _ in 0..r.exponent {
+    decades = decades * 10 + Int(r.division_stage())
+    r.a = word.shift_left(r.a, 1)
+  }
+
+  if not is_negative { return decades }
+  r.a = r.difference(word.shift_left(r.b, 1), r.a)
+  -decades - 1
+}
