@@ -15,10 +15,11 @@ pub type Outcome = outcome.Outcome
 pub type Flag = outcome.Flag
 pub type Steps = outcome.Steps
 
-pub type Function = ln | log10 | exp | exp10
+// `power` is y^x, and the others are functions of x.
+pub type Function = ln | log10 | exp | exp10 | power
 
-// The stored operand. Functions work on a copy of it, in registers of their own.
-pub data Calculator { x: Number = Number.zero() }
+// The stored operands. Functions work on copies of them, in registers of their own.
+pub data Calculator { x: Number = Number.zero(), y: Number = Number.zero() }
 
 // Works out a function, and stores nothing.
 pub fn Calculator.evaluate(self, function: Function) -> Outcome {
@@ -37,5 +38,6 @@ fn Calculator.compute(self, edit r: Registers, function: Function) -> Number fai
     :log10 => logarithm.log10(edit r, @x)
     :exp => exponential.exp(edit r, @x)
     :exp10 => exponential.exp10(edit r, @x)
+    :power => exponential.power(edit r, @y, @x)
   }
 }

@@ -1,10 +1,11 @@
 // Powers.
 
 import ./constants
-import ./number { Number }
+import ./logarithm
+import ./number { Number, precision }
 import ./outcome { Flag }
 import ./pseudo
-import ./registers { Registers, tenth }
+import ./registers { Factor, Registers, tenth }
 import ./word
 
 // After this stage, the remainder t is under 10^-7, and e^t is 1 + t to fourteen places.
@@ -21,6 +22,32 @@ pub fn exp10(edit r: Registers, x: Number) -> Number fails Flag {
   r.multiply(constants.ln_10)
   exponentiate(edit r, x.is_negative)
   r.rounded(false)
+}
+
+pub fn power(edit r: Registers, base: Number, x: Number) -> Number fails Flag {
+  if base.is_zero() {
+    if x.is_negative or x.is_zero() { fail Flag.domain }
+    return Number.zero()
+  }
+
+  if x.is_zero() { return Number.one() }
+  if base.is_negative and not is_whole(x) { fail Flag.domain }
+
+  logarithm.load_ln(edit r, base)
+  r.multiply(Factor.of(x))
+  exponentiate(edit r, (base.exponent < 0) != x.is_negative)
+  r.rounded(base.is_negative and is_odd(x))
+}
+
+// How many of x's ten digits come after the point. It's negative if zeros follow the ten.
+fn decimal_places(x: Number) -> Int { precision - 1 - x.exponent }
+
+fn is_whole(x: Number) -> Bool {
+  x.is_zero() or word.trailing_zeros(x.digits) >= decimal_places(x)
+}
+
+fn is_odd(x: Number) -> Bool {
+  0 <= decimal_places(x) < precision and word.digit(x.digits, decimal_places(x)) % 2 == 1
 }
 
 // Replaces the value t with e^t, or with e^-t.

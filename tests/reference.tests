@@ -8,7 +8,7 @@ import big { Integer }
 // largest angle once its turns are removed.
 pub type Real = Integer
 
-const places = 160
+pub const places = 160
 
 pub fn ten_to(n: Size) -> Integer { Integer.from_int(10).pow(n) }
 

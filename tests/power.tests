@@ -1,0 +1,65 @@
+import bcdmath { Calculator, Number, Outcome }
+import random
+import ./helpers { display, draw, is_close, negated, number }
+import ./reference { real, times }
+
+// A power magnifies the error in its base's logarithm by up to 230 times.
+const tolerance = 0.6
+
+fn raise(y: Number, x: Number) -> Outcome { Calculator { x, y }.evaluate(:power) }
+
+fn power(y: Str, x: Str) -> Text { display(raise(number(y), number(x))) }
+
+test power {
+  "2", "0.5"                => "1.414213562"
+  "0.25", "-1.5"            => "8"
+  "1.000000001", "1e9"      => "2.718281827"
+  "1", "9.999999999e99"     => "1"
+  "9.999999999e99", "1"     => "9.999999999e99"
+  "9.999999999e99", "1e-99" => "1"
+  "-2", "3"                 => "-8"
+  "-2", "-2"                => "0.25"
+  "-2", "0"                 => "1"
+  "-1", "9999999999"        => "-1"
+  "-1", "1.000000001e10"    => "1"
+  "0", "1e-99"              => "0"
+  "10", "100"               => "overflow"
+  "-10", "101"              => "overflow"
+  "-10", "-101"             => "underflow"
+  "0.9999999999", "1e99"    => "underflow"
+  "0", "0"                  => "domain"
+  "0", "-1"                 => "domain"
+  "-8", "0.5"               => "domain"
+  "-1", "999999999.5"       => "domain"
+  "-1", "1e-99"             => "domain"
+}
+
+test "a whole power that fits in ten digits is exact" {
+  for base in 2..=200 {
+    var n = 1, exact = base
+    while exact < 10_000_000_000 {
+      expect power("{base}", "{n}") == "{exact}"
+      expect power("{exact}", "1") == "{exact}"
+      n += 1
+      exact *= base
+    }
+
+    expect power("{base * base}", "0.5") == "{base}"
+  }
+}
+
+test "powers agree with the series, out to the ends of the range" (seed: u64) {
+  var rng = random.new(seed)
+  for y in [draw(edit rng, -99, 99), draw(edit rng, -1, 0)] {
+    ln_y = reference.ln(real(y))
+    if ln_y.is_zero() { continue }
+
+    // Choose x to make the answer about e^size.
+    size = reference.whole(1 + rng.below(227))
+    leading = reference.over(size, ln_y).abs().decimal()
+    x = number("{leading.first_bytes(10)}e{leading.size - 10 - reference.places}")
+    for signed in [x, negated(x)] {
+      expect is_close(raise(y, signed), reference.exp(times(real(signed), ln_y)), tolerance)
+    }
+  }
+}
