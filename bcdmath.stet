@@ -7,6 +7,7 @@ import ./core/logarithm
 import ./core/number
 import ./core/outcome
 import ./core/registers { Registers }
+import ./core/tangent
 
 pub type Number = number.Number
 pub type Exponent = number.Exponent
@@ -16,7 +17,7 @@ pub type Flag = outcome.Flag
 pub type Steps = outcome.Steps
 
 // `power` is y^x, and the others are functions of x.
-pub type Function = ln | log10 | exp | exp10 | power
+pub type Function = ln | log10 | exp | exp10 | power | tan
 
 // The stored operands. Functions work on copies of them, in registers of their own.
 pub data Calculator { x: Number = Number.zero(), y: Number = Number.zero() }
@@ -39,5 +40,6 @@ fn Calculator.compute(self, edit r: Registers, function: Function) -> Number fai
     :exp => exponential.exp(edit r, @x)
     :exp10 => exponential.exp10(edit r, @x)
     :power => exponential.power(edit r, @y, @x)
+    :tan => tangent.tan(edit r, @x)
   }
 }

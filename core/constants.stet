@@ -22,5 +22,17 @@ pub const logarithms: [Word; factor_count] = [
   0x0999_9999_9999_9950,
 ]
 
+// Entry j - 1 is 10^j × atan(10^-j).
+pub const arctangents: [Word; 7] = [
+  0x0996_6865_2491_1620,
+  0x0999_9666_6866_6524,
+  0x0999_9996_6666_6867,
+  0x0999_9999_9666_6667,
+  0x0999_9999_9996_6667,
+  0x0999_9999_9999_9667,
+  0x0999_9999_9999_9997,
+]
+
 pub const ln_10 = Factor { fraction: 0x0230_2585_0929_9405, exponent: 1 }
 pub const log10_e = Factor { fraction: 0x0434_2944_8190_3252, exponent: 0 }
+pub const radians_per_degree = Factor { fraction: 0x0174_5329_2519_9433, exponent: -1 }

@@ -30,6 +30,17 @@ pub fn Factor.of(x: Number) -> Factor {
   Factor { fraction: word.shift_left(x.digits, guard_digits - 1), exponent: x.exponent + 1 }
 }
 
+// The value digits × 10^exponent.
+pub fn Factor.normalized(digits: Word, exponent: Int) -> Factor {
+  require digits != 0
+
+  zeros = word.leading_zeros(digits)
+  Factor {
+    fraction: word.shift_right(word.shift_left(digits, zeros), 1),
+    exponent: exponent - zeros + 1,
+  }
+}
+
 pub inline fn Registers.sum(edit self, left: Word, right: Word) -> Word {
   @steps.additions += 1
   word.add(left, right)
@@ -108,6 +119,13 @@ pub fn Registers.divide(edit self, size: Int) {
   }
 
   @a = word.shift_left(@c, word.width - size)
+}
+
+pub fn Registers.load_ratio(edit self, numerator: Factor, denominator: Factor) {
+  @a = numerator.fraction
+  @b = denominator.fraction
+  @divide(word.width - 1)
+  @exponent = numerator.exponent - denominator.exponent
 }
 
 // Rounds the value to ten digits. A half goes away from zero.

@@ -72,6 +72,28 @@ pub fn exp(x: Real) -> Real {
   total
 }
 
+fn atan_near_zero(x: Real) -> Real { odd_series(x, times(x, x).neg()) }
+
+// Machin's formula.
+pub const pi: Real =
+  atan_near_zero(part(unit, 5)).mul_int(16).sub(atan_near_zero(part(unit, 239)).mul_int(4))
+
+pub fn to_radians(degrees: Real) -> Real { part(times(degrees, pi), 180) }
+
+pub fn tan(x: Real) -> Real {
+  angle = x.sub(pi.mul(quotient(x, pi)))
+
+  // The terms of e^ix go to the cosine and the sine in turn.
+  var sums = [whole(0), whole(0)], term = whole(1), n = 0
+  while not term.is_zero() {
+    sums[n % 2] = sums[n % 2].add(if n % 4 < 2 { term } else { term.neg() })
+    n += 1
+    term = part(times(term, angle), n)
+  }
+
+  over(sums[1], sums[0])
+}
+
 // How far an answer is from the truth, in units of the truth's tenth digit.
 pub fn error(answer: Number, truth: Real) -> F64 {
   miss = real(answer).sub(truth).abs()

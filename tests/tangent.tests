@@ -1,0 +1,60 @@
+import big { Integer }
+import random
+import ./helpers { display, draw, is_close, negated, number, outcome }
+import ./reference { real, to_radians }
+
+fn tan_degrees(x: Str) -> Text { display(outcome(:tan, number(x))) }
+
+test tan_degrees {
+  "0"            => "0"
+  "30"           => "0.5773502692"
+  "45"           => "1"
+  "-45"          => "-1"
+  "60"           => "1.732050808"
+  "135"          => "-1"
+  "-180"         => "0"
+  "89.99999999"  => "5729577951"
+  "90.00000001"  => "-5729577951"
+  "1e-97"        => "1.745329252e-99"
+  "1e99"         => "-5.67128182"
+  "9e99"         => "0"
+  "1e-99"        => "underflow"
+  "90"           => "domain"
+  "-270"         => "domain"
+  "9.99999999e9" => "domain"
+}
+
+test "of the whole degrees, just the odd multiples of 90 are refused" {
+  for n in -720..=720 {
+    expect (tan_degrees("{n}") == "domain") == (n.floor_mod(180) == 90)
+  }
+}
+
+test "adding full turns never changes an answer" (seed: u64) {
+  var rng = random.new(seed)
+  for places in 0..=7 {
+    // Both angles have this many decimal places, and at most ten digits.
+    turn = 360 * 10.pow(places)
+    angle = rng.below(min(turn, 10.pow(1 + rng.below(10))))
+    turns = rng.below((9_999_999_999 - angle) / turn + 1)
+    for turned in [angle + turns * turn, angle - turns * turn, angle - turn] {
+      expect tan_degrees("{turned}e-{places}") == tan_degrees("{angle}e-{places}")
+    }
+  }
+}
+
+test "a huge angle has the tangent of what's left after its full turns" (seed: u64) {
+  var rng = random.new(seed)
+  for zeros in 0..=90 {
+    angle = reference.ten_to(zeros).mul_int(rng.below(10_000_000_000))
+    division = angle.div_rem_floor(Integer.from_int(360)) else panic("360 isn't zero")
+    expect tan_degrees("{angle}") == tan_degrees("{division.remainder}")
+  }
+}
+
+test "tangents of degrees agree with the series" (seed: u64) {
+  var rng = random.new(seed)
+  for x in [draw(edit rng, -97, -1), draw(edit rng, -8, 1), negated(draw(edit rng, 0, 3))] {
+    expect is_close(outcome(:tan, x), reference.tan(to_radians(real(x))))
+  }
+}
