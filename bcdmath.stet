@@ -2,6 +2,7 @@
 
 pub module
 
+import ./core/angle
 import ./core/exponential
 import ./core/logarithm
 import ./core/number
@@ -15,12 +16,17 @@ pub type ParseError = number.ParseError
 pub type Outcome = outcome.Outcome
 pub type Flag = outcome.Flag
 pub type Steps = outcome.Steps
+pub type AngleUnit = angle.AngleUnit
 
 // `power` is y^x, and the others are functions of x.
 pub type Function = ln | log10 | exp | exp10 | power | tan
 
 // The stored operands. Functions work on copies of them, in registers of their own.
-pub data Calculator { x: Number = Number.zero(), y: Number = Number.zero() }
+pub data Calculator {
+  x: Number = Number.zero(),
+  y: Number = Number.zero(),
+  angle_unit: AngleUnit = :degrees,
+}
 
 // Works out a function, and stores nothing.
 pub fn Calculator.evaluate(self, function: Function) -> Outcome {
@@ -40,6 +46,6 @@ fn Calculator.compute(self, edit r: Registers, function: Function) -> Number fai
     :exp => exponential.exp(edit r, @x)
     :exp10 => exponential.exp10(edit r, @x)
     :power => exponential.power(edit r, @y, @x)
-    :tan => tangent.tan(edit r, @x)
+    :tan => tangent.tan(edit r, @x, @angle_unit)
   }
 }

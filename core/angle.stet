@@ -1,9 +1,11 @@
 // Reduces an angle to a small one with the same tangent, apart from a sign and a reciprocal.
 
 import ./constants
-import ./number { Number, precision }
+import ./number { Number, max_exponent, precision }
 import ./registers { Registers }
 import ./word { Word }
+
+pub type AngleUnit = degrees | radians
 
 // How to get the tangent of an angle's size from the tangent of the reduced angle.
 pub data Fold { is_negated: Bool = false, is_reciprocal: Bool = false }
@@ -16,18 +18,36 @@ const eighth_turn: Word = 0x45_000_000_000
 // Every power of ten from this one up leaves the same remainder when it's divided by `half_turn`.
 const settled_exponent = 11
 
+// Radians are reduced to a fraction of a half turn, with this many digits in A and as many again in
+// C. No ten-digit angle is within 10^-13 of a multiple of a quarter turn, so at least fifteen of
+// those digits are significant.
+const part_size = 14
+const nines: Word = 0x99_9999_9999_9999
+const half: Word = 0x50_0000_0000_0000
+const quarter: Word = 0x25_0000_0000_0000
+
 // Loads the reduced angle, which is in radians and less than 1.
-pub fn reduce(edit r: Registers, x: Number) -> Fold {
-  var fold = Fold {}
+pub fn reduce(edit r: Registers, x: Number, unit: AngleUnit) -> Fold {
   if x.exponent < 0 {
     r.load(x)
-  } else {
-    remove_half_turns(edit r, x)
-    fold = fold_degrees(edit r)
+    if unit is :degrees { r.multiply(constants.radians_per_degree) }
+    return Fold {}
   }
 
-  r.multiply(constants.radians_per_degree)
-  fold
+  match unit {
+    :degrees => {
+      remove_half_turns(edit r, x)
+      fold = fold_degrees(edit r)
+      r.multiply(constants.radians_per_degree)
+      fold
+    }
+    :radians => {
+      divide_by_pi(edit r, x)
+      fold = fold_fraction(edit r)
+      r.multiply(constants.pi)
+      fold
+    }
+  }
 }
 
 // Leaves |x| modulo 180 in A, exactly, in billionths of a degree.
@@ -49,5 +69,60 @@ fn fold_degrees(edit r: Registers) -> Fold {
   is_reciprocal = r.a > eighth_turn
   if is_reciprocal { r.a = r.difference(quarter_turn, r.a) }
   r.exponent = word.width - precision
+  Fold { is_negated, is_reciprocal }
+}
+
+// Leaves the fractional part of |x| / π in A and C. Each digit of x is multiplied by just the
+// digits of 1/π that land after the point, as Payne and Hanek do in binary.
+fn divide_by_pi(edit r: Registers, x: Number) {
+  require x.exponent >= 0
+
+  (r.a, r.c) = (0, 0)
+  for place in 0..precision {
+    power = x.exponent - (precision - 1) + place
+    r.b = places_of_reciprocal_pi(power)
+    r.q = places_of_reciprocal_pi(power + part_size)
+    for _ in 0..word.digit(x.digits, place) {
+      r.a = r.sum(r.a, r.b)
+      r.c = r.sum(r.c, r.q)
+    }
+  }
+
+  // The two spare digits of each register have collected its carries.
+  r.a = word.low_digits(r.sum(r.a, word.shift_right(r.c, part_size)), part_size)
+  r.c = word.low_digits(r.c, part_size)
+}
+
+// The first `part_size` decimal places of 10^power / π.
+fn places_of_reciprocal_pi(power: Int) -> Word {
+  require -word.width <= power <= max_exponent + part_size
+
+  at = (power + word.width) / word.width
+  skipped = (power + word.width) % word.width
+  var digits = word.drop_leading(constants.reciprocal_pi[at], skipped)
+  if skipped + part_size > word.width {
+    digits |= word.shift_right(constants.reciprocal_pi[at + 1], word.width - skipped)
+  }
+
+  word.shift_right(digits, word.width - part_size)
+}
+
+// Takes a fraction of a half turn in A and C, and folds it into 0 to 1/4. Subtracting from 0.99…9
+// and 0.49…9, in place of 1 and 1/2, saves a borrow between the registers.
+fn fold_fraction(edit r: Registers) -> Fold {
+  is_negated = r.a >= half
+  if is_negated {
+    (r.a, r.c) = (r.difference(nines, r.a), r.difference(nines, r.c))
+  }
+
+  is_reciprocal = r.a >= quarter
+  if is_reciprocal {
+    (r.a, r.c) = (r.difference(word.subtract(half, 1), r.a), r.difference(nines, r.c))
+  }
+
+  // Close to a multiple of a quarter turn, A starts with zeros, and C's digits move up into it.
+  moved = min(word.leading_zeros(r.a), part_size)
+  r.a = word.shift_left(r.a, moved) | word.shift_right(r.c, part_size - moved)
+  r.exponent = 1 - moved
   Fold { is_negated, is_reciprocal }
 }

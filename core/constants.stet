@@ -33,6 +33,20 @@ pub const arctangents: [Word; 7] = [
   0x0999_9999_9999_9997,
 ]
 
+// The decimal places of 1/π, after sixteen zeros. An angle of 10^99 radians needs 127 of them.
+pub const reciprocal_pi: [Word; 9] = [
+  0x0000_0000_0000_0000,
+  0x3183_0988_6183_7906,
+  0x7153_7767_5267_4502,
+  0x8724_0689_1929_1480,
+  0x9128_9749_5334_6881,
+  0x1779_3595_2684_5307,
+  0x0180_2276_0553_2506,
+  0x1719_1214_5685_4535,
+  0x1591_6073_7858_2369,
+]
+
 pub const ln_10 = Factor { fraction: 0x0230_2585_0929_9405, exponent: 1 }
 pub const log10_e = Factor { fraction: 0x0434_2944_8190_3252, exponent: 0 }
+pub const pi = Factor { fraction: 0x0314_1592_6535_8979, exponent: 1 }
 pub const radians_per_degree = Factor { fraction: 0x0174_5329_2519_9433, exponent: -1 }

@@ -1,7 +1,7 @@
 // Tangents. Stage j turns the vector (B, A) by atan(10^-j), which takes a shift and two additions.
 // That lengthens the vector too, but only its slope matters.
 
-import ./angle
+import ./angle { AngleUnit }
 import ./constants
 import ./number { Number }
 import ./outcome { Flag }
@@ -17,8 +17,8 @@ fn last_stage(first: Int) -> Int { 5 + first / 3 }
 
 fn arctangent_entry(stage: Int) -> word.Word { constants.arctangents[stage - 1] }
 
-pub fn tan(edit r: Registers, x: Number) -> Number fails Flag {
-  fold = angle.reduce(edit r, x)
+pub fn tan(edit r: Registers, x: Number, unit: AngleUnit) -> Number fails Flag {
+  fold = angle.reduce(edit r, x, unit)
   if r.a == 0 {
     if fold.is_reciprocal { fail Flag.domain }
     return Number.zero()

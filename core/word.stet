@@ -53,6 +53,13 @@ pub inline fn shift_left(word: Word, places: Int) -> Word {
   word << (4 * places)
 }
 
+// Shifts left, and lets the leading digits fall off.
+pub inline fn drop_leading(word: Word, places: Int) -> Word {
+  require 0 <= places < width
+
+  word <<% (4 * places)
+}
+
 // Keeps the lowest digits.
 pub inline fn low_digits(word: Word, count: Int) -> Word {
   require 0 <= count < width

@@ -29,6 +29,7 @@ test "only the digits 0 to 9 are decimal" {
 
 expect shift_right(0x1299, 2) == 0x12
 expect shift_right(0x9999_9999_9999_9999, 16) == 0
+expect drop_leading(0x1230_0000_0000_0004, 2) == 0x3000_0000_0000_0400
 expect low_digits(0x1234, 3) == 0x234
 expect digit(0x1234, 2) == 2
 expect leading_zeros(0x0010_0000_0000_0800) == 2

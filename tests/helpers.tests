@@ -11,6 +11,10 @@ pub fn number(text: Str) -> Number {
 
 pub fn outcome(function: Function, x: Number) -> Outcome { Calculator { x }.evaluate(function) }
 
+pub fn in_radians(function: Function, x: Number) -> Outcome {
+  Calculator { x, angle_unit: :radians }.evaluate(function)
+}
+
 // The answer, or the flag's name if there is one.
 pub fn display(outcome: Outcome) -> Text {
   if outcome.flag is some(flag) { return flag.name }

@@ -1,6 +1,6 @@
 import big { Integer }
 import random
-import ./helpers { display, draw, is_close, negated, number, outcome }
+import ./helpers { display, draw, in_radians, is_close, negated, number, outcome }
 import ./reference { real, to_radians }
 
 fn tan_degrees(x: Str) -> Text { display(outcome(:tan, number(x))) }
@@ -56,5 +56,39 @@ test "tangents of degrees agree with the series" (seed: u64) {
   var rng = random.new(seed)
   for x in [draw(edit rng, -97, -1), draw(edit rng, -8, 1), negated(draw(edit rng, 0, 3))] {
     expect is_close(outcome(:tan, x), reference.tan(to_radians(real(x))))
+  }
+}
+
+fn tan_radians(x: Str) -> Text { display(in_radians(:tan, number(x))) }
+
+test tan_radians {
+  "0"              => "0"
+  "1e-99"          => "1e-99"
+  "0.09999999999"  => "0.1003346721"
+  "0.9999999999"   => "1.557407724"
+  "-1"             => "-1.557407725"
+  "1.570796327"    => "-4875590038"
+  "3.141592654"    => "4.102067615e-10"
+  "1e22"           => "-1.628778226"
+  "9.999999999e99" => "-3.484861012"
+
+  // By continued fractions, these are the ten-digit numbers nearest to a multiple of π/2.
+  "8248.251512"    => "4.656395995e11"
+  "8188094882e64"  => "3.477825661e11"
+  "4125967807e14"  => "4.020813554e-12"
+  "6266629807e47"  => "-2.262140195e11"
+}
+
+test "tangents of radians agree with the series" (seed: u64) {
+  var rng = random.new(seed)
+  for x in [draw(edit rng, -99, -1), draw(edit rng, -8, 1), negated(draw(edit rng, 0, 99))] {
+    expect is_close(in_radians(:tan, x), reference.tan(real(x)))
+  }
+}
+
+test "radians are reduced rightly at every exponent" {
+  for exponent in 0..=99 {
+    x = number("7.123456789e{exponent}")
+    expect is_close(in_radians(:tan, x), reference.tan(real(x)))
   }
 }
