@@ -19,7 +19,7 @@ pub type Steps = outcome.Steps
 pub type AngleUnit = angle.AngleUnit
 
 // `power` is y^x, and the others are functions of x.
-pub type Function = ln | log10 | exp | exp10 | power | tan
+pub type Function = ln | log10 | exp | exp10 | power | tan | atan
 
 // The stored operands. Functions work on copies of them, in registers of their own.
 pub data Calculator {
@@ -47,5 +47,6 @@ fn Calculator.compute(self, edit r: Registers, function: Function) -> Number fai
     :exp10 => exponential.exp10(edit r, @x)
     :power => exponential.power(edit r, @y, @x)
     :tan => tangent.tan(edit r, @x, @angle_unit)
+    :atan => tangent.atan(edit r, @x, @angle_unit)
   }
 }

@@ -48,5 +48,7 @@ pub const reciprocal_pi: [Word; 9] = [
 
 pub const ln_10 = Factor { fraction: 0x0230_2585_0929_9405, exponent: 1 }
 pub const log10_e = Factor { fraction: 0x0434_2944_8190_3252, exponent: 0 }
+pub const half_pi: Word = 0x1570_7963_2679_4897
 pub const pi = Factor { fraction: 0x0314_1592_6535_8979, exponent: 1 }
 pub const radians_per_degree = Factor { fraction: 0x0174_5329_2519_9433, exponent: -1 }
+pub const degrees_per_radian = Factor { fraction: 0x0572_9577_9513_0823, exponent: 2 }

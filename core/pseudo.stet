@@ -16,7 +16,7 @@ inline fn finish_stage(edit r: Registers, stage: Int, count: Word) {
 // Divides A by a B that grows after each subtraction, and then totals the table's entries for the
 // factors that this used. That's a logarithm or an arctangent, depending on how B grows.
 //
-// A starts out scaled for the stage `first`, and less than ten times B. B has to stay at most 1.
+// A starts out scaled for the stage `first`, and at most ten times B. B has to stay at most 1.
 pub inline fn invert(
   edit r: Registers,
   first: Int,

@@ -1,5 +1,5 @@
-// Tangents. Stage j turns the vector (B, A) by atan(10^-j), which takes a shift and two additions.
-// That lengthens the vector too, but only its slope matters.
+// Tangents and arctangents. Stage j turns the vector (B, A) by atan(10^-j), which takes a shift and
+// two additions. That lengthens the vector too, but only its slope matters.
 
 import ./angle { AngleUnit }
 import ./constants
@@ -55,4 +55,40 @@ fn turn_from_axis(edit r: Registers) {
 
     r.q = word.shift_right(r.q, 1)
   }
+}
+
+pub fn atan(edit r: Registers, x: Number, unit: AngleUnit) -> Number fails Flag {
+  if x.is_zero() { return Number.zero() }
+  if x.exponent < 0 {
+    (r.a, r.b) = (Factor.of(x).fraction, tenth)
+    turn_to_axis(edit r, -x.exponent)
+  } else {
+    // From 1 up, find the smaller angle of the vector (x, 1), and take that from a quarter turn.
+    // B starts under 0.1, since it grows as the vector turns.
+    (r.a, r.b) = (tenth, word.shift_right(Factor.of(x).fraction, 1))
+    turn_to_axis(edit r, x.exponent + 1)
+    r.align(0)
+    r.a = r.difference(constants.half_pi, r.a)
+  }
+
+  if unit is :degrees { r.multiply(constants.degrees_per_radian) }
+  r.rounded(x.is_negative)
+}
+
+// Loads the angle whose tangent is A / B × 10^-first.
+fn turn_to_axis(edit r: Registers, first: Int) {
+  require first >= 1
+
+  if first > finest_stage {
+    r.load_ratio(Factor.normalized(r.a, -first), Factor.normalized(r.b, 0))
+    return
+  }
+
+  pseudo.invert(
+    edit r,
+    first,
+    last_stage(first),
+    arctangent_entry,
+    (a, _, stage) => word.shift_right(a, 2 * stage),
+  )
 }

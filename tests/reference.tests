@@ -80,6 +80,19 @@ pub const pi: Real =
 
 pub fn to_radians(degrees: Real) -> Real { part(times(degrees, pi), 180) }
 
+pub fn to_degrees(radians: Real) -> Real { over(radians.mul_int(180), pi) }
+
+pub fn atan(x: Real) -> Real {
+  // Halving the angle twice brings it within reach of the series.
+  var slope = x
+  for _ in 0..2 {
+    length = unit.mul(unit).add(slope.mul(slope)).magnitude.sqrt().to_integer()
+    slope = over(slope, unit.add(length))
+  }
+
+  atan_near_zero(slope).mul_int(4)
+}
+
 pub fn tan(x: Real) -> Real {
   angle = x.sub(pi.mul(quotient(x, pi)))
 

@@ -1,0 +1,25 @@
+import random
+import ./helpers { display, draw, in_radians, is_close, negated, number, outcome }
+import ./reference { real }
+
+fn atan(x: Str) -> (Text, Text) {
+  (display(outcome(:atan, number(x))), display(in_radians(:atan, number(x))))
+}
+
+test atan {
+  "0"               => ("0", "0")
+  "1"               => ("45", "0.7853981634")
+  "-1"              => ("-45", "-0.7853981634")
+  "1.732050808"     => ("60.00000001", "1.047197551")
+  "1e-99"           => ("5.729577951e-98", "1e-99")
+  "-9.999999999e99" => ("-90", "-1.570796327")
+}
+
+test "arctangents agree with the series" (seed: u64) {
+  var rng = random.new(seed)
+  for x in [draw(edit rng, -99, 99), draw(edit rng, -9, 9), negated(draw(edit rng, -1, 0))] {
+    truth = reference.atan(real(x))
+    expect is_close(in_radians(:atan, x), truth)
+    expect is_close(outcome(:atan, x), reference.to_degrees(truth))
+  }
+}
