@@ -28,8 +28,28 @@ pub data Calculator {
   angle_unit: AngleUnit = :degrees,
 }
 
+// Moves x to y, and stores a new x.
+pub fn Calculator.enter(edit self, x: Number) {
+  @y = @x
+  @x = x
+}
+
+// Replaces x with a function's value. After an error there's no value, and nothing changes.
+pub fn Calculator.apply(edit self, function: Function) -> Outcome {
+  claim if result.flag == :domain or result.flag == :overflow { identical(self, old self) }
+  claim identical(self, Calculator { ..old self, x: result.value else old @x })
+  claim result == (old self).evaluate(function)
+
+  answer = @evaluate(function)
+  if answer.value is some(value) { @x = value }
+  answer
+}
+
 // Works out a function, and stores nothing.
 pub fn Calculator.evaluate(self, function: Function) -> Outcome {
+  claim (result.value is none) == (result.flag == :domain or result.flag == :overflow)
+  claim if result.flag == :underflow { result.value == Number.zero() }
+
   var registers = Registers {}
   value = @compute(edit registers, function) catch flag {
     value: Number? = if flag is :underflow { Number.zero() } else { none }

@@ -1,0 +1,52 @@
+import random
+import ./tests/helpers { draw, negated, number }
+
+test "each answer becomes the next argument" {
+  var calculator = Calculator {}
+  calculator.enter(number("10"))
+  calculator.enter(number("3"))
+  expect calculator.apply(:power).value == number("1000")
+  expect calculator.apply(:log10).value == number("3")
+  expect calculator == Calculator { x: number("3"), y: number("10") }
+}
+
+test "an error leaves both operands as they were, ready for another key" {
+  (function, x, flag) = each(
+    (Function.ln, "0", Flag.domain),
+    (Function.log10, "-5", Flag.domain),
+    (Function.power, "0.5", Flag.domain),
+    (Function.tan, "450", Flag.domain),
+    (Function.exp, "231", Flag.overflow),
+    (Function.power, "400", Flag.overflow),
+  )
+
+  before = Calculator { x: number(x), y: number("-2") }
+  var calculator = copy before
+  expect calculator.apply(function).flag == flag
+  expect calculator == before
+  expect calculator.apply(:atan) == before.evaluate(:atan)
+}
+
+test "an underflow stores zero" {
+  var calculator = Calculator { x: number("-100") }
+  expect calculator.apply(:exp10).flag == :underflow
+  expect calculator.x.is_zero()
+}
+
+test "every key ends within a thousand additions, whatever the operands" (seed: u64) {
+  var rng = random.new(seed)
+  for reach in [1, 3, 12, 99] {
+    (x, y) = (draw(edit rng, -reach, reach), draw(edit rng, -reach, reach))
+    for function in Function.all {
+      for angle_unit in AngleUnit.all {
+        for calculator in [
+          Calculator { x, y, angle_unit },
+          Calculator { x: negated(x), y, angle_unit },
+          Calculator { x, y: negated(y), angle_unit },
+        ] {
+          expect calculator.evaluate(function).steps.additions < 1000
+        }
+      }
+    }
+  }
+}
