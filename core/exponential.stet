@@ -11,16 +11,17 @@ import ./word
 // After this stage, the remainder t is under 10^-7, and e^t is 1 + t to fourteen places.
 const last_stage = 7
 
+type Base = e | ten
+
 pub fn exp(edit r: Registers, x: Number) -> Number fails Flag {
   r.load(x)
-  exponentiate(edit r, x.is_negative)
+  exponentiate(edit r, :e, x.is_negative)
   r.rounded(false)
 }
 
 pub fn exp10(edit r: Registers, x: Number) -> Number fails Flag {
   r.load(x)
-  r.multiply(constants.ln_10)
-  exponentiate(edit r, x.is_negative)
+  exponentiate(edit r, :ten, x.is_negative)
   r.rounded(false)
 }
 
@@ -35,7 +36,7 @@ pub fn power(edit r: Registers, base: Number, x: Number) -> Number fails Flag {
 
   logarithm.load_ln(edit r, base)
   r.multiply(Factor.of(x))
-  exponentiate(edit r, (base.exponent < 0) != x.is_negative)
+  exponentiate(edit r, :e, (base.exponent < 0) != x.is_negative)
   r.rounded(base.is_negative and is_odd(x))
 }
 
@@ -50,8 +51,8 @@ fn is_odd(x: Number) -> Bool {
   0 <= decimal_places(x) < precision and word.digit(x.digits, decimal_places(x)) % 2 == 1
 }
 
-// Replaces the value t with e^t, or with e^-t.
-fn exponentiate(edit r: Registers, is_negative: Bool) fails Flag {
+// Replaces the value t with base^t, or with base^-t.
+fn exponentiate(edit r: Registers, base: Base, is_negative: Bool) fails Flag {
   r.normalize()
 
   // Near zero, no digit of the answer would differ from 1's.
@@ -65,7 +66,13 @@ fn exponentiate(edit r: Registers, is_negative: Bool) fails Flag {
     fail if is_negative { Flag.underflow } else { Flag.overflow }
   }
 
-  decades = remove_decades(edit r, is_negative)
+  decades = remove_decades(edit r, base, is_negative)
+  if base is :ten {
+    r.multiply(constants.ln_10)
+    r.normalize()
+    r.align(0)
+  }
+
   pseudo.decompose(edit r, 0, last_stage, stage => constants.logarithms[stage])
 
   // The product is kept at a tenth of its size, since it may come out at just over 10.
@@ -78,20 +85,25 @@ fn exponentiate(edit r: Registers, is_negative: Bool) fails Flag {
   r.exponent = decades + 1
 }
 
-// Splits t or -t into n × ln 10 and a remainder from 0 to ln 10. It returns n, and leaves the
-// remainder in A.
-fn remove_decades(edit r: Registers, is_negative: Bool) -> Int {
+// Splits t or -t into n times the logarithm of 10, and a remainder from 0 to that logarithm. It
+// returns n, and leaves the remainder as the value.
+fn remove_decades(edit r: Registers, base: Base, is_negative: Bool) -> Int {
   require r.exponent <= 2
 
-  // The remainder gets shifted left, so B has to be a tenth of ln 10.
+  // The remainder gets shifted left, so B has to be a tenth of the logarithm.
   r.align(max(r.exponent + 1, 1))
-  r.b = constants.ln_10.fraction
+  r.b = match base {
+    :e => constants.ln_10.fraction
+    :ten => tenth
+  }
+
   var decades = 0
   for _ in 0..r.exponent {
     decades = decades * 10 + Int(r.division_stage())
     r.a = word.shift_left(r.a, 1)
   }
 
+  r.exponent = 0
   if not is_negative { return decades }
   r.a = r.difference(word.shift_left(r.b, 1), r.a)
   -decades - 1

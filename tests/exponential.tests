@@ -54,3 +54,12 @@ test "powers of e and of ten agree with the series" (seed: u64) {
     expect is_close(outcome(:exp10, x), reference.exp(times(real(x), reference.ln_10)))
   }
 }
+
+test "the whole part of x only moves the point in 10^x" (seed: u64) {
+  var rng = random.new(seed)
+  fraction = rng.below(100_000_000)
+  digits = outcome(:exp10, number("{fraction}e-8")).value?.digits
+  for whole in [-99, -1, 1, 76, 99] {
+    expect outcome(:exp10, number("{whole * 100_000_000 + fraction}e-8")).value?.digits == digits
+  }
+}
