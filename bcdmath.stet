@@ -49,6 +49,8 @@ pub fn Calculator.apply(edit self, function: Function) -> Outcome {
 pub fn Calculator.evaluate(self, function: Function) -> Outcome {
   claim (result.value is none) == (result.flag == :domain or result.flag == :overflow)
   claim if result.flag == :underflow { result.value == Number.zero() }
+  claim terminates
+  claim never allocates
 
   var registers = Registers {}
   value = @compute(edit registers, function) catch flag {

@@ -24,10 +24,17 @@ pub inline fn invert(
   entry: fn(Int) -> Word,
   growth: fn(Word, Word, Int) -> Word,
 ) {
+  require r.b > 0
+
   r.q = 0
   for stage in first..=last {
+    invariant r.b > 0
+
     var count: Word = 0
     while r.a >= r.b {
+      invariant r.b > 0
+      decreases r.a
+
       grown = r.sum(r.b, growth(r.a, r.b, stage))
       r.a = r.difference(r.a, r.b)
       r.b = grown

@@ -23,6 +23,16 @@ pub inline fn is_decimal(word: Word) -> Bool {
 
 // The sum has to fit in sixteen digits.
 pub inline fn add(a: Word, b: Word) -> Word {
+  claim result >= a by bits
+  claim if is_decimal(a) and is_decimal(b) and digit(result, width - 1) <= 9 {
+    is_decimal(result)
+  } by bits
+
+  claim if is_decimal(a) and is_decimal(b) { value(result) == value(a) + value(b) } by {
+    prove is_sum(a, b, result) by bits
+    sum_has_value(a, b, result, 0)
+  }
+
   // With 6 added, a digit carries at ten. The digits that didn't carry then give their 6 back.
   biased = a + 0x0666_6666_6666_6666
   sum = biased + b
@@ -31,6 +41,13 @@ pub inline fn add(a: Word, b: Word) -> Word {
 
 pub inline fn subtract(a: Word, b: Word) -> Word {
   require a >= b
+
+  claim if b > 0 { result < a } by bits
+  claim if is_decimal(a) and is_decimal(b) { is_decimal(result) } by bits
+  claim if is_decimal(a) and is_decimal(b) { value(result) == value(a) - value(b) } by {
+    prove is_sum(result, b, a) by bits
+    sum_has_value(result, b, a, 0)
+  }
 
   // A digit that borrowed got sixteen, which is 6 too many.
   difference = a - b
@@ -76,4 +93,61 @@ pub inline fn of_two_digits(n: Int) -> Word {
   require 0 <= n <= 99
 
   u64(n / 10 * 16 + n % 10)
+}
+
+// The number that a word's digits stand for.
+pub spec fn value(word: Word) -> Int {
+  claim result >= 0
+
+  if word == 0 { 0 } else { Int(word % 16) + 10 * value(word / 16) }
+}
+
+// The word without its lowest digits.
+spec fn above(word: Word, place: Int) -> Word {
+  if 0 <= place < width { word >> (4 * place) } else { 0 }
+}
+
+// The digits below a place carried into it if they ended up smaller than what was added.
+spec fn carry(added: Word, sum: Word, place: Int) -> Int {
+  if 0 <= place < width and low_digits(sum, place) < low_digits(added, place) { 1 } else { 0 }
+}
+
+// Addition as it's done on paper, a column at a time.
+spec fn is_sum(a: Word, b: Word, sum: Word) -> Bool {
+  every place in 0..16 {
+    digit(a, place) + digit(b, place) + carry(b, sum, place)
+      == digit(sum, place) + 10 * carry(b, sum, place + 1)
+  }
+}
+
+proof fn split_digit(word: Word, place: Int) {
+  require 0 <= place < width
+  claim value(above(word, place)) == digit(word, place) + 10 * value(above(word, place + 1))
+
+  prove above(word, place) / 16 == above(word, place + 1) by bits
+  prove above(word, place) % 16 == digit(word, place) by bits
+}
+
+proof fn sum_has_value(a: Word, b: Word, sum: Word, place: Int) {
+  require 0 <= place <= width and is_sum(a, b, sum)
+  claim value(above(sum, place))
+    == value(above(a, place)) + value(above(b, place)) + carry(b, sum, place)
+  decreases width - place
+
+  if place < width {
+    split_digit(a, place)
+    split_digit(b, place)
+    split_digit(sum, place)
+    sum_has_value(a, b, sum, place + 1)
+  }
+}
+
+pub proof fn order_is_by_value(a: Word, b: Word) {
+  require is_decimal(a) and is_decimal(b) and a < b
+  claim value(a) < value(b)
+  decreases b
+
+  prove a % 16 <= 9 and is_decimal(a / 16) and is_decimal(b / 16) by bits
+
+  if a / 16 < b / 16 { order_is_by_value(a / 16, b / 16) }
 }
