@@ -49,6 +49,7 @@ pub fn Calculator.apply(edit self, function: Function) -> Outcome {
 pub fn Calculator.evaluate(self, function: Function) -> Outcome {
   claim (result.value is none) == (result.flag == :domain or result.flag == :overflow)
   claim if result.flag == :underflow { result.value == Number.zero() }
+  claim (result.flag == :domain) == @is_outside_domain(function)
   claim terminates
   claim never allocates
 
@@ -59,6 +60,16 @@ pub fn Calculator.evaluate(self, function: Function) -> Outcome {
   }
 
   Outcome { value, flag: none, steps: registers.steps }
+}
+
+pub spec fn Calculator.is_outside_domain(self, function: Function) -> Bool {
+  is_positive = not @x.is_negative and @x.digits != 0
+  match function {
+    :ln | :log10 => not is_positive
+    :power => if @y.digits == 0 { not is_positive } else { @y.is_negative and @x.has_fraction() }
+    :tan => @angle_unit is :degrees and angle.is_odd_quarter_turn(@x)
+    :exp | :exp10 | :atan => false
+  }
 }
 
 fn Calculator.compute(self, edit r: Registers, function: Function) -> Number fails Flag {

@@ -2,6 +2,7 @@
 
 import ./constants
 import ./number { Number, max_exponent, precision }
+import ./outcome { Flag }
 import ./registers { Registers }
 import ./word { Word }
 
@@ -26,8 +27,11 @@ const nines: Word = 0x99_9999_9999_9999
 const half: Word = 0x50_0000_0000_0000
 const quarter: Word = 0x25_0000_0000_0000
 
-// Loads the reduced angle, which is in radians and less than 1.
-pub fn reduce(edit r: Registers, x: Number, unit: AngleUnit) -> Fold {
+// Loads the reduced angle, which is in radians and less than 1. It fails where there's no tangent.
+pub fn reduce(edit r: Registers, x: Number, unit: AngleUnit) -> Fold fails Flag {
+  claim fails == (unit is :degrees and is_odd_quarter_turn(x))
+  claim if fails { fails :domain }
+
   if x.exponent < 0 {
     r.load(x)
     if unit is :degrees { r.multiply(constants.radians_per_degree) }
@@ -37,6 +41,8 @@ pub fn reduce(edit r: Registers, x: Number, unit: AngleUnit) -> Fold {
   match unit {
     :degrees => {
       remove_half_turns(edit r, x)
+      proof word.values_compare_alike(r.a, quarter_turn)
+      if r.a == quarter_turn { fail Flag.domain }
       fold = fold_degrees(edit r)
       r.multiply(constants.radians_per_degree)
       fold
@@ -54,12 +60,21 @@ pub fn reduce(edit r: Registers, x: Number, unit: AngleUnit) -> Fold {
 fn remove_half_turns(edit r: Registers, x: Number) {
   require x.exponent >= 0
 
+  claim word.is_decimal(r.a) and word.value(r.a) == billionths(x) % 180_000_000_000
+
   r.a = x.digits
   r.b = half_turn
-  for _ in 0..min(x.exponent, settled_exponent) {
+  for shifts in 0..min(x.exponent, settled_exponent) {
+    invariant r.b == half_turn and r.a < half_turn and word.is_decimal(r.a)
+    invariant (times_ten_to(word.value(x.digits), shifts) - word.value(r.a)) % 180_000_000_000 == 0
+
+    proof word.shift_is_times_ten(r.a)
     r.a = word.shift_left(r.a, 1)
     _ = r.division_stage()
   }
+
+  proof word.values_compare_alike(r.a, half_turn)
+  proof remainder_settles(word.value(x.digits), max(x.exponent, settled_exponent))
 }
 
 // Takes billionths of a degree in A, and folds them into 0 to 45 degrees. This is exact too.
@@ -125,4 +140,28 @@ fn fold_fraction(edit r: Registers) -> Fold {
   r.a = word.shift_left(r.a, moved) | word.shift_right(r.c, part_size - moved)
   r.exponent = 1 - moved
   Fold { is_negated, is_reciprocal }
+}
+
+spec fn times_ten_to(n: Int, power: Int) -> Int {
+  claim if n >= 0 { result >= 0 }
+
+  if power <= 0 { n } else { 10 * times_ten_to(n, power - 1) }
+}
+
+// |x| × 10^9, for an x whose exponent isn't negative.
+spec fn billionths(x: Number) -> Int { times_ten_to(word.value(x.digits), x.exponent) }
+
+// Whether x is 90, 270, 450 and so on, with either sign.
+pub spec fn is_odd_quarter_turn(x: Number) -> Bool {
+  x.exponent >= 0 and billionths(x) % 180_000_000_000 == 90_000_000_000
+}
+
+proof fn remainder_settles(n: Int, power: Int) {
+  require power >= settled_exponent
+  claim (times_ten_to(n, power) - times_ten_to(n, settled_exponent)) % 180_000_000_000 == 0
+  decreases power
+
+  prove times_ten_to(n, 11) == 100_000_000_000 * n by { unfold times_ten_to(n, 11) 12 }
+
+  if power > settled_exponent { remainder_settles(n, power - 1) }
 }

@@ -44,6 +44,8 @@ pub fn power(edit r: Registers, base: Number, x: Number) -> Number fails Flag {
 fn decimal_places(x: Number) -> Int { precision - 1 - x.exponent }
 
 fn is_whole(x: Number) -> Bool {
+  claim result == not x.has_fraction()
+
   x.is_zero() or word.trailing_zeros(x.digits) >= decimal_places(x)
 }
 

@@ -40,6 +40,13 @@ pub fn Number.from_parts(is_negative: Bool, digits: u64, exponent: Int) -> Numbe
 
 pub fn Number.is_zero(self) -> Bool { @digits == 0 }
 
+// Whether any digit after the point isn't 0.
+pub spec fn Number.has_fraction(self) -> Bool {
+  any place in 0..10 {
+    @exponent - 9 + place < 0 and word.digit(@digits, place) != 0
+  }
+}
+
 // Returns fourteen packed digits: a sign, the ten digits, another sign and the exponent's two
 // digits. A sign is 0 for plus and 9 for minus, so -1.25e-7 is 0x9_1250000000_9_07.
 pub fn Number.packed(self) -> u64 {

@@ -79,8 +79,19 @@ pub fn Registers.align(edit self, exponent: Int) {
 pub inline fn Registers.division_stage(edit self) -> Word {
   require @b > 0
 
+  spec is_decimal = word.is_decimal(old @a) and word.is_decimal(old @b)
+
+  claim @a < @b and @b == old @b
+  claim if is_decimal {
+    word.is_decimal(@a) and word.value(old @a) == result * word.value(@b) + word.value(@a)
+  }
+
   var count: Word = 0
   while @a >= @b {
+    invariant if is_decimal {
+      word.is_decimal(@a) and word.value(old @a) == count * word.value(@b) + word.value(@a)
+    }
+
     @a = @difference(@a, @b)
     count += 1
   }

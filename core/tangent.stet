@@ -18,12 +18,10 @@ fn last_stage(first: Int) -> Int { 5 + first / 3 }
 fn arctangent_entry(stage: Int) -> word.Word { constants.arctangents[stage - 1] }
 
 pub fn tan(edit r: Registers, x: Number, unit: AngleUnit) -> Number fails Flag {
-  fold = angle.reduce(edit r, x, unit)
-  if r.a == 0 {
-    if fold.is_reciprocal { fail Flag.domain }
-    return Number.zero()
-  }
+  claim (fails :domain) == (unit is :degrees and angle.is_odd_quarter_turn(x))
 
+  fold = angle.reduce(edit r, x, unit)
+  if r.a == 0 and not fold.is_reciprocal { return Number.zero() }
   turn_from_axis(edit r)
   rise = Factor.normalized(r.a, r.exponent)
   run = Factor.normalized(r.b, 0)
@@ -33,6 +31,8 @@ pub fn tan(edit r: Registers, x: Number, unit: AngleUnit) -> Number fails Flag {
 
 // Takes an angle that's above 0 and less than a radian, and leaves its tangent as the value over B.
 fn turn_from_axis(edit r: Registers) {
+  require r.a != 0
+
   r.normalize()
   first = -r.exponent
   if first > finest_stage {

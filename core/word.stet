@@ -142,7 +142,7 @@ proof fn sum_has_value(a: Word, b: Word, sum: Word, place: Int) {
   }
 }
 
-pub proof fn order_is_by_value(a: Word, b: Word) {
+proof fn order_is_by_value(a: Word, b: Word) {
   require is_decimal(a) and is_decimal(b) and a < b
   claim value(a) < value(b)
   decreases b
@@ -150,4 +150,18 @@ pub proof fn order_is_by_value(a: Word, b: Word) {
   prove a % 16 <= 9 and is_decimal(a / 16) and is_decimal(b / 16) by bits
 
   if a / 16 < b / 16 { order_is_by_value(a / 16, b / 16) }
+}
+
+pub proof fn shift_is_times_ten(word: Word) {
+  require is_decimal(word) and word < 0x1000_0000_0000_0000
+  claim is_decimal(shift_left(word, 1)) by bits
+  claim value(shift_left(word, 1)) == 10 * value(word)
+}
+
+pub proof fn values_compare_alike(a: Word, b: Word) {
+  require is_decimal(a) and is_decimal(b)
+  claim (a < b) == (value(a) < value(b)) and (a == b) == (value(a) == value(b))
+
+  if a < b { order_is_by_value(a, b) }
+  if b < a { order_is_by_value(b, a) }
 }
