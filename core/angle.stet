@@ -68,7 +68,6 @@ fn remove_half_turns(edit r: Registers, x: Number) {
     invariant r.b == half_turn and r.a < half_turn and word.is_decimal(r.a)
     invariant (times_ten_to(word.value(x.digits), shifts) - word.value(r.a)) % 180_000_000_000 == 0
 
-    proof word.shift_is_times_ten(r.a)
     r.a = word.shift_left(r.a, 1)
     _ = r.division_stage()
   }
@@ -160,8 +159,6 @@ proof fn remainder_settles(n: Int, power: Int) {
   require power >= settled_exponent
   claim (times_ten_to(n, power) - times_ten_to(n, settled_exponent)) % 180_000_000_000 == 0
   decreases power
-
-  prove times_ten_to(n, 11) == 100_000_000_000 * n by { unfold times_ten_to(n, 11) 12 }
 
   if power > settled_exponent { remainder_settles(n, power - 1) }
 }

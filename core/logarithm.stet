@@ -56,7 +56,6 @@ fn load_ln_of_ratio(edit r: Registers, x: Number) {
   // Near 1, start at the first factor that fits, so that the answer has no leading zeros.
   var first = 0
   while r.a < r.b {
-    invariant r.a > 0
     decreases u64.max_value() - r.a
 
     r.a = word.shift_left(r.a, 1)

@@ -28,11 +28,8 @@ pub inline fn invert(
 
   r.q = 0
   for stage in first..=last {
-    invariant r.b > 0
-
     var count: Word = 0
     while r.a >= r.b {
-      invariant r.b > 0
       decreases r.a
 
       grown = r.sum(r.b, growth(r.a, r.b, stage))

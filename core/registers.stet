@@ -88,6 +88,7 @@ pub inline fn Registers.division_stage(edit self) -> Word {
 
   var count: Word = 0
   while @a >= @b {
+    // What has been taken away and what remains always make up the dividend.
     invariant if is_decimal {
       word.is_decimal(@a) and word.value(old @a) == count * word.value(@b) + word.value(@a)
     }

@@ -29,7 +29,6 @@ pub inline fn add(a: Word, b: Word) -> Word {
   } by bits
 
   claim if is_decimal(a) and is_decimal(b) { value(result) == value(a) + value(b) } by {
-    prove is_sum(a, b, result) by bits
     sum_has_value(a, b, result, 0)
   }
 
@@ -45,7 +44,6 @@ pub inline fn subtract(a: Word, b: Word) -> Word {
   claim if b > 0 { result < a } by bits
   claim if is_decimal(a) and is_decimal(b) { is_decimal(result) } by bits
   claim if is_decimal(a) and is_decimal(b) { value(result) == value(a) - value(b) } by {
-    prove is_sum(result, b, a) by bits
     sum_has_value(result, b, a, 0)
   }
 
@@ -123,9 +121,6 @@ spec fn is_sum(a: Word, b: Word, sum: Word) -> Bool {
 proof fn split_digit(word: Word, place: Int) {
   require 0 <= place < width
   claim value(above(word, place)) == digit(word, place) + 10 * value(above(word, place + 1))
-
-  prove above(word, place) / 16 == above(word, place + 1) by bits
-  prove above(word, place) % 16 == digit(word, place) by bits
 }
 
 proof fn sum_has_value(a: Word, b: Word, sum: Word, place: Int) {
@@ -135,6 +130,7 @@ proof fn sum_has_value(a: Word, b: Word, sum: Word, place: Int) {
   decreases width - place
 
   if place < width {
+    // Take one column off each of the three words.
     split_digit(a, place)
     split_digit(b, place)
     split_digit(sum, place)
@@ -150,12 +146,6 @@ proof fn order_is_by_value(a: Word, b: Word) {
   prove a % 16 <= 9 and is_decimal(a / 16) and is_decimal(b / 16) by bits
 
   if a / 16 < b / 16 { order_is_by_value(a / 16, b / 16) }
-}
-
-pub proof fn shift_is_times_ten(word: Word) {
-  require is_decimal(word) and word < 0x1000_0000_0000_0000
-  claim is_decimal(shift_left(word, 1)) by bits
-  claim value(shift_left(word, 1)) == 10 * value(word)
 }
 
 pub proof fn values_compare_alike(a: Word, b: Word) {
