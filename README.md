@@ -1,3 +1,70 @@
 # bcdmath
 
-Logarithms, powers and tangents for a pocket calculator, computed on packed decimal digits by pseudo-division.
+Logarithms, powers and tangents for a pocket calculator, computed on packed decimal digits by pseudo-division. A number's digits are never converted to binary. Every function runs on the same four sixteen-digit registers and a table of 36 constants, by shifts, additions and subtractions.
+
+Add it with `stet add DIR local/bcdmath`, where DIR is this folder.
+
+```stet
+import local/bcdmath { Calculator, Number }
+
+fn main() {
+  var calculator = Calculator {}
+  calculator.enter(Number.parse("2"))
+  calculator.enter(Number.from_packed(0x9_5000000000_9_01) else panic("that's -0.5"))
+
+  outcome = calculator.apply(:power)
+  if outcome.flag is some(flag) {
+    Console.print("{flag}")
+  } else {
+    // This prints "0.7071067812 in 157 additions".
+    Console.print("{calculator.x} in {outcome.steps.additions} additions")
+  }
+}
+```
+
+## Using it
+A `Number` has ten digits and an exponent from -99 to 99. `Number.parse` and `"{number}"` read and write it as text. `Number.from_packed` and `packed()` use fourteen packed digits: a sign, the ten digits, the exponent's sign and its two digits. A sign is 0 or 9, so -1.25e-7 is `0x9_1250000000_9_07`.
+
+A `Calculator` stores `x`, `y` and an `angle_unit`, which is `:degrees` or `:radians`. `enter(number)` moves x to y and stores a new x. `apply(function)` replaces x with the answer, and `evaluate(function)` stores nothing.
+
+| Function | Answer | Outside its domain |
+|-|-|-|
+| `:ln`, `:log10` | the logarithm of x | x ≤ 0 |
+| `:exp`, `:exp10` | e^x, 10^x | |
+| `:power` | y^x | y = 0 and x ≤ 0, or y < 0 and x isn't whole |
+| `:tan` | the tangent of x | odd multiples of 90 degrees |
+| `:atan` | the angle whose tangent is x | |
+
+Both calls return an `Outcome`:
+- `flag` is none, `:domain`, `:overflow` or `:underflow`.
+- `value` is the rounded answer. It's none after the two errors, `:domain` and `:overflow`, and zero after `:underflow`.
+- `steps.additions` counts the additions and subtractions. `steps.uses[j]` counts the uses of the factor 1 + 10^-j, or of the rotation by atan(10^-j).
+
+## The demo
+demo/main.stet is a calculator whose keys are its arguments.
+
+    $ stet build demo/main.stet -o tmp/demo
+    $ tmp/demo 2.4442 ln 36000045 tan -1 log10
+    2.4442     2.4442
+    ln         0.893717871       13 additions, factors used 1 2 1 0 0 0 0 0 0 0 0 0 0 0
+    36000045   36000045
+    tan        1                 227 additions, factors used 0 7 8 7 7 2 0 0 0 0 0 0 0 0
+    -1         -1
+    log10      -1                outside the function's domain
+
+2.4442 is 2 × 1.1 × 1.1 × 1.01, so its logarithm is the sum of those factors' table entries. core/pseudo.stet has the method.
+
+bench/main.stet times each function. On one Xeon core a call took from 0.4 µs for `:exp` to 1.3 µs for `:power`, which averages 280 additions.
+
+## What's proved
+- An error leaves x, y and the angle unit as they were. Otherwise only x changes, to the value that's returned.
+- `:domain` is flagged for just the arguments in the table above.
+- An angle of a degree or more, however large, is reduced to exactly its size modulo 180. That the tangent is then the same after any number of full turns is only tested.
+- Adding or subtracting two words of packed digits gives the exact decimal result, if it fits.
+- None of the seven functions loops forever or allocates memory.
+
+## What's only tested
+- The common logarithm of a power of ten is exact. The test tries all 199 of them.
+- An answer is within 0.51 of a unit in its last digit, or 0.6 for `:power`, where perfect rounding would be 0.5. So an answer that fits in ten digits is exact. The tests compare each function with a power series to 160 places, near zero and one and out to the ends of the range. In 2 million cases checked once against mpmath, the worst errors were under 0.505, and 0.52 for `:power`.
+- When `:overflow` and `:underflow` are flagged, the step counts, and the written and packed forms.
+- No argument causes a panic. That the digits of each answer are decimal is checked on every call.

@@ -50,3 +50,10 @@ test "every key ends within a thousand additions, whatever the operands" (seed: 
     }
   }
 }
+
+test "flags and refusals have words for a display" {
+  expect Flag.all.map(flag => "{flag}")
+    == ["outside the function's domain", "too large", "too small"]
+  expect "{ParseError.too_many_digits}" == "more than 10 significant digits"
+  expect "{ParseError.out_of_range}" == "the exponent is outside -99 to 99"
+}

@@ -86,7 +86,7 @@ pub inline fn leading_zeros(word: Word) -> Int { word.leading_zeros() / 4 }
 
 pub inline fn trailing_zeros(word: Word) -> Int { word.trailing_zeros() / 4 }
 
-// Exponents are the only numbers that are kept in binary. This gives one's digits.
+// An exponent is kept in binary, since it says how far to shift. This gives its digits.
 pub inline fn of_two_digits(n: Int) -> Word {
   require 0 <= n <= 99
 
