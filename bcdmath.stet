@@ -9,6 +9,7 @@ import ./core/number
 import ./core/outcome
 import ./core/registers { Registers }
 import ./core/tangent
+import ./core/word
 
 pub type Number = number.Number
 pub type Exponent = number.Exponent
@@ -52,6 +53,7 @@ pub fn Calculator.evaluate(self, function: Function) -> Outcome {
   claim (result.flag == :domain) == @is_outside_domain(function)
   claim terminates
   claim never allocates
+  tested claim result.steps.additions == word.add.calls.size + word.subtract.calls.size
 
   var registers = Registers {}
   value = @compute(edit registers, function) catch flag {

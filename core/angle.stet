@@ -25,6 +25,7 @@ const settled_exponent = 11
 const part_size = 14
 const nines: Word = 0x99_9999_9999_9999
 const half: Word = 0x50_0000_0000_0000
+const just_under_half: Word = 0x49_9999_9999_9999
 const quarter: Word = 0x25_0000_0000_0000
 
 // Loads the reduced angle, which is in radians and less than 1. It fails where there's no tangent.
@@ -131,7 +132,7 @@ fn fold_fraction(edit r: Registers) -> Fold {
 
   is_reciprocal = r.a >= quarter
   if is_reciprocal {
-    (r.a, r.c) = (r.difference(word.subtract(half, 1), r.a), r.difference(nines, r.c))
+    (r.a, r.c) = (r.difference(just_under_half, r.a), r.difference(nines, r.c))
   }
 
   // Close to a multiple of a quarter turn, A starts with zeros, and C's digits move up into it.

@@ -4,7 +4,7 @@ import big { Integer }
 import ../core/constants
 import ../core/registers { Factor }
 import ../core/word { Word }
-import ./reference { Real, over, pi, ten_to, whole }
+import ./reference { Real, over, pi, ten_to, ten_to_minus, whole }
 
 // The sixteen digits that a register would hold for value × 10^power, rounded to the nearest.
 fn register_digits(value: Real, power: Int) -> Text {
@@ -13,8 +13,6 @@ fn register_digits(value: Real, power: Int) -> Text {
 }
 
 fn digits(word: Word) -> Text { word.hex(16) }
-
-fn ten_to_minus(j: Size) -> Real { ten_to(reference.places - j) }
 
 test "the logarithms are 10^j × ln(1 + 10^-j)" {
   for j, entry in constants.logarithms {

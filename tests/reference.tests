@@ -12,6 +12,8 @@ pub const places = 160
 
 pub fn ten_to(n: Size) -> Integer { Integer.from_int(10).pow(n) }
 
+pub fn ten_to_minus(n: Size) -> Real { ten_to(places - n) }
+
 pub fn whole(n: Int) -> Real { unit.mul_int(n) }
 
 const unit: Real = ten_to(places)
@@ -29,6 +31,11 @@ fn quotient(a: Integer, b: Integer) -> Integer {
 pub fn times(a: Real, b: Real) -> Real { quotient(a.mul(b), unit) }
 
 pub fn over(a: Real, b: Real) -> Real { quotient(a.mul(unit), b) }
+
+// The remainder, which is never negative.
+pub fn modulo(a: Real, b: Real) -> Real {
+  (a.div_rem_floor(b) else panic("division by zero")).remainder
+}
 
 fn part(a: Real, n: Int) -> Real { quotient(a, Integer.from_int(n)) }
 

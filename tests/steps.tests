@@ -1,0 +1,127 @@
+// The step counts. A count of uses is checked by what it stands for: the factors or rotations that
+// it names have to make up the argument.
+
+import bcdmath { Calculator, Outcome, Steps }
+import random
+import ./helpers { draw, in_radians, negated, number, outcome }
+import ./reference { Real, ln_10, modulo, over, pi, real, ten_to_minus, times, whole }
+
+const factor_logarithms: List<Real> =
+  List.filled_by(14, j => reference.ln(whole(1).add(ten_to_minus(j))))
+
+const rotation_angles: List<Real> = List.filled_by(14, j => reference.atan(ten_to_minus(j)))
+
+fn uses(outcome: Outcome) -> List<Int> { outcome.steps.uses.map(count => Int(count)) }
+
+// Whether the uses add up to a total, apart from less than one step of the stage `last`. The
+// registers' rounding may take them just past it.
+fn make_up(counts: [Int], sizes: [Real], total: Real, last: Size) -> Bool {
+  var left = total
+  for j, count in counts { left = left.sub(sizes[j].mul_int(count)) }
+  rounding = ten_to_minus(11)
+  left.compare(rounding.neg()) > 0 and left.compare(sizes[last].add(rounding)) < 0
+}
+
+fn smaller(a: Real, b: Real) -> Real {
+  if a.compare(b) < 0 { a } else { b }
+}
+
+test "a logarithm's factors make up what's left of x after its decades" (seed: u64) {
+  var rng = random.new(seed)
+  for x in [draw(edit rng, -99, 99), draw(edit rng, -1, 0)] {
+    ratio = modulo(reference.ln(real(x)).abs().add(ten_to_minus(50)), ln_10)
+    expect make_up(uses(outcome(:ln, x)), factor_logarithms, ratio, 8)
+    expect uses(outcome(:log10, x)) == uses(outcome(:ln, x))
+  }
+}
+
+test "an exponential's factors make up the digits of its answer" (seed: u64) {
+  var rng = random.new(seed)
+  size = draw(edit rng, -9, 1)
+  for x in [size, negated(size)] {
+    expect make_up(uses(outcome(:exp, x)), factor_logarithms, modulo(real(x), ln_10), 7)
+  }
+
+  fraction = draw(edit rng, -9, -1)
+  for x in [fraction, negated(fraction)] {
+    digits = times(modulo(real(x), whole(1)), ln_10)
+    expect make_up(uses(outcome(:exp10, x)), factor_logarithms, digits, 7)
+  }
+}
+
+test "a power's factors are its logarithm's and its exponential's together" (seed: u64) {
+  var rng = random.new(seed)
+
+  // The product stays between 0 and ln 10, so there are no decades to remove from it.
+  (y, x) = (draw(edit rng, 0, 0), draw(edit rng, -3, -1))
+  of_logarithm = uses(outcome(:ln, y))
+  of_both = uses(Calculator { x, y }.evaluate(:power))
+  rest = List.filled_by(14, j => of_both[j] - of_logarithm[j])
+  expect rest.all(count => count >= 0)
+  expect make_up(rest, factor_logarithms, times(real(x), reference.ln(real(y))), 7)
+}
+
+test "a tangent's rotations make up the angle to the nearest axis" (seed: u64) {
+  var rng = random.new(seed)
+  quarter_turn = over(pi, whole(2))
+  x = draw(edit rng, 0, 9)
+  for (result, angle) in [
+    (in_radians(:tan, x), real(x)),
+    (outcome(:tan, x), reference.to_radians(real(x))),
+  ] {
+    past = modulo(angle, quarter_turn)
+    expect make_up(uses(result), rotation_angles, smaller(past, quarter_turn.sub(past)), 5)
+  }
+
+  small = draw(edit rng, -9, -1)
+  expect make_up(uses(in_radians(:tan, small)), rotation_angles, real(small), 5)
+}
+
+test "an arctangent's rotations make up the angle to the nearest axis" (seed: u64) {
+  var rng = random.new(seed)
+  x = draw(edit rng, -9, 9)
+  angle = reference.atan(smaller(real(x), over(whole(1), real(x))))
+  expect make_up(uses(outcome(:atan, x)), rotation_angles, angle, 5)
+}
+
+// The additions, and then the uses as a row of digits.
+fn summary(steps: Steps) -> (Int, Text) {
+  used = (steps.uses.find_last_where(count => count > 0) else -1) + 1
+  (steps.additions, steps.uses[..used].map(count => "{count}").join(""))
+}
+
+test "the additions are those that the method needs" {
+  // 2.4442 is 2 × 1.1² × 1.01. One subtraction finds its gap from 1. Each of the four factors takes
+  // an addition and a subtraction, and then an addition of its logarithm.
+  expect summary(outcome(:ln, number("2.4442")).steps) == (1 + 4 * 3, "121")
+
+  // Each of the 12 factors takes a subtraction and an addition. One more adds the remainder to 1.
+  expect summary(outcome(:exp, number("1")).steps) == (12 * 2 + 1, "13210221")
+
+  // Multiplying 12 by ln 10 takes 1 + 2 additions, and 27.63102111|59 is rounded up by another.
+  expect summary(outcome(:ln, number("1e12")).steps) == (3 + 1, "")
+
+  // The angle is too small to rotate by, and dividing it by 1 takes 2 + 5 subtractions.
+  expect summary(in_radians(:tan, number("2.5e-20")).steps) == (7, "")
+}
+
+test "an outcome with a flag has the steps that were taken before it was found" {
+  // 450 is brought down to 90 by subtracting 180 twice.
+  undefined = outcome(:tan, number("450"))
+  expect undefined.flag == :domain and summary(undefined.steps) == (2, "")
+
+  // These are only out of range once they're rounded. They have the same factors as 10^0.5, and
+  // take the digits of their whole parts more subtractions. A negative one takes yet another.
+  (additions, factors) = summary(outcome(:exp10, number("0.5")).steps)
+  (huge, tiny) = (outcome(:exp10, number("123.5")), outcome(:exp10, number("-123.5")))
+  expect huge.flag == :overflow and summary(huge.steps) == (additions + 6, factors)
+  expect tiny.flag == :underflow and summary(tiny.steps) == (additions + 7, factors)
+
+  expect outcome(:ln, number("-1")).steps == Steps {}
+}
+
+test "the counts start again at each key" {
+  var calculator = Calculator { x: number("2") }
+  _ = calculator.apply(:exp)
+  expect calculator.apply(:ln).steps == outcome(:ln, number("7.389056099")).steps
+}
