@@ -51,6 +51,10 @@ pub fn Calculator.evaluate(self, function: Function) -> Outcome {
   claim (result.value is none) == (result.flag == :domain or result.flag == :overflow)
   claim if result.flag == :underflow { result.value == Number.zero() }
   claim (result.flag == :domain) == @is_outside_domain(function)
+  claim if function is :power and result.value is some(value) and not value.is_zero() {
+    value.is_negative == (@y.is_negative and @x.is_odd())
+  }
+
   claim terminates
   claim never allocates
   tested claim result.steps.additions == word.add.calls.size + word.subtract.calls.size

@@ -4,7 +4,7 @@ import ./constants
 import ./number { Number, max_exponent, precision }
 import ./outcome { Flag }
 import ./registers { Registers }
-import ./word { Word }
+import ./word { Word, times_ten_to }
 
 pub type AngleUnit = degrees | radians
 
@@ -61,7 +61,7 @@ pub fn reduce(edit r: Registers, x: Number, unit: AngleUnit) -> Fold fails Flag 
 fn remove_half_turns(edit r: Registers, x: Number) {
   require x.exponent >= 0
 
-  claim word.is_decimal(r.a) and word.value(r.a) == billionths(x) % 180_000_000_000
+  claim word.is_decimal(r.a) and word.value(r.a) == x.billionths() % 180_000_000_000
 
   r.a = x.digits
   r.b = half_turn
@@ -142,18 +142,9 @@ fn fold_fraction(edit r: Registers) -> Fold {
   Fold { is_negated, is_reciprocal }
 }
 
-spec fn times_ten_to(n: Int, power: Int) -> Int {
-  claim if n >= 0 { result >= 0 }
-
-  if power <= 0 { n } else { 10 * times_ten_to(n, power - 1) }
-}
-
-// |x| × 10^9, for an x whose exponent isn't negative.
-spec fn billionths(x: Number) -> Int { times_ten_to(word.value(x.digits), x.exponent) }
-
 // Whether x is 90, 270, 450 and so on, with either sign.
 pub spec fn is_odd_quarter_turn(x: Number) -> Bool {
-  x.exponent >= 0 and billionths(x) % 180_000_000_000 == 90_000_000_000
+  x.exponent >= 0 and x.billionths() % 180_000_000_000 == 90_000_000_000
 }
 
 proof fn remainder_settles(n: Int, power: Int) {

@@ -26,6 +26,10 @@ pub fn exp10(edit r: Registers, x: Number) -> Number fails Flag {
 }
 
 pub fn power(edit r: Registers, base: Number, x: Number) -> Number fails Flag {
+  claim if succeeds and not result.is_zero() {
+    result.is_negative == (base.is_negative and x.is_odd())
+  }
+
   if base.is_zero() {
     if x.is_negative or x.is_zero() { fail Flag.domain }
     return Number.zero()
@@ -50,6 +54,8 @@ fn is_whole(x: Number) -> Bool {
 }
 
 fn is_odd(x: Number) -> Bool {
+  claim if not x.has_fraction() { result == x.is_odd() } by { units_digit_decides(x) }
+
   0 <= decimal_places(x) < precision and word.digit(x.digits, decimal_places(x)) % 2 == 1
 }
 
@@ -109,4 +115,28 @@ fn remove_decades(edit r: Registers, base: Base, is_negative: Bool) -> Int {
   if not is_negative { return decades }
   r.a = r.difference(word.shift_left(r.b, 1), r.a)
   -decades - 1
+}
+
+proof fn units_digit_decides(x: Number) {
+  spec places = precision - 1 - x.exponent
+
+  claim if not x.has_fraction() {
+    x.is_odd() == (0 <= places < precision and word.digit(x.digits, places) % 2 == 1)
+  }
+
+  if places < 0 {
+    word.powers_add(word.value(x.digits), -places, 9)
+    prove word.times_ten_to(word.value(x.digits), -places) % 2 == 0
+    unfold word.times_ten_to(word.times_ten_to(word.value(x.digits), -places), 9) 10
+  } else if places < precision and not x.has_fraction() {
+    spec whole = word.shift_right(x.digits, places)
+    prove word.leading_zeros(whole) >= places and word.shift_left(whole, places) == x.digits by {
+      cases places
+    }
+
+    word.shift_left_multiplies(whole, places)
+    word.powers_add(word.value(whole), places, x.exponent)
+    prove word.value(whole) % 2 == word.digit(x.digits, places) % 2
+    unfold word.times_ten_to(word.value(whole), 9) 10
+  }
 }

@@ -47,6 +47,14 @@ pub spec fn Number.has_fraction(self) -> Bool {
   }
 }
 
+// The size times 10^9, for a number whose exponent isn't negative.
+pub spec fn Number.billionths(self) -> Int { word.times_ten_to(word.value(@digits), @exponent) }
+
+// Whether it's 1, 3, 5 and so on, with either sign.
+pub spec fn Number.is_odd(self) -> Bool {
+  @exponent >= 0 and @billionths() % 2_000_000_000 == 1_000_000_000
+}
+
 // Returns fourteen packed digits: a sign, the ten digits, another sign and the exponent's two
 // digits. A sign is 0 for plus and 9 for minus, so -1.25e-7 is 0x9_1250000000_9_07.
 pub fn Number.packed(self) -> u64 {

@@ -100,6 +100,12 @@ pub spec fn value(word: Word) -> Int {
   if word == 0 { 0 } else { Int(word % 16) + 10 * value(word / 16) }
 }
 
+pub spec fn times_ten_to(n: Int, power: Int) -> Int {
+  claim if n >= 0 { result >= 0 }
+
+  if power <= 0 { n } else { 10 * times_ten_to(n, power - 1) }
+}
+
 // The word without its lowest digits.
 spec fn above(word: Word, place: Int) -> Word {
   if 0 <= place < width { word >> (4 * place) } else { 0 }
@@ -154,4 +160,20 @@ pub proof fn values_compare_alike(a: Word, b: Word) {
 
   if a < b { order_is_by_value(a, b) }
   if b < a { order_is_by_value(b, a) }
+}
+
+pub proof fn shift_left_multiplies(word: Word, places: Int) {
+  require 0 <= places < width and leading_zeros(word) >= places
+  claim value(shift_left(word, places)) == times_ten_to(value(word), places)
+  decreases places
+
+  if places > 0 {
+    prove shift_left(word, places) == 16 * shift_left(word, places - 1) by bits
+    shift_left_multiplies(word, places - 1)
+  }
+}
+
+pub proof fn powers_add(n: Int, first: Int, second: Int) {
+  require first >= 0 and second >= 0
+  claim times_ten_to(times_ten_to(n, first), second) == times_ten_to(n, first + second)
 }

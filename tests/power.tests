@@ -20,6 +20,7 @@ test power {
   "-2", "3"                 => "-8"
   "-2", "-2"                => "0.25"
   "-2", "0"                 => "1"
+  "-1", "100001"            => "-1"
   "-1", "9999999999"        => "-1"
   "-1", "1.000000001e10"    => "1"
   "0", "1e-99"              => "0"
@@ -32,6 +33,34 @@ test power {
   "-8", "0.5"               => "domain"
   "-1", "999999999.5"       => "domain"
   "-1", "1e-99"             => "domain"
+}
+
+test "a negative base's power is negative just when x is odd, however many digits x has" {
+  for size in 1..=10 {
+    for last_digit in 0..=9 {
+      // The other digits are all odd, and then all even.
+      for filler in ["7", "2"] {
+        x = "{filler.repeat(size - 1)}{last_digit}"
+        expected = if last_digit % 2 == 1 { "-1" } else { "1" }
+        expect power("-1", x) == expected and power("-1", "-{x}") == expected
+        expect power("-1", "{x}0") == "1" and power("1", x) == "1"
+      }
+    }
+  }
+}
+
+test "a negative base's power has the size of the positive base's" (seed: u64) {
+  var rng = random.new(seed)
+  y = draw(edit rng, -1, 0)
+  n = rng.below(10.pow(1 + rng.below(10)))
+  for x in [number("{n}"), number("-{n}")] {
+    (of_positive, of_negative) = (raise(y, x), raise(negated(y), x))
+    expect of_negative.flag == of_positive.flag
+    if of_positive.flag is none {
+      expect of_negative.value
+        == of_positive.value.map(v => if n % 2 == 1 { negated(v) } else { v })
+    }
+  }
 }
 
 test "a whole power that fits in ten digits is exact" {
