@@ -134,7 +134,6 @@ proof fn units_digit_decides(x: Number) {
       cases places
     }
 
-    word.shift_left_multiplies(whole, places)
     word.powers_add(word.value(whole), places, x.exponent)
     prove word.value(whole) % 2 == word.digit(x.digits, places) % 2
     unfold word.times_ten_to(word.value(whole), 9) 10

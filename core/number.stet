@@ -1,5 +1,7 @@
 // The numbers that go in and come out, and their packed and written forms.
 
+must not panic
+
 import ./word { Word }
 
 pub const precision = 10

@@ -17,6 +17,9 @@ pub Flag is Shown {
 // The factors run from 1 + 10^0 to 1 + 10^-13.
 pub const factor_count = 14
 
+// No function takes more additions than this.
+pub const max_additions = 700
+
 pub data Steps {
   // How many times two words were added or subtracted. The time goes roughly by this.
   additions: Int = 0,

@@ -2,9 +2,11 @@
 //
 // Unless a comment says otherwise, a register has its point after the first of its sixteen digits.
 
+must not panic
+
 import ./number { Number, max_exponent, precision }
-import ./outcome { Flag, Steps }
-import ./word { Word }
+import ./outcome { Flag, Steps, max_additions }
+import ./word { Word, is_decimal, value }
 
 pub const one: Word = 0x1000_0000_0000_0000
 pub const tenth: Word = 0x0100_0000_0000_0000
@@ -21,18 +23,39 @@ pub data Registers {
   steps: Steps = Steps {},
 }
 
+// Whether A and the exponent stand for a number. No function takes an exponent near this limit.
+pub spec fn Registers.has_value(self) -> Bool { is_decimal(@a) and -1000 <= @exponent <= 1000 }
+
+pub spec fn Registers.has_room_for(self, additions: Int) -> Bool {
+  0 <= @steps.additions <= max_additions - additions
+}
+
+// Whether the count has gone up by at most so many additions since an earlier state.
+pub spec fn Registers.has_counted(self, before: Registers, at_most: Int) -> Bool {
+  0 <= @steps.additions - before.steps.additions <= at_most
+}
+
 // The value fraction × 10^exponent. The fraction is at least 0.1 and less than 1, so that nine of
 // them and a carry fit in a register.
 pub data Factor { fraction: Word, exponent: Int }
 
+pub spec fn Factor.is_normal(self) -> Bool {
+  is_decimal(@fraction) and tenth <= @fraction < one and -200 <= @exponent <= 200
+}
+
 // Leaves out the sign.
 pub fn Factor.of(x: Number) -> Factor {
+  claim if not x.is_zero() { result.is_normal() }
+
   Factor { fraction: word.shift_left(x.digits, guard_digits - 1), exponent: x.exponent + 1 }
 }
 
 // The value digits × 10^exponent.
 pub fn Factor.normalized(digits: Word, exponent: Int) -> Factor {
   require digits != 0
+  proved require is_decimal(digits) and -150 <= exponent <= 150
+
+  claim result.is_normal()
 
   zeros = word.leading_zeros(digits)
   Factor {
@@ -42,12 +65,16 @@ pub fn Factor.normalized(digits: Word, exponent: Int) -> Factor {
 }
 
 pub inline fn Registers.sum(edit self, left: Word, right: Word) -> Word {
+  proved require is_decimal(left) and is_decimal(right) and @has_room_for(1)
+  proved require value(left) + value(right) < 10 * value(one)
+
   @steps.additions += 1
   word.add(left, right)
 }
 
 pub inline fn Registers.difference(edit self, left: Word, right: Word) -> Word {
   require left >= right
+  proved require @has_room_for(1)
 
   @steps.additions += 1
   word.subtract(left, right)
@@ -55,12 +82,25 @@ pub inline fn Registers.difference(edit self, left: Word, right: Word) -> Word {
 
 // Leaves out the sign.
 pub fn Registers.load(edit self, x: Number) {
+  claim @has_value() and if x.is_zero() { @a == 0 } else { @a >= one }
+
   @a = word.shift_left(x.digits, guard_digits)
   @exponent = x.exponent
 }
 
 // Shifts A until its first digit isn't 0.
 pub fn Registers.normalize(edit self) {
+  proved require @has_value()
+
+  spec shifts = word.leading_zeros(old @a)
+
+  claim is_decimal(@a)
+  claim if old @a == 0 {
+    @a == 0 and @exponent == old @exponent
+  } else {
+    @a >= one and @a == word.shift_left(old @a, shifts) and @exponent == old @exponent - shifts
+  }
+
   if @a == 0 { return }
   zeros = word.leading_zeros(@a)
   @a = word.shift_left(@a, zeros)
@@ -70,6 +110,7 @@ pub fn Registers.normalize(edit self) {
 // Shifts A right until it has this exponent.
 pub fn Registers.align(edit self, exponent: Int) {
   require exponent >= @exponent
+  proved require is_decimal(@a) and exponent - @exponent <= 2000
 
   @a = word.shift_right(@a, exponent - @exponent)
   @exponent = exponent
@@ -78,20 +119,19 @@ pub fn Registers.align(edit self, exponent: Int) {
 // One stage of a division. It subtracts B from A as often as it can, and returns how often.
 pub inline fn Registers.division_stage(edit self) -> Word {
   require @b > 0
-
-  spec is_decimal = word.is_decimal(old @a) and word.is_decimal(old @b)
+  proved require is_decimal(@a) and is_decimal(@b) and value(@a) < 11 * value(@b)
+  proved require @has_room_for(10)
 
   claim @a < @b and @b == old @b
-  claim if is_decimal {
-    word.is_decimal(@a) and word.value(old @a) == result * word.value(@b) + word.value(@a)
-  }
+  claim is_decimal(@a) and value(old @a) == result * value(@b) + value(@a)
+  claim result <= 10 and if value(old @a) < 10 * value(@b) { result <= 9 }
+  claim @has_counted(old self, result)
 
   var count: Word = 0
   while @a >= @b {
     // What has been taken away and what remains always make up the dividend.
-    invariant if is_decimal {
-      word.is_decimal(@a) and word.value(old @a) == count * word.value(@b) + word.value(@a)
-    }
+    invariant is_decimal(@a) and value(old @a) == count * value(@b) + value(@a)
+    invariant count <= 10 and @has_counted(old self, count)
 
     @a = @difference(@a, @b)
     count += 1
@@ -103,29 +143,80 @@ pub inline fn Registers.division_stage(edit self) -> Word {
 // One stage of a multiplication. It shifts A right, and adds B as often as Q's last digit says.
 // That digit is then used up.
 pub inline fn Registers.multiplication_stage(edit self) {
+  proved require is_decimal(@a) and is_decimal(@b) and @b < one and is_decimal(@q)
+  proved require @has_room_for(9)
+
+  claim is_decimal(@a) and value(@a) == value(old @a) / 10 + word.digit(old @q, 0) * value(@b)
+  claim @has_counted(old self, 9)
+
   @a = word.shift_right(@a, 1)
-  for _ in 0..word.digit(@q, 0) { @a = @sum(@a, @b) }
+  prove @a < one and word.digit(@q, 0) <= 9 by bits
+  prove value(@a) < value(one) and value(@b) < value(one)
+  for done in 0..word.digit(@q, 0) {
+    invariant is_decimal(@a) and value(@a) == value(old @a) / 10 + done * value(@b)
+    invariant @has_counted(old self, done)
+
+    @a = @sum(@a, @b)
+  }
+
   @q = word.shift_right(@q, 1)
 }
 
 pub fn Registers.multiply(edit self, factor: Factor) {
+  proved require @has_value() and factor.is_normal() and @has_room_for(144)
+
+  spec shifts = word.leading_zeros(old @a)
+
+  claim is_decimal(@a) and @has_counted(old self, 144)
+  claim if old @a == 0 {
+    @a == 0 and @exponent == old @exponent
+  } else {
+    value(@a) == value(word.shift_left(old @a, shifts)) * value(factor.fraction) / value(one)
+      and @exponent == old @exponent - shifts + factor.exponent
+  }
+
   @normalize()
   if @a == 0 { return }
+  spec multiplier = @a
   zeros = word.trailing_zeros(@a)
   @q = word.shift_right(@a, zeros)
   @a = 0
   @b = factor.fraction
-  for _ in zeros..word.width { @multiplication_stage() }
+  prove word.lowest_at_top(multiplier, zeros) == 0 by bits
+  for place in zeros..word.width {
+    // A is the product of B and the multiplier's digits that have been used up.
+    invariant is_decimal(@a)
+      and value(@a) == value(word.lowest_at_top(multiplier, place)) * value(@b) / value(one)
+    invariant @q == word.shift_right(multiplier, place) and @has_counted(old self, 9 * place)
+
+    proof word.next_digit_at_top(multiplier, place)
+    prove word.shift_right(@q, 1) == word.shift_right(multiplier, place + 1) by bits
+    prove word.digit(@q, 0) == word.digit(multiplier, place) by bits
+    @multiplication_stage()
+  }
+
+  prove word.lowest_at_top(multiplier, word.width) == multiplier
+  prove multiplier == word.shift_left(old @a, shifts)
   @exponent += factor.exponent
 }
 
-// Replaces A with the first `size` digits of A / B. B can't be above 1, and A is less than ten
-// times B.
+// Whether the next digit of A / B is decimal, and the remainder can be shifted left.
+pub spec fn Registers.can_divide(self) -> Bool {
+  is_decimal(@a) and is_decimal(@b) and @b <= one and value(@a) < 10 * value(@b)
+}
+
+// Replaces A with the first `size` digits of A / B.
 pub fn Registers.divide(edit self, size: Int) {
   require 1 <= size <= word.width and @b > 0
+  proved require @can_divide() and @has_room_for(10 * size)
+
+  claim is_decimal(@a) and @has_counted(old self, 10 * size)
 
   @c = 0
-  for _ in 0..size {
+  for done in 0..size {
+    invariant @can_divide() and @has_counted(old self, 10 * done)
+    invariant is_decimal(@c) and word.leading_zeros(@c) >= word.width - done
+
     @c = word.shift_left(@c, 1) | @division_stage()
     @a = word.shift_left(@a, 1)
   }
@@ -134,24 +225,37 @@ pub fn Registers.divide(edit self, size: Int) {
 }
 
 pub fn Registers.load_ratio(edit self, numerator: Factor, denominator: Factor) {
+  proved require numerator.is_normal() and denominator.is_normal() and @has_room_for(150)
+
+  claim @has_value() and @has_counted(old self, 150)
+
   @a = numerator.fraction
   @b = denominator.fraction
+  proof word.values_compare_alike(@a, one)
+  proof word.values_compare_alike(@b, tenth)
   @divide(word.width - 1)
   @exponent = numerator.exponent - denominator.exponent
 }
 
 // Rounds the value to ten digits. A half goes away from zero.
 pub fn Registers.rounded(edit self, is_negative: Bool) -> Number fails Flag {
+  proved require @has_value() and @has_room_for(1)
+
+  claim @has_counted(old self, 1)
+
   if @a == 0 { return Number.zero() }
   @normalize()
   rounds_up = word.digit(@a, guard_digits - 1) >= 5
   @a = word.shift_right(@a, guard_digits)
+  prove number.unit_digits <= @a <= 0x99_9999_9999 by bits
   if rounds_up { @a = @sum(@a, 1) }
+  prove @a <= 0x100_0000_0000 by bits
   if word.digit(@a, precision) != 0 {
     @a = word.shift_right(@a, 1)
     @exponent += 1
   }
 
+  prove is_decimal(@a) and number.unit_digits <= @a <= 0x99_9999_9999 by bits
   if @exponent > max_exponent { fail Flag.overflow }
   if @exponent < -max_exponent { fail Flag.underflow }
   Number.from_parts(is_negative, @a, @exponent) else panic("the registers hold decimal digits")

@@ -1,0 +1,117 @@
+// Lemmas that relate a word to the number that it stands for.
+
+part of word
+
+// The word without its lowest digits.
+spec fn above(word: Word, place: Int) -> Word {
+  if 0 <= place < width { word >> (4 * place) } else { 0 }
+}
+
+// The digits below a place carried into it if they ended up smaller than what was added.
+spec fn carry(added: Word, sum: Word, place: Int) -> Int {
+  if 0 <= place < width and low_digits(sum, place) < low_digits(added, place) { 1 } else { 0 }
+}
+
+// Addition as it's done on paper, a column at a time.
+spec fn is_sum(a: Word, b: Word, sum: Word) -> Bool {
+  every place in 0..16 {
+    digit(a, place) + digit(b, place) + carry(b, sum, place)
+      == digit(sum, place) + 10 * carry(b, sum, place + 1)
+  }
+}
+
+proof fn split_digit(word: Word, place: Int) {
+  require 0 <= place < width
+  claim value(above(word, place)) == digit(word, place) + 10 * value(above(word, place + 1))
+}
+
+proof fn sum_has_value(a: Word, b: Word, sum: Word, place: Int) {
+  require 0 <= place <= width and is_sum(a, b, sum)
+  claim value(above(sum, place))
+    == value(above(a, place)) + value(above(b, place)) + carry(b, sum, place)
+  decreases width - place
+
+  if place < width {
+    // Take one column off each of the three words.
+    split_digit(a, place)
+    split_digit(b, place)
+    split_digit(sum, place)
+    sum_has_value(a, b, sum, place + 1)
+  }
+}
+
+proof fn order_is_by_value(a: Word, b: Word) {
+  require is_decimal(a) and is_decimal(b) and a < b
+  claim value(a) < value(b)
+  decreases b
+
+  prove a % 16 <= 9 and is_decimal(a / 16) and is_decimal(b / 16) by bits
+
+  if a / 16 < b / 16 { order_is_by_value(a / 16, b / 16) }
+}
+
+pub proof fn values_compare_alike(a: Word, b: Word) {
+  require is_decimal(a) and is_decimal(b)
+
+  about value(a), value(b)
+  claim (a < b) == (value(a) < value(b)) and (a == b) == (value(a) == value(b))
+
+  if a < b { order_is_by_value(a, b) }
+  if b < a { order_is_by_value(b, a) }
+}
+
+proof fn shift_left_multiplies(word: Word, places: Int) {
+  require 0 <= places < width and leading_zeros(word) >= places
+  claim value(word <<% (4 * places)) == times_ten_to(value(word), places)
+  decreases places
+
+  if places > 0 {
+    prove word <<% (4 * places) == 16 * (word <<% (4 * (places - 1))) by bits
+    shift_left_multiplies(word, places - 1)
+  }
+}
+
+pub proof fn powers_add(n: Int, first: Int, second: Int) {
+  require first >= 0 and second >= 0
+  claim times_ten_to(times_ten_to(n, first), second) == times_ten_to(n, first + second)
+}
+
+proof fn shift_right_divides(word: Word, places: Int) {
+  require is_decimal(word) and places >= 0
+  claim value(above(word, places)) == over_ten_to(value(word), places)
+  decreases places
+
+  if places > 0 { shift_right_divides(word, places - 1) }
+  if 0 < places <= width {
+    prove digit(word, places - 1) <= 9 by bits
+    split_digit(word, places - 1)
+  }
+}
+
+// The room above a is its nines' complement, which takes no borrows to work out.
+proof fn sum_fits(a: Word, b: Word) {
+  require is_decimal(a) and is_decimal(b) and value(a) + value(b) <= value(nines)
+  claim a + b <= nines
+
+  prove a <= nines and is_decimal(nines - a) by bits
+  prove is_sum(a, nines - a, nines) by bits
+
+  sum_has_value(a, nines - a, nines, 0)
+  values_compare_alike(b, nines - a)
+}
+
+pub proof fn next_digit_at_top(word: Word, count: Int) {
+  require is_decimal(word) and 0 <= count < width
+
+  spec before = lowest_at_top(word, count)
+  spec after = lowest_at_top(word, count + 1)
+
+  claim 10 * value(after) == digit(word, count) * 10_000_000_000_000_000 + value(before)
+
+  spec top = u64(digit(word, count)) << 60
+  spec rest = before >> 4
+  prove before == 16 * rest and top <= 0x9000_0000_0000_0000 by bits
+  prove is_sum(top, rest, after) by bits
+  sum_has_value(top, rest, after, 0)
+  prove value(top) == digit(word, count) * 1_000_000_000_000_000 by { cases digit(word, count) }
+}
