@@ -1,19 +1,32 @@
 // Natural and common logarithms.
 
+must not panic
+
 import ./constants
 import ./number { Number, unit_digits }
-import ./outcome { Flag }
+import ./outcome { Flag, Steps }
 import ./pseudo
 import ./registers { Factor, Registers, one, tenth }
-import ./word { Word }
+import ./word { Word, is_decimal, value }
+
+// The least that A starts as, which is a unit in x's last digit.
+const least_gap: Word = 0x10_0000
 
 pub fn ln(edit r: Registers, x: Number) -> Number fails Flag {
+  proved require r.steps == Steps {}
+
+  claim r.has_counted(old r, 480)
+
   if x.is_negative or x.is_zero() { fail Flag.domain }
   load_ln(edit r, x)
   r.rounded(x.exponent < 0)
 }
 
 pub fn log10(edit r: Registers, x: Number) -> Number fails Flag {
+  proved require r.steps == Steps {}
+
+  claim r.has_counted(old r, 480)
+
   if x.is_negative or x.is_zero() { fail Flag.domain }
   load_ln_of_ratio(edit r, x)
   r.multiply(constants.log10_e)
@@ -24,6 +37,10 @@ pub fn log10(edit r: Registers, x: Number) -> Number fails Flag {
 // Loads ln |x| without its sign, which is that of x's exponent.
 pub fn load_ln(edit r: Registers, x: Number) {
   require not x.is_zero()
+  proved require r.steps == Steps {}
+
+  claim is_decimal(r.a) and -10 <= r.exponent <= 2
+  claim r.has_counted(old r, 334) and pseudo.uses_are_at_most(r, 9)
 
   load_ln_of_ratio(edit r, x)
   add_decades(edit r, decades(x), constants.ln_10.fraction)
@@ -39,6 +56,10 @@ fn decades(x: Number) -> Int {
 // A is the gap between the two, which starts out exact however near to 1 the ratio is.
 fn load_ln_of_ratio(edit r: Registers, x: Number) {
   require not x.is_zero()
+  proved require r.steps == Steps {}
+
+  claim is_decimal(r.a) and -10 <= r.exponent <= 0
+  claim r.has_counted(old r, 316) and pseudo.uses_are_at_most(r, 9)
 
   if x.digits == unit_digits {
     r.load(Number.zero())
@@ -52,12 +73,16 @@ fn load_ln_of_ratio(edit r: Registers, x: Number) {
   }
 
   r.a = r.difference(r.a, r.b)
+  prove r.a >= least_gap by bits
 
   // Near 1, start at the first factor that fits, so that the answer has no leading zeros.
   var first = 0
   while r.a < r.b {
-    decreases u64.max_value() - r.a
+    invariant 0 <= first <= 10 and r.a >= least_gap << (4 * first)
+    invariant r.can_divide() and pseudo.stays_within_one(r, first)
+    decreases 10 - first
 
+    proof word.shifts_cancel(value(r.a), first)
     r.a = word.shift_left(r.a, 1)
     first += 1
   }
@@ -76,12 +101,19 @@ fn load_ln_of_ratio(edit r: Registers, x: Number) {
 // Adds the logarithm of 10^count. `fraction` is a tenth of the logarithm of 10.
 fn add_decades(edit r: Registers, count: Int, fraction: Word) {
   require 0 <= count <= 99
+  proved require r.has_value() and r.exponent <= 0 and r.has_room_for(18)
+  proved require is_decimal(fraction) and fraction < one
+
+  claim is_decimal(r.a) and old r.exponent <= r.exponent <= 2 and r.has_counted(old r, 18)
 
   if count == 0 { return }
   r.align(0)
   r.b = fraction
   r.q = word.of_two_digits(count)
   while r.q != 0 {
+    invariant is_decimal(r.a) and is_decimal(r.q) and 0 <= r.exponent <= 2
+    invariant r.q < 0x100 >> (4 * r.exponent) and r.has_counted(old r, 9 * r.exponent)
+
     r.multiplication_stage()
     r.exponent += 1
   }

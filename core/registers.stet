@@ -147,7 +147,7 @@ pub inline fn Registers.multiplication_stage(edit self) {
   proved require @has_room_for(9)
 
   claim is_decimal(@a) and value(@a) == value(old @a) / 10 + word.digit(old @q, 0) * value(@b)
-  claim @has_counted(old self, 9)
+  claim is_decimal(@q) and @q == word.shift_right(old @q, 1) and @has_counted(old self, 9)
 
   @a = word.shift_right(@a, 1)
   prove @a < one and word.digit(@q, 0) <= 9 by bits

@@ -106,6 +106,8 @@ pub inline fn trailing_zeros(word: Word) -> Int { word.trailing_zeros() / 4 }
 pub inline fn of_two_digits(n: Int) -> Word {
   require 0 <= n <= 99
 
+  claim is_decimal(result) and result <= 0x99
+
   u64(n / 10 * 16 + n % 10)
 }
 

@@ -115,3 +115,13 @@ pub proof fn next_digit_at_top(word: Word, count: Int) {
   sum_has_value(top, rest, after, 0)
   prove value(top) == digit(word, count) * 1_000_000_000_000_000 by { cases digit(word, count) }
 }
+
+pub proof fn quotients_add(m: Int, n: Int, power: Int) {
+  require m >= 0 and n >= 0
+  claim over_ten_to(m, power) + over_ten_to(n, power) <= over_ten_to(m + n, power)
+}
+
+pub proof fn shifts_cancel(n: Int, power: Int) {
+  require n >= 0 and power >= 0
+  claim over_ten_to(10 * n, power + 1) == over_ten_to(n, power)
+}
