@@ -82,6 +82,7 @@ fn load_ln_of_ratio(edit r: Registers, x: Number) {
     invariant r.can_divide() and pseudo.stays_within_one(r, first)
     decreases 10 - first
 
+    proof word.values_compare_alike(r.a, r.b)
     proof word.shifts_cancel(value(r.a), first)
     r.a = word.shift_left(r.a, 1)
     first += 1

@@ -19,6 +19,9 @@ inline fn finish_stage(edit r: Registers, stage: Int, count: Word) {
   proved require 0 <= stage < factor_count and count <= 10 and r.steps.uses[stage] <= 9
   proved require r.a < one and r.q < one
 
+  claim word.digit(r.q, 0) == count by bits
+  claim every place in 1..16 { word.digit(r.q, place) == word.digit(old r.q, place - 1) } by bits
+
   r.steps.uses[stage] += u8(count)
   r.q = word.shift_left(r.q, 1) | count
   r.a = word.shift_left(r.a, 1)
@@ -92,6 +95,7 @@ pub inline fn invert(
       count += 1
     }
 
+    proof word.values_compare_alike(r.a, r.b)
     proof word.shifts_cancel(value(r.a), stage)
     finish_stage(edit r, stage, count)
   }
@@ -117,9 +121,45 @@ pub spec fn stays_within_one(r: Registers, stage: Int) -> Bool {
 // Divides A by the table's entries in turn, and leaves their counts in Q. A starts out scaled for
 // the stage `first`, and the remainder ends up scaled for the stage after `last`.
 pub inline fn decompose(edit r: Registers, first: Int, last: Int, entry: fn(Int) -> Word) {
+  proved require 0 <= first <= last < 8 and r.has_room_for(80) and uses_are_at_most(r, 9)
+  proved require every stage in first..last + 1 {
+    is_decimal(entry(stage)) and 0 < entry(stage) < one
+  }
+
+  proved require every stage in first..last { entry(stage) <= entry(stage + 1) }
+  proved require is_decimal(r.a) and value(r.a) < 11 * value(entry(first))
+
+  claim is_decimal(r.a) and r.has_counted(old r, 80)
+
+  // The first count is an ordinary quotient, which may be ten. The others are single digits.
+  claim word.digit(r.q, last - first) == value(old r.a) / value(entry(first))
+  claim every stage in first + 1..last + 1 { word.digit(r.q, last - stage) <= 9 }
+
+  // The counts that are reported are the ones in Q.
+  claim every j in 0..factor_count {
+    r.steps.uses[j]
+      == old r.steps.uses[j] + if first <= j <= last { word.digit(r.q, last - j) } else { 0 }
+  }
+
   r.q = 0
-  for stage in first..=last {
+  for stage in first..last + 1 {
+    invariant is_decimal(r.a) and r.has_counted(old r, 10 * (stage - first))
+    invariant word.leading_zeros(r.q) >= word.width - (stage - first)
+    invariant if stage == first {
+      r.a == old r.a
+    } else {
+      value(r.a) < 10 * value(entry(stage - 1))
+        and word.digit(r.q, stage - 1 - first) == value(old r.a) / value(entry(first))
+    }
+
+    invariant every j in first + 1..stage { word.digit(r.q, stage - 1 - j) <= 9 }
+    invariant every j in 0..factor_count {
+      r.steps.uses[j]
+        == old r.steps.uses[j] + if first <= j < stage { word.digit(r.q, stage - 1 - j) } else { 0 }
+    }
+
     r.b = entry(stage)
+    proof if stage > first { word.values_compare_alike(entry(stage - 1), r.b) }
     count = r.division_stage()
     finish_stage(edit r, stage, count)
   }

@@ -122,7 +122,7 @@ pub inline fn Registers.division_stage(edit self) -> Word {
   proved require is_decimal(@a) and is_decimal(@b) and value(@a) < 11 * value(@b)
   proved require @has_room_for(10)
 
-  claim @a < @b and @b == old @b
+  claim @a < @b and @b == old @b and value(@a) < value(@b) by { word.values_compare_alike(@a, @b) }
   claim is_decimal(@a) and value(old @a) == result * value(@b) + value(@a)
   claim result <= 10 and if value(old @a) < 10 * value(@b) { result <= 9 }
   claim @has_counted(old self, result)
@@ -133,6 +133,8 @@ pub inline fn Registers.division_stage(edit self) -> Word {
     invariant is_decimal(@a) and value(old @a) == count * value(@b) + value(@a)
     invariant count <= 10 and @has_counted(old self, count)
 
+    proof word.values_compare_alike(@a, @b)
+    prove count <= 9
     @a = @difference(@a, @b)
     count += 1
   }

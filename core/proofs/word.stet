@@ -53,7 +53,6 @@ proof fn order_is_by_value(a: Word, b: Word) {
 pub proof fn values_compare_alike(a: Word, b: Word) {
   require is_decimal(a) and is_decimal(b)
 
-  about value(a), value(b)
   claim (a < b) == (value(a) < value(b)) and (a == b) == (value(a) == value(b))
 
   if a < b { order_is_by_value(a, b) }
@@ -68,6 +67,26 @@ proof fn shift_left_multiplies(word: Word, places: Int) {
   if places > 0 {
     prove word <<% (4 * places) == 16 * (word <<% (4 * (places - 1))) by bits
     shift_left_multiplies(word, places - 1)
+  }
+}
+
+// Most limits are a tenth or one, where a word has its point after its first digit.
+proof fn sizes_agree(word: Word) {
+  about value(word)
+  claim if is_decimal(word) {
+    (word == 0) == (value(word) == 0)
+      and (word < 0x0100_0000_0000_0000) == (value(word) < 100_000_000_000_000)
+      and (word < 0x1000_0000_0000_0000) == (value(word) < 1_000_000_000_000_000)
+      and (word == 0x1000_0000_0000_0000) == (value(word) == 1_000_000_000_000_000)
+      and value(word) <= value(nines)
+  }
+
+  if is_decimal(word) {
+    values_compare_alike(word, 0)
+    values_compare_alike(word, 0x0100_0000_0000_0000)
+    values_compare_alike(word, 0x1000_0000_0000_0000)
+    values_compare_alike(word, nines)
+    prove word <= nines by bits
   }
 }
 
@@ -124,4 +143,9 @@ pub proof fn quotients_add(m: Int, n: Int, power: Int) {
 pub proof fn shifts_cancel(n: Int, power: Int) {
   require n >= 0 and power >= 0
   claim over_ten_to(10 * n, power + 1) == over_ten_to(n, power)
+}
+
+pub proof fn quotient_shrinks(n: Int, low: Int, high: Int) {
+  require n >= 0 and low <= high
+  claim over_ten_to(n, high) <= over_ten_to(n, low)
 }
