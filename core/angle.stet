@@ -1,10 +1,14 @@
 // Reduces an angle to a small one with the same tangent, apart from a sign and a reciprocal.
 
+must not panic
+
+part proofs/angle
+
 import ./constants
 import ./number { Number, max_exponent, precision }
 import ./outcome { Flag }
 import ./registers { Registers }
-import ./word { Word, times_ten_to }
+import ./word { Word, is_decimal, times_ten_to, value }
 
 pub type AngleUnit = degrees | radians
 
@@ -23,6 +27,7 @@ const settled_exponent = 11
 // C. No ten-digit angle is within 10^-13 of a multiple of a quarter turn, so at least fifteen of
 // those digits are significant.
 const part_size = 14
+const part_limit = 100_000_000_000_000
 const nines: Word = 0x99_9999_9999_9999
 const half: Word = 0x50_0000_0000_0000
 const just_under_half: Word = 0x49_9999_9999_9999
@@ -30,12 +35,20 @@ const quarter: Word = 0x25_0000_0000_0000
 
 // Loads the reduced angle, which is in radians and less than 1. It fails where there's no tangent.
 pub fn reduce(edit r: Registers, x: Number, unit: AngleUnit) -> Fold fails Flag {
+  proved require r.has_room_for(329)
+
+  claim r.has_counted(old r, 329)
+  claim if succeeds { is_decimal(r.a) and -120 <= r.exponent <= 6 }
+  claim if succeeds {
+    if r.a == 0 { not result.is_reciprocal } else { r.is_below_one() }
+  }
+
   claim fails == (unit is :degrees and is_odd_quarter_turn(x))
   claim if fails { fails :domain }
 
   if x.exponent < 0 {
     r.load(x)
-    if unit is :degrees { r.multiply(constants.radians_per_degree) }
+    if unit is :degrees { multiply_to_radians(edit r) }
     return Fold {}
   }
 
@@ -45,40 +58,70 @@ pub fn reduce(edit r: Registers, x: Number, unit: AngleUnit) -> Fold fails Flag 
       proof word.values_compare_alike(r.a, quarter_turn)
       if r.a == quarter_turn { fail Flag.domain }
       fold = fold_degrees(edit r)
-      r.multiply(constants.radians_per_degree)
+      multiply_to_radians(edit r)
       fold
     }
     :radians => {
       divide_by_pi(edit r, x)
+      proof if not x.is_zero() { misses_quarter_turns(x) }
       fold = fold_fraction(edit r)
+      proof word.values_compare_alike(r.a, word.shift_left(quarter, 2))
       r.multiply(constants.pi)
+      prove r.a == 0 or r.is_below_one()
       fold
     }
   }
+}
+
+inline fn multiply_to_radians(edit r: Registers) {
+  spec shifts = word.leading_zeros(old r.a)
+
+  proved require r.has_value() and r.has_room_for(144)
+  proved require r.is_below_one() or r.exponent == word.width - precision and r.a <= eighth_turn
+
+  claim if old r.a == 0 { r.a == 0 } else { r.a != 0 and r.is_below_one() }
+
+  proof if r.a != 0 {
+    word.values_compare_alike(word.shift_left(r.a, shifts), 0x4500_0000_0000_0000)
+    prove if r.exponent - shifts >= 1 {
+      r.exponent - shifts == 1 and word.shift_left(r.a, shifts) <= 0x4500_0000_0000_0000
+    } by bits
+  }
+
+  r.multiply(constants.radians_per_degree)
 }
 
 // Leaves |x| modulo 180 in A, exactly, in billionths of a degree.
 fn remove_half_turns(edit r: Registers, x: Number) {
   require x.exponent >= 0
+  proved require r.has_room_for(110)
 
-  claim word.is_decimal(r.a) and word.value(r.a) == x.billionths() % 180_000_000_000
+  claim r.a < half_turn and r.has_counted(old r, 110)
+  claim is_decimal(r.a) and value(r.a) == x.billionths() % 180_000_000_000
 
   r.a = x.digits
   r.b = half_turn
   for shifts in 0..min(x.exponent, settled_exponent) {
-    invariant r.b == half_turn and r.a < half_turn and word.is_decimal(r.a)
-    invariant (times_ten_to(word.value(x.digits), shifts) - word.value(r.a)) % 180_000_000_000 == 0
+    invariant r.b == half_turn and r.a < half_turn and is_decimal(r.a)
+    invariant (times_ten_to(value(x.digits), shifts) - value(r.a)) % 180_000_000_000 == 0
+    invariant r.has_counted(old r, 10 * shifts)
 
+    proof word.values_compare_alike(r.a, half_turn)
     r.a = word.shift_left(r.a, 1)
     _ = r.division_stage()
   }
 
   proof word.values_compare_alike(r.a, half_turn)
-  proof remainder_settles(word.value(x.digits), max(x.exponent, settled_exponent))
+  proof remainder_settles(value(x.digits), max(x.exponent, settled_exponent))
 }
 
 // Takes billionths of a degree in A, and folds them into 0 to 45 degrees. This is exact too.
 fn fold_degrees(edit r: Registers) -> Fold {
+  proved require is_decimal(r.a) and r.a < half_turn and r.a != quarter_turn and r.has_room_for(2)
+
+  claim is_decimal(r.a) and r.a <= eighth_turn and if result.is_reciprocal { r.a != 0 } by bits
+  claim r.exponent == word.width - precision and r.has_counted(old r, 2)
+
   is_negated = r.a > quarter_turn
   if is_negated { r.a = r.difference(half_turn, r.a) }
   is_reciprocal = r.a > eighth_turn
@@ -91,26 +134,42 @@ fn fold_degrees(edit r: Registers) -> Fold {
 // digits of 1/π that land after the point, as Payne and Hanek do in binary.
 fn divide_by_pi(edit r: Registers, x: Number) {
   require x.exponent >= 0
+  proved require r.has_room_for(181)
+
+  claim is_part(r.a) and is_part(r.c) and r.has_counted(old r, 181)
+  claim joined(r.a, r.c) == table_sum(x, precision) % units_per_half_turn()
 
   (r.a, r.c) = (0, 0)
   for place in 0..precision {
+    invariant has_collected(r, 9 * place) and r.has_counted(old r, 18 * place)
+    invariant joined(r.a, r.c) == table_sum(x, place)
+
     power = x.exponent - (precision - 1) + place
     r.b = places_of_reciprocal_pi(power)
     r.q = places_of_reciprocal_pi(power + part_size)
-    for _ in 0..word.digit(x.digits, place) {
+    prove word.digit(x.digits, place) <= 9 by bits
+    for done in 0..word.digit(x.digits, place) {
+      invariant has_collected(r, 9 * place + done) and r.has_counted(old r, 18 * place + 2 * done)
+      invariant joined(r.a, r.c) == table_sum(x, place) + done * joined(r.b, r.q)
+
       r.a = r.sum(r.a, r.b)
       r.c = r.sum(r.c, r.q)
     }
   }
 
   // The two spare digits of each register have collected its carries.
-  r.a = word.low_digits(r.sum(r.a, word.shift_right(r.c, part_size)), part_size)
+  proof splits_at_part_size(r.c)
+  r.a = r.sum(r.a, word.shift_right(r.c, part_size))
+  proof splits_at_part_size(r.a)
+  r.a = word.low_digits(r.a, part_size)
   r.c = word.low_digits(r.c, part_size)
 }
 
 // The first `part_size` decimal places of 10^power / π.
 fn places_of_reciprocal_pi(power: Int) -> Word {
   require -word.width <= power <= max_exponent + part_size
+
+  claim is_part(result) by { cases power }
 
   at = (power + word.width) / word.width
   skipped = (power + word.width) % word.width
@@ -125,6 +184,13 @@ fn places_of_reciprocal_pi(power: Int) -> Word {
 // Takes a fraction of a half turn in A and C, and folds it into 0 to 1/4. Subtracting from 0.99…9
 // and 0.49…9, in place of 1 and 1/2, saves a borrow between the registers.
 fn fold_fraction(edit r: Registers) -> Fold {
+  proved require is_part(r.a) and is_part(r.c) and r.has_room_for(4)
+
+  claim is_decimal(r.a) and -13 <= r.exponent <= -1 and r.has_counted(old r, 4)
+  claim if r.exponent == -1 { registers.one <= r.a < word.shift_left(quarter, 2) }
+  claim if old r.a == 0 and old r.c == 0 { not result.is_reciprocal }
+  claim if is_off_axis(joined(old r.a, old r.c)) { r.a != 0 }
+
   is_negated = r.a >= half
   if is_negated {
     (r.a, r.c) = (r.difference(nines, r.a), r.difference(nines, r.c))
@@ -147,10 +213,38 @@ pub spec fn is_odd_quarter_turn(x: Number) -> Bool {
   x.exponent >= 0 and x.billionths() % 180_000_000_000 == 90_000_000_000
 }
 
-proof fn remainder_settles(n: Int, power: Int) {
-  require power >= settled_exponent
-  claim (times_ten_to(n, power) - times_ten_to(n, settled_exponent)) % 180_000_000_000 == 0
-  decreases power
+// A part holds fourteen places of a fraction of a half turn, and two parts are joined to make it.
+spec fn is_part(part: Word) -> Bool {
+  is_decimal(part) and part <= nines and value(part) < part_limit
+}
 
-  if power > settled_exponent { remainder_settles(n, power - 1) }
+spec fn joined(high: Word, low: Word) -> Int { value(high) * part_limit + value(low) }
+
+spec fn units_per_half_turn() -> Int { part_limit * part_limit }
+
+// Whether a fraction of a half turn isn't one of those that are folded to zero.
+spec fn is_off_axis(units: Int) -> Bool {
+  0 < units % (units_per_half_turn() / 2) < units_per_half_turn() / 2 - 1
+}
+
+// The first 28 decimal places of 10^power / π.
+spec fn table_entry(power: Int) -> Int {
+  require -precision < power <= max_exponent
+
+  joined(places_of_reciprocal_pi(power), places_of_reciprocal_pi(power + part_size))
+}
+
+// The lowest digits of x, each multiplied by its entry.
+spec fn table_sum(x: Number, count: Int) -> Int {
+  require x.exponent >= 0 and count <= precision
+  claim result >= 0
+
+  if count <= 0 { return 0 }
+  table_sum(x, count - 1)
+    + word.digit(x.digits, count - 1) * table_entry(x.exponent - precision + count)
+}
+
+// Whether A and C are no more than the sums of so many parts.
+spec fn has_collected(r: Registers, count: Int) -> Bool {
+  is_decimal(r.a) and is_decimal(r.c) and max(value(r.a), value(r.c)) <= count * part_limit
 }

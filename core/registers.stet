@@ -26,6 +26,8 @@ pub data Registers {
 // Whether A and the exponent stand for a number. No function takes an exponent near this limit.
 pub spec fn Registers.has_value(self) -> Bool { is_decimal(@a) and -1000 <= @exponent <= 1000 }
 
+pub spec fn Registers.is_below_one(self) -> Bool { @exponent < word.leading_zeros(@a) }
+
 pub spec fn Registers.has_room_for(self, additions: Int) -> Bool {
   0 <= @steps.additions <= max_additions - additions
 }

@@ -149,3 +149,16 @@ pub proof fn quotient_shrinks(n: Int, low: Int, high: Int) {
   require n >= 0 and low <= high
   claim over_ten_to(n, high) <= over_ten_to(n, low)
 }
+
+pub proof fn splits_at(word: Word, place: Int) {
+  require is_decimal(word) and 0 <= place < width
+
+  spec high = shift_right(word, place)
+  spec low = low_digits(word, place)
+
+  claim value(word) == times_ten_to(value(high), place) + value(low)
+
+  prove leading_zeros(high) >= place by bits
+  prove is_sum(shift_left(high, place), low, word) by bits
+  sum_has_value(shift_left(high, place), low, word, 0)
+}
