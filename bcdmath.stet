@@ -2,6 +2,8 @@
 
 pub module
 
+must not panic
+
 import ./core/angle
 import ./core/exponential
 import ./core/logarithm
@@ -55,6 +57,8 @@ pub fn Calculator.evaluate(self, function: Function) -> Outcome {
     value.is_negative == (@y.is_negative and @x.is_odd())
   }
 
+  claim result.steps.additions <= outcome.max_additions
+  claim never panics
   claim terminates
   claim never allocates
   tested claim result.steps.additions == word.add.calls.size + word.subtract.calls.size
@@ -79,6 +83,8 @@ pub spec fn Calculator.is_outside_domain(self, function: Function) -> Bool {
 }
 
 fn Calculator.compute(self, edit r: Registers, function: Function) -> Number fails Flag {
+  proved require r.steps == Steps {}
+
   match function {
     :ln => logarithm.ln(edit r, @x)
     :log10 => logarithm.log10(edit r, @x)

@@ -98,7 +98,7 @@ fn exponentiate(edit r: Registers, base: Base, is_negative: Bool) fails Flag {
 
   decades = remove_decades(edit r, base, is_negative)
   if base is :ten { multiply_by_ln_10(edit r) }
-  pseudo.decompose(edit r, 0, last_stage, stage => constants.logarithms[stage])
+  pseudo.decompose(edit r, :logarithm, 0, last_stage)
   multiply_factors(edit r)
   r.exponent = decades + 1
 }

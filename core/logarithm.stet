@@ -90,13 +90,7 @@ fn load_ln_of_ratio(edit r: Registers, x: Number) {
 
   // Treating the rest as a straight line is off by 10^-2·last, and the answer is about 10^-first.
   last = 8 + first / 2
-  pseudo.invert(
-    edit r,
-    first,
-    last,
-    stage => constants.logarithms[stage],
-    (_, b, stage) => word.shift_right(b, stage),
-  )
+  pseudo.invert(edit r, :logarithm, first, last)
 }
 
 // Adds the logarithm of 10^count. `fraction` is a tenth of the logarithm of 10.

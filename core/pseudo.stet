@@ -5,9 +5,41 @@
 
 must not panic
 
+import ./constants
 import ./outcome { factor_count }
 import ./registers { Registers, one }
 import ./word { Word, is_decimal, over_ten_to, value }
+
+// Which function a pseudo-division inverts, and so which of the table's entries it uses.
+pub type Kind = logarithm | arctangent
+
+inline fn Kind.has_stage(self, stage: Int) -> Bool {
+  match self {
+    :logarithm => 0 <= stage < constants.logarithms.size
+    :arctangent => 1 <= stage <= constants.arctangents.size
+  }
+}
+
+inline fn Kind.entry(self, stage: Int) -> Word {
+  require @has_stage(stage)
+
+  claim is_decimal(result) and 0 < result < one
+
+  match self {
+    :logarithm => constants.logarithms[stage]
+    :arctangent => constants.arctangents[stage - 1]
+  }
+}
+
+// How much B grows when a stage uses its factor or its rotation.
+inline fn Kind.growth(self, a: Word, b: Word, stage: Int) -> Word {
+  require @has_stage(stage)
+
+  match self {
+    :logarithm => word.shift_right(b, stage)
+    :arctangent => word.shift_right(a, 2 * stage)
+  }
+}
 
 // Whether no factor has been used more than so many times.
 pub spec fn uses_are_at_most(r: Registers, most: Int) -> Bool {
@@ -18,6 +50,12 @@ pub spec fn uses_are_at_most(r: Registers, most: Int) -> Bool {
 inline fn finish_stage(edit r: Registers, stage: Int, count: Word) {
   proved require 0 <= stage < factor_count and count <= 10 and r.steps.uses[stage] <= 9
   proved require r.a < one and r.q < one
+
+  claim is_decimal(r.a) == is_decimal(old r.a) and value(r.a) == 10 * value(old r.a)
+  claim word.leading_zeros(r.q) >= word.leading_zeros(old r.q) - 1 by bits
+  claim every j in 0..factor_count {
+    r.steps.uses[j] == old r.steps.uses[j] + if j == stage { count } else { 0 }
+  }
 
   claim word.digit(r.q, 0) == count by bits
   claim every place in 1..16 { word.digit(r.q, place) == word.digit(old r.q, place - 1) } by bits
@@ -31,40 +69,20 @@ inline fn finish_stage(edit r: Registers, stage: Int, count: Word) {
 // factors that this used. That's a logarithm or an arctangent, depending on how B grows.
 //
 // A starts out scaled for the stage `first`.
-pub inline fn invert(
-  edit r: Registers,
-  first: Int,
-  last: Int,
-  entry: fn(Int) -> Word,
-  growth: fn(Word, Word, Int) -> Word,
-) {
+pub inline fn invert(edit r: Registers, kind: Kind, first: Int, last: Int) {
   require r.b > 0
-  proved require 0 <= first <= last < factor_count and last - first < 9
-  proved require every stage in first..last + 1 { is_decimal(entry(stage)) and entry(stage) < one }
-  proved require r.has_room_for(315) and uses_are_at_most(r, 0)
-
-  // No stage counts to ten, so if A is ten times B, B has to start growing at once.
-  proved require is_decimal(r.a) and is_decimal(r.b) and value(r.a) <= 10 * value(r.b)
-  proved require if value(r.a) == 10 * value(r.b) { growth(r.a, r.b, first) > 0 }
-
-  // B grows by at most the stage's factor, and so never passes 1.
-  proved require stays_within_one(r, first)
-  proved require every a: Word, b: Word, stage: Int {
-    if first <= stage <= last and is_decimal(a) and is_decimal(b) and value(a) <= 10 * value(b) {
-      is_decimal(growth(a, b, stage)) and value(growth(a, b, stage)) <= over_ten_to(value(b), stage)
-    }
-  }
+  proved require kind.has_stage(first) and kind.has_stage(last) and 0 <= last - first < 9
+  proved require r.has_room_for(315) and uses_are_at_most(r, 0) and can_invert(r, kind, first)
 
   claim is_decimal(r.a) and r.exponent == -first
   claim r.has_counted(old r, 315) and uses_are_at_most(r, 9)
 
   r.q = 0
   for stage in first..last + 1 {
-    invariant is_decimal(r.a) and is_decimal(r.b) and r.b > 0 and stays_within_one(r, stage)
     invariant if stage == first {
-      r.a == old r.a and r.b == old r.b
+      can_invert(r, kind, first)
     } else {
-      value(r.a) < 10 * value(r.b)
+      r.can_divide() and stays_within_one(r, stage)
     }
 
     invariant is_decimal(r.q) and word.leading_zeros(r.q) >= word.width - (stage - first)
@@ -73,29 +91,7 @@ pub inline fn invert(
       r.steps.uses[j] <= if j < stage { 9 } else { 0 }
     }
 
-    var count: Word = 0
-    while r.a >= r.b {
-      invariant is_decimal(r.a) and is_decimal(r.b) and r.b > 0 and stays_within_one(r, stage)
-      invariant count <= 9 and r.has_counted(old r, 18 * (stage - first) + 2 * count)
-      invariant if stage == first and count == 0 {
-        r.a == old r.a and r.b == old r.b
-      } else {
-        value(r.a) < (10 - count) * value(r.b)
-      }
-
-      decreases r.a
-
-      proof word.quotients_add(value(r.a) - value(r.b), value(r.b), stage)
-      prove value(r.a) <= 10 * value(r.b)
-      prove is_decimal(growth(r.a, r.b, stage))
-        and value(growth(r.a, r.b, stage)) <= over_ten_to(value(r.b), stage)
-      grown = r.sum(r.b, growth(r.a, r.b, stage))
-      r.a = r.difference(r.a, r.b)
-      r.b = grown
-      count += 1
-    }
-
-    proof word.values_compare_alike(r.a, r.b)
+    count = inversion_stage(edit r, kind, stage)
     proof word.shifts_cancel(value(r.a), stage)
     finish_stage(edit r, stage, count)
   }
@@ -106,11 +102,63 @@ pub inline fn invert(
     invariant is_decimal(r.a) and is_decimal(r.q)
     invariant r.has_counted(old r, 160 + 8 * (last - first + 1) + 9 * (last + 1 - stage))
 
-    r.b = entry(stage)
+    r.b = kind.entry(stage)
     r.multiplication_stage()
   }
 
   r.exponent = -first
+}
+
+// Subtracts B from A as often as it can, growing B each time, and returns how often.
+inline fn inversion_stage(edit r: Registers, kind: Kind, stage: Int) -> Word {
+  proved require kind.has_stage(stage) and r.has_room_for(18)
+  proved require can_invert(r, kind, stage)
+
+  claim is_decimal(r.a) and is_decimal(r.b) and stays_within_one(r, stage)
+  claim value(r.a) < value(r.b) by { word.values_compare_alike(r.a, r.b) }
+  claim result <= 9 and r.has_counted(old r, 18)
+
+  var count: Word = 0
+  while r.a >= r.b {
+    invariant is_decimal(r.a) and is_decimal(r.b) and r.b > 0 and stays_within_one(r, stage)
+    invariant count <= 9 and r.has_counted(old r, 2 * count)
+    invariant if count == 0 {
+      r.a == old r.a and r.b == old r.b
+    } else {
+      value(r.a) < (10 - count) * value(r.b)
+    }
+
+    decreases r.a
+
+    added = kind.growth(r.a, r.b, stage)
+    proof word.values_compare_alike(r.a, r.b)
+    prove value(r.a) <= 10 * value(r.b) and count < 9
+    prove is_decimal(added) and value(added) <= over_ten_to(value(r.b), stage) by {
+      if kind is :arctangent { growth_is_small(value(r.a), value(r.b), stage) }
+    }
+
+    prove value(r.a) - value(r.b) < (9 - count) * (value(r.b) + value(added))
+    proof word.quotients_add(value(r.a) - value(r.b), value(r.b), stage)
+
+    grown = r.sum(r.b, added)
+    r.a = r.difference(r.a, r.b)
+    r.b = grown
+    count += 1
+  }
+
+  count
+}
+
+// Whether a stage is sure to count less than ten. If A is ten times B, B has to grow at once.
+spec fn can_invert(r: Registers, kind: Kind, stage: Int) -> Bool {
+  require kind.has_stage(stage)
+
+  is_decimal(r.a)
+    and is_decimal(r.b)
+    and r.b > 0
+    and stays_within_one(r, stage)
+    and (value(r.a) < 10 * value(r.b)
+      or value(r.a) == 10 * value(r.b) and kind.growth(r.a, r.b, stage) > 0)
 }
 
 // Whether B and the most that A can still add to it come to 1 or less.
@@ -120,19 +168,15 @@ pub spec fn stays_within_one(r: Registers, stage: Int) -> Bool {
 
 // Divides A by the table's entries in turn, and leaves their counts in Q. A starts out scaled for
 // the stage `first`, and the remainder ends up scaled for the stage after `last`.
-pub inline fn decompose(edit r: Registers, first: Int, last: Int, entry: fn(Int) -> Word) {
-  proved require 0 <= first <= last < 8 and r.has_room_for(80) and uses_are_at_most(r, 9)
-  proved require every stage in first..last + 1 {
-    is_decimal(entry(stage)) and 0 < entry(stage) < one
-  }
-
-  proved require every stage in first..last { entry(stage) <= entry(stage + 1) }
-  proved require is_decimal(r.a) and value(r.a) < 11 * value(entry(first))
+pub inline fn decompose(edit r: Registers, kind: Kind, first: Int, last: Int) {
+  proved require kind.has_stage(first) and kind.has_stage(last) and first <= last < 8
+  proved require r.has_room_for(80) and uses_are_at_most(r, 9)
+  proved require is_decimal(r.a) and value(r.a) < 11 * value(kind.entry(first))
 
   claim is_decimal(r.a) and r.has_counted(old r, 80)
 
   // The first count is an ordinary quotient, which may be ten. The others are single digits.
-  claim word.digit(r.q, last - first) == value(old r.a) / value(entry(first))
+  claim word.digit(r.q, last - first) == value(old r.a) / value(kind.entry(first))
   claim every stage in first + 1..last + 1 { word.digit(r.q, last - stage) <= 9 }
 
   // The counts that are reported are the ones in Q.
@@ -148,8 +192,8 @@ pub inline fn decompose(edit r: Registers, first: Int, last: Int, entry: fn(Int)
     invariant if stage == first {
       r.a == old r.a
     } else {
-      value(r.a) < 10 * value(entry(stage - 1))
-        and word.digit(r.q, stage - 1 - first) == value(old r.a) / value(entry(first))
+      value(r.a) < 10 * value(kind.entry(stage - 1))
+        and word.digit(r.q, stage - 1 - first) == value(old r.a) / value(kind.entry(first))
     }
 
     invariant every j in first + 1..stage { word.digit(r.q, stage - 1 - j) <= 9 }
@@ -158,9 +202,30 @@ pub inline fn decompose(edit r: Registers, first: Int, last: Int, entry: fn(Int)
         == old r.steps.uses[j] + if first <= j < stage { word.digit(r.q, stage - 1 - j) } else { 0 }
     }
 
-    r.b = entry(stage)
-    proof if stage > first { word.values_compare_alike(entry(stage - 1), r.b) }
+    r.b = kind.entry(stage)
+    proof if stage > first { entries_grow(kind, stage) }
     count = r.division_stage()
+    spec earlier = r.q
     finish_stage(edit r, stage, count)
+    prove every j in first..stage {
+      word.digit(r.q, stage - j) == word.digit(earlier, stage - 1 - j)
+    }
   }
+}
+
+proof fn entries_grow(kind: Kind, stage: Int) {
+  require kind.has_stage(stage) and kind.has_stage(stage - 1)
+  claim value(kind.entry(stage - 1)) <= value(kind.entry(stage))
+
+  word.values_compare_alike(kind.entry(stage - 1), kind.entry(stage))
+}
+
+proof fn growth_is_small(a: Int, b: Int, stage: Int) {
+  require a >= 0 and b >= 0
+  claim if stage >= 1 and a <= 10 * b { over_ten_to(a, 2 * stage) <= over_ten_to(b, stage) }
+
+  decreases stage
+
+  if stage > 1 { growth_is_small(a, b, stage - 1) }
+  unfold over_ten_to(a, 2 * stage) 3
 }

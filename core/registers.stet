@@ -76,7 +76,7 @@ pub inline fn Registers.sum(edit self, left: Word, right: Word) -> Word {
 
 pub inline fn Registers.difference(edit self, left: Word, right: Word) -> Word {
   require left >= right
-  proved require @has_room_for(1)
+  proved require is_decimal(left) and is_decimal(right) and @has_room_for(1)
 
   @steps.additions += 1
   word.subtract(left, right)

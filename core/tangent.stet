@@ -1,13 +1,15 @@
 // Tangents and arctangents. Stage j turns the vector (B, A) by atan(10^-j), which takes a shift and
 // two additions. That lengthens the vector too, but only its slope matters.
 
+must not panic
+
 import ./angle { AngleUnit }
 import ./constants
 import ./number { Number }
-import ./outcome { Flag }
+import ./outcome { Flag, Steps }
 import ./pseudo
 import ./registers { Factor, Registers, tenth }
-import ./word
+import ./word { is_decimal, value }
 
 // An angle that's too small for this stage is under 10^-7, and equals its tangent to 14 digits.
 const finest_stage = 7
@@ -15,9 +17,10 @@ const finest_stage = 7
 // Treating the rest as a straight line is off by 10^-3·last, and the answer is about 10^-first.
 fn last_stage(first: Int) -> Int { 5 + first / 3 }
 
-fn arctangent_entry(stage: Int) -> word.Word { constants.arctangents[stage - 1] }
-
 pub fn tan(edit r: Registers, x: Number, unit: AngleUnit) -> Number fails Flag {
+  proved require r.steps == Steps {}
+
+  claim r.has_counted(old r, 660)
   claim (fails :domain) == (unit is :degrees and angle.is_odd_quarter_turn(x))
 
   fold = angle.reduce(edit r, x, unit)
@@ -32,6 +35,11 @@ pub fn tan(edit r: Registers, x: Number, unit: AngleUnit) -> Number fails Flag {
 // Takes an angle that's above 0 and less than a radian, and leaves its tangent as the value over B.
 fn turn_from_axis(edit r: Registers) {
   require r.a != 0
+  proved require is_decimal(r.a) and -120 <= r.exponent and r.is_below_one()
+  proved require r.has_room_for(180) and pseudo.uses_are_at_most(r, 0)
+
+  claim is_decimal(r.a) and r.a != 0 and is_decimal(r.b) and r.b != 0
+  claim -135 <= r.exponent < 0 and r.has_counted(old r, 180)
 
   r.normalize()
   first = -r.exponent
@@ -42,22 +50,59 @@ fn turn_from_axis(edit r: Registers) {
   }
 
   last = last_stage(first)
-  pseudo.decompose(edit r, first, last, arctangent_entry)
+  pseudo.decompose(edit r, :arctangent, first, last)
+  rotate(edit r, first, last)
+}
+
+// Turns a vector from the angle that remains in A, by the rotations that Q counts.
+inline fn rotate(edit r: Registers, first: Int, last: Int) {
+  proved require 1 <= first <= last <= finest_stage and last - first < 5
+  proved require is_decimal(r.a) and r.has_room_for(100)
+  proved require word.digit(r.q, last - first) >= 1
+  proved require every stage in first..last + 1 { word.digit(r.q, last - stage) <= 10 }
+
+  claim is_decimal(r.a) and r.a != 0 and is_decimal(r.b) and r.b != 0
+  claim r.has_counted(old r, 100)
 
   // The vector starts with a length of 0.1, since at 1 a slope of just over 10^-j wouldn't fit.
   r.a = word.shift_right(r.a, 1)
   r.b = tenth
-  for stage in reverse first..=last {
-    r.a = word.shift_right(r.a, 1)
-    for _ in 0..word.digit(r.q, 0) {
-      (r.a, r.b) = (r.sum(r.a, r.b), r.difference(r.b, word.shift_right(r.a, 2 * stage)))
-    }
+  for stage in reverse first..last + 1 {
+    invariant is_in_bounds(r, stage) and if stage == first { r.a != 0 }
+    invariant r.q == word.shift_right(old r.q, last + 1 - stage)
+    invariant r.has_counted(old r, 20 * (last + 1 - stage))
 
+    prove word.digit(r.q, 0) == word.digit(old r.q, last - stage) by bits
+    prove word.shift_right(r.q, 1) == word.shift_right(old r.q, last + 1 - stage) by bits
+    rotation_stage(edit r, stage)
     r.q = word.shift_right(r.q, 1)
   }
 }
 
+// Shifts A right, and turns the vector as often as Q's last digit says.
+inline fn rotation_stage(edit r: Registers, stage: Int) {
+  proved require 1 <= stage <= finest_stage and word.digit(r.q, 0) <= 10 and r.has_room_for(20)
+  proved require is_in_bounds(r, stage + 1)
+
+  claim is_in_bounds(r, stage) and r.has_counted(old r, 20)
+  claim if word.digit(r.q, 0) >= 1 { r.a != 0 }
+
+  r.a = word.shift_right(r.a, 1)
+  for uses in 0..word.digit(r.q, 0) {
+    invariant is_decimal(r.a) and is_decimal(r.b) and r.has_counted(old r, 2 * uses)
+    invariant min(uses, 1) <= value(r.a) <= 120_000_000_000_000 + uses * value(tenth)
+    invariant least_run(stage, uses) <= value(r.b) <= value(tenth)
+
+    proof run_stays_positive(r.a, r.b, stage, uses)
+    (r.a, r.b) = (r.sum(r.a, r.b), r.difference(r.b, word.shift_right(r.a, 2 * stage)))
+  }
+}
+
 pub fn atan(edit r: Registers, x: Number, unit: AngleUnit) -> Number fails Flag {
+  proved require r.steps == Steps {}
+
+  claim r.has_counted(old r, 461)
+
   if x.is_zero() { return Number.zero() }
   if x.exponent < 0 {
     (r.a, r.b) = (Factor.of(x).fraction, tenth)
@@ -68,6 +113,7 @@ pub fn atan(edit r: Registers, x: Number, unit: AngleUnit) -> Number fails Flag 
     (r.a, r.b) = (tenth, word.shift_right(Factor.of(x).fraction, 1))
     turn_to_axis(edit r, x.exponent + 1)
     r.align(0)
+    prove r.a < registers.one by bits
     r.a = r.difference(constants.half_pi, r.a)
   }
 
@@ -78,17 +124,58 @@ pub fn atan(edit r: Registers, x: Number, unit: AngleUnit) -> Number fails Flag 
 // Loads the angle whose tangent is A / B × 10^-first.
 fn turn_to_axis(edit r: Registers, first: Int) {
   require first >= 1
+  proved require first <= 100 and r.has_room_for(315) and pseudo.uses_are_at_most(r, 0)
+  proved require is_decimal(r.a) and is_decimal(r.b) and value(r.a) <= 10 * value(r.b)
+  proved require tenth <= r.a < registers.one and tenth / 16 <= r.b <= tenth
+
+  claim is_decimal(r.a) and -101 <= r.exponent < 0 and r.has_counted(old r, 315)
 
   if first > finest_stage {
     r.load_ratio(Factor.normalized(r.a, -first), Factor.normalized(r.b, 0))
     return
   }
 
-  pseudo.invert(
-    edit r,
-    first,
-    last_stage(first),
-    arctangent_entry,
-    (a, _, stage) => word.shift_right(a, 2 * stage),
-  )
+  proof word.quotient_shrinks(value(r.a), 1, first)
+  prove word.shift_right(r.a, 2 * first) > 0 by bits
+  pseudo.invert(edit r, :arctangent, first, last_stage(first))
+}
+
+// Whether the vector is within its limits, once a stage is done.
+spec fn is_in_bounds(r: Registers, stage: Int) -> Bool {
+  is_decimal(r.a)
+    and value(r.a) <= 12 * value(tenth)
+    and is_decimal(r.b)
+    and least_run(stage, 10) <= value(r.b) <= value(tenth)
+}
+
+// The least that B can be, once a stage has turned the vector so many times. It starts at 0.1. Each
+// fine rotation takes under 0.0002 from it, and each of stage 1's takes a hundredth of A, which is
+// at most 0.52 for the first five and 1.02 for the rest.
+spec fn least_run(stage: Int, uses: Int) -> Int {
+  lost = if stage >= 2 {
+    2 * (10 * (finest_stage - stage) + uses)
+  } else {
+    120 + 52 * uses + 50 * max(uses - 5, 0)
+  }
+
+  (1_000 - lost) * 100_000_000_000
+}
+
+proof fn run_stays_positive(a: word.Word, b: word.Word, stage: Int, uses: Int) {
+  require 1 <= stage <= finest_stage and 0 <= uses < 10
+  require is_decimal(a) and 10 * value(a) <= (12 + 10 * uses) * value(tenth)
+  require is_decimal(b) and least_run(stage, uses) <= value(b)
+
+  spec taken = word.shift_right(a, 2 * stage)
+
+  claim taken < b and 0 < least_run(stage, uses + 1) <= value(b) - value(taken)
+
+  if stage >= 2 { word.quotient_shrinks(value(a), 4, 2 * stage) }
+  prove value(taken) <= if stage >= 2 { value(a) / 10_000 } else { value(a) / 100 } by {
+    unfold word.over_ten_to(value(a), 4) 5
+    unfold word.over_ten_to(value(a), 2) 3
+  }
+
+  prove 0 < least_run(stage, uses + 1) <= value(b) - value(taken)
+  word.values_compare_alike(taken, b)
 }

@@ -43,12 +43,11 @@ pub inline fn add(a: Word, b: Word) -> Word {
 
 pub inline fn subtract(a: Word, b: Word) -> Word {
   require a >= b
+  proved require is_decimal(a) and is_decimal(b)
 
   claim if b > 0 { result < a } by bits
-  claim if is_decimal(a) and is_decimal(b) { is_decimal(result) } by bits
-  claim if is_decimal(a) and is_decimal(b) { value(result) == value(a) - value(b) } by {
-    sum_has_value(result, b, a, 0)
-  }
+  claim is_decimal(result) by bits
+  claim value(result) == value(a) - value(b) by { sum_has_value(result, b, a, 0) }
 
   // A digit that borrowed got sixteen, which is 6 too many.
   difference = a - b
