@@ -3,6 +3,7 @@
 pub module
 
 must not panic
+must terminate
 
 import ./core/angle
 import ./core/exponential

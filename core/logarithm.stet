@@ -9,9 +9,6 @@ import ./pseudo
 import ./registers { Factor, Registers, one, tenth }
 import ./word { Word, is_decimal, value }
 
-// The least that A starts as, which is a unit in x's last digit.
-const least_gap: Word = 0x10_0000
-
 pub fn ln(edit r: Registers, x: Number) -> Number fails Flag {
   proved require r.steps == Steps {}
 
@@ -73,20 +70,18 @@ fn load_ln_of_ratio(edit r: Registers, x: Number) {
   }
 
   r.a = r.difference(r.a, r.b)
-  prove r.a >= least_gap by bits
+  prove 1 <= word.leading_zeros(r.a) <= 10 by bits
 
   // Near 1, start at the first factor that fits, so that the answer has no leading zeros.
-  var first = 0
-  while r.a < r.b {
-    invariant 0 <= first <= 10 and r.a >= least_gap << (4 * first)
-    invariant r.can_divide() and pseudo.stays_within_one(r, first)
-    decreases 10 - first
-
-    proof word.values_compare_alike(r.a, r.b)
-    proof word.shifts_cancel(value(r.a), first)
-    r.a = word.shift_left(r.a, 1)
-    first += 1
+  var first = word.leading_zeros(r.a) - 1
+  if word.shift_left(r.a, first) < r.b { first += 1 }
+  proof word.shifts_cancel_out(value(r.a), first)
+  proof if first > 0 {
+    word.values_compare_alike(word.shift_left(r.a, first - 1), r.b)
   }
+
+  prove if first > 0 { word.shift_left(r.a, first - 1) < r.b } by bits
+  r.a = word.shift_left(r.a, first)
 
   // Treating the rest as a straight line is off by 10^-2·last, and the answer is about 10^-first.
   last = 8 + first / 2

@@ -145,6 +145,17 @@ pub proof fn shifts_cancel(n: Int, power: Int) {
   claim over_ten_to(10 * n, power + 1) == over_ten_to(n, power)
 }
 
+pub proof fn shifts_cancel_out(n: Int, power: Int) {
+  require n >= 0 and power >= 0
+  claim over_ten_to(times_ten_to(n, power), power) == n
+  decreases power
+
+  if power > 0 {
+    shifts_cancel_out(n, power - 1)
+    shifts_cancel(times_ten_to(n, power - 1), power - 1)
+  }
+}
+
 pub proof fn quotient_shrinks(n: Int, low: Int, high: Int) {
   require n >= 0 and low <= high
   claim over_ten_to(n, high) <= over_ten_to(n, low)
