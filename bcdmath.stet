@@ -58,10 +58,14 @@ pub fn Calculator.evaluate(self, function: Function) -> Outcome {
     value.is_negative == (@y.is_negative and @x.is_odd())
   }
 
-  claim result.steps.additions <= outcome.max_additions
   claim never panics
   claim terminates
   claim never allocates
+
+  // Every addition and subtraction goes through a method that counts it.
+  claim never uses word.add except [Registers.sum]
+  claim never uses word.subtract except [Registers.difference]
+  claim result.steps.additions <= outcome.max_additions
   tested claim result.steps.additions == word.add.calls.size + word.subtract.calls.size
 
   var registers = Registers {}

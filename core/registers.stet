@@ -70,6 +70,8 @@ pub inline fn Registers.sum(edit self, left: Word, right: Word) -> Word {
   proved require is_decimal(left) and is_decimal(right) and @has_room_for(1)
   proved require value(left) + value(right) < 10 * value(one)
 
+  claim @steps.additions == old @steps.additions + 1
+
   @steps.additions += 1
   word.add(left, right)
 }
@@ -77,6 +79,8 @@ pub inline fn Registers.sum(edit self, left: Word, right: Word) -> Word {
 pub inline fn Registers.difference(edit self, left: Word, right: Word) -> Word {
   require left >= right
   proved require is_decimal(left) and is_decimal(right) and @has_room_for(1)
+
+  claim @steps.additions == old @steps.additions + 1
 
   @steps.additions += 1
   word.subtract(left, right)
