@@ -77,6 +77,18 @@ pub fn Calculator.evaluate(self, function: Function) -> Outcome {
   Outcome { value, flag: none, steps: registers.steps }
 }
 
+// Two angles that are whole turns apart have the same tangent and the same flag, whatever their
+// signs and sizes.
+pub proof fn full_turns_change_nothing(first: Calculator, second: Calculator) {
+  require first.angle_unit is :degrees and second.angle_unit is :degrees
+  require angle.are_whole_turns_apart(first.x, second.x)
+
+  claim first.evaluate(:tan).value == second.evaluate(:tan).value
+  claim first.evaluate(:tan).flag == second.evaluate(:tan).flag
+
+  angle.folds_alike(first.x, second.x)
+}
+
 pub spec fn Calculator.is_outside_domain(self, function: Function) -> Bool {
   is_positive = not @x.is_negative and @x.digits != 0
   match function {

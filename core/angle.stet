@@ -5,7 +5,7 @@ must not panic
 part proofs/angle
 
 import ./constants
-import ./number { Number, max_exponent, precision }
+import ./number { Number, max_exponent, precision, whole_in_units }
 import ./outcome { Flag }
 import ./registers { Registers }
 import ./word { Word, is_decimal, times_ten_to, value }
@@ -45,9 +45,14 @@ pub fn reduce(edit r: Registers, x: Number, unit: AngleUnit) -> Fold fails Flag 
 
   claim fails == (unit is :degrees and is_odd_quarter_turn(x))
   claim if fails { fails :domain }
+  claim if succeeds and unit is :degrees {
+    past = past_half_turns(x)
+    result == fold_for(past) and holds_radians_of(r, 1_000_000 * folded(past))
+  }
 
   if x.exponent < 0 {
     r.load(x)
+    proof is_under_a_degree(x)
     if unit is :degrees { multiply_to_radians(edit r) }
     return Fold {}
   }
@@ -58,6 +63,7 @@ pub fn reduce(edit r: Registers, x: Number, unit: AngleUnit) -> Fold fails Flag 
       proof word.values_compare_alike(r.a, quarter_turn)
       if r.a == quarter_turn { fail Flag.domain }
       fold = fold_degrees(edit r)
+      proof is_in_billionths(x, r.a)
       multiply_to_radians(edit r)
       fold
     }
@@ -78,8 +84,14 @@ inline fn multiply_to_radians(edit r: Registers) {
 
   proved require r.has_value() and r.has_room_for(144)
   proved require r.is_below_one() or r.exponent == word.width - precision and r.a <= eighth_turn
+  proved require r.exponent - word.leading_zeros(r.a) >= -max_exponent
 
   claim if old r.a == 0 { r.a == 0 } else { r.a != 0 and r.is_below_one() }
+  claim holds_radians_of(r, times_ten_to(value(old r.a), old r.exponent + max_exponent)) by {
+    if old r.a != 0 { finds_leading_digits(old r.a, old r.exponent + max_exponent) }
+    word.power_is_a_factor(value(old r.a), old r.exponent + max_exponent)
+    word.of_value_reads_back(r.a)
+  }
 
   proof if r.a != 0 {
     word.values_compare_alike(word.shift_left(r.a, shifts), 0x4500_0000_0000_0000)
@@ -121,9 +133,13 @@ fn fold_degrees(edit r: Registers) -> Fold {
 
   claim is_decimal(r.a) and r.a <= eighth_turn and if result.is_reciprocal { r.a != 0 } by bits
   claim r.exponent == word.width - precision and r.has_counted(old r, 2)
+  claim result == fold_for(value(old r.a) * billionth())
+  claim value(r.a) * billionth() == folded(value(old r.a) * billionth())
 
+  proof word.values_compare_alike(r.a, quarter_turn)
   is_negated = r.a > quarter_turn
   if is_negated { r.a = r.difference(half_turn, r.a) }
+  proof word.values_compare_alike(r.a, eighth_turn)
   is_reciprocal = r.a > eighth_turn
   if is_reciprocal { r.a = r.difference(quarter_turn, r.a) }
   r.exponent = word.width - precision
@@ -211,6 +227,42 @@ fn fold_fraction(edit r: Registers) -> Fold {
 // Whether x is 90, 270, 450 and so on, with either sign.
 pub spec fn is_odd_quarter_turn(x: Number) -> Bool {
   x.exponent >= 0 and x.billionths() % 180_000_000_000 == 90_000_000_000
+}
+
+spec fn billionth() -> Int { whole_in_units(1) / 1_000_000_000 }
+
+pub spec fn are_whole_turns_apart(x: Number, z: Number) -> Bool {
+  opaque
+
+  (z.in_units() - x.in_units()) % whole_in_units(360) == 0
+}
+
+// How far an angle's size is past a multiple of 180 degrees, in a Number's units.
+spec fn past_half_turns(x: Number) -> Int { x.size_in_units() % whole_in_units(180) }
+
+spec fn from_horizontal(past: Int) -> Int { min(past, whole_in_units(180) - past) }
+
+spec fn folded(past: Int) -> Int {
+  min(from_horizontal(past), whole_in_units(90) - from_horizontal(past))
+}
+
+spec fn fold_for(past: Int) -> Fold {
+  Fold {
+    is_negated: past > whole_in_units(90),
+    is_reciprocal: from_horizontal(past) > whole_in_units(45),
+  }
+}
+
+// Whether A and the exponent are just what converting an angle gives, whichever digits it was
+// written with. The angle is in millionths of a Number's units, since a register has six more
+// digits.
+spec fn holds_radians_of(r: Registers, degrees: Int) -> Bool {
+  if degrees == 0 { return r.a == 0 }
+  (digits, more) = word.leading_digits(degrees)
+  factor = constants.radians_per_degree
+  r.a != 0
+    and r.a == word.of_value(digits * value(factor.fraction) / value(registers.one))
+    and r.exponent == more - max_exponent + factor.exponent
 }
 
 // A part holds fourteen places of a fraction of a half turn, and two parts are joined to make it.

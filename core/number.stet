@@ -52,6 +52,19 @@ pub spec fn Number.has_fraction(self) -> Bool {
 // The size times 10^9, for a number whose exponent isn't negative.
 pub spec fn Number.billionths(self) -> Int { word.times_ten_to(word.value(@digits), @exponent) }
 
+// The size in units of 10^-108. That's the last digit of the smallest number, so it's exact.
+pub spec fn Number.size_in_units(self) -> Int {
+  word.times_ten_to(word.value(@digits), @exponent + max_exponent)
+}
+
+pub spec fn Number.in_units(self) -> Int {
+  if @is_negative { -@size_in_units() } else { @size_in_units() }
+}
+
+pub spec fn whole_in_units(n: Int) -> Int { n * word.times_ten_to(1, max_exponent + precision - 1) }
+
+claim Number.one().in_units() == whole_in_units(1)
+
 // Whether it's 1, 3, 5 and so on, with either sign.
 pub spec fn Number.is_odd(self) -> Bool {
   @exponent >= 0 and @billionths() % 2_000_000_000 == 1_000_000_000

@@ -25,11 +25,25 @@ pub fn tan(edit r: Registers, x: Number, unit: AngleUnit) -> Number fails Flag {
 
   fold = angle.reduce(edit r, x, unit)
   if r.a == 0 and not fold.is_reciprocal { return Number.zero() }
+  reducing = r.steps.additions
+  r = tangent_of_reduced(r.a, r.exponent, fold.is_reciprocal)
+  r.steps.additions += reducing
+  r.rounded(x.is_negative != fold.is_negated)
+}
+
+// Returns the registers, with the tangent or its reciprocal as their value. It's given nothing but
+// the reduced angle, so the turns that were removed can't affect the answer.
+fn tangent_of_reduced(a: word.Word, exponent: Int, is_reciprocal: Bool) -> Registers {
+  proved require is_decimal(a) and a != 0 and -120 <= exponent < word.leading_zeros(a)
+
+  claim result.has_value() and 0 <= result.steps.additions <= 330
+
+  var r = Registers { a, exponent }
   turn_from_axis(edit r)
   rise = Factor.normalized(r.a, r.exponent)
   run = Factor.normalized(r.b, 0)
-  if fold.is_reciprocal { r.load_ratio(run, rise) } else { r.load_ratio(rise, run) }
-  r.rounded(x.is_negative != fold.is_negated)
+  if is_reciprocal { r.load_ratio(run, rise) } else { r.load_ratio(rise, run) }
+  r
 }
 
 // Takes an angle that's above 0 and less than a radian, and leaves its tangent as the value over B.

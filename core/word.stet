@@ -134,3 +134,15 @@ pub spec fn over_ten_to(n: Int, power: Int) -> Int {
 pub spec fn lowest_at_top(word: Word, count: Int) -> Word {
   if 1 <= count <= width { drop_leading(word, width - count) } else { 0 }
 }
+
+// The word whose digits stand for a number.
+pub spec fn of_value(n: Int) -> Int {
+  if n <= 0 { 0 } else { n % 10 + 16 * of_value(n / 10) }
+}
+
+// The first sixteen digits of a number that has at least that many, and how many more it has.
+pub spec fn leading_digits(n: Int) -> (Int, Int) {
+  if n <= value(nines) { return (n, 0) }
+  (digits, more) = leading_digits(n / 10)
+  (digits, more + 1)
+}

@@ -43,6 +43,19 @@ test "adding full turns never changes an answer" (seed: u64) {
   }
 }
 
+test "a full turn changes nothing across zero, or from under a degree" {
+  (angle, turned, tangent) = each(
+    ("-30", "330", "-0.5773502692"),
+    ("0.5", "360.5", "0.008726867791"),
+    ("-0.5", "359.5", "-0.008726867791"),
+    ("1e-7", "-359.9999999", "1.745329252e-9"),
+    ("-90", "270", "domain"),
+    ("0", "-360", "0"),
+  )
+
+  expect tan_degrees(angle) == tangent and tan_degrees(turned) == tangent
+}
+
 test "a huge angle has the tangent of what's left after its full turns" (seed: u64) {
   var rng = random.new(seed)
   for zeros in 0..=90 {

@@ -127,3 +127,73 @@ proof fn splits_at_part_size(sum: Word) {
   unfold times_ten_to(value(high), part_size) 15
   prove is_decimal(low) and low <= nines by bits
 }
+
+proof fn finds_leading_digits(a: Word, power: Int) {
+  spec shifts = word.leading_zeros(a)
+
+  require is_decimal(a) and a != 0 and power >= shifts
+
+  claim times_ten_to(value(a), power) > 0
+  claim word.leading_digits(times_ten_to(value(a), power))
+    == (value(word.shift_left(a, shifts)), power - shifts)
+
+  prove word.shift_left(a, shifts) >= registers.one by bits
+  word.powers_add(value(a), shifts, power - shifts)
+  word.zeros_are_not_leading(value(word.shift_left(a, shifts)), power - shifts)
+}
+
+proof fn is_under_a_degree(x: Number) {
+  require x.exponent < 0
+
+  spec loaded = word.shift_left(x.digits, 6)
+
+  claim 0 <= x.size_in_units() < whole_in_units(1)
+  claim times_ten_to(value(loaded), x.exponent + max_exponent) == 1_000_000 * x.size_in_units()
+
+  word.values_compare_alike(x.digits, 0x99_9999_9999)
+  word.product_grows(value(x.digits), x.exponent + max_exponent, max_exponent - 1)
+  word.power_is_a_factor(value(x.digits), max_exponent - 1)
+  word.powers_add(value(x.digits), 6, x.exponent + max_exponent)
+  word.powers_add(value(x.digits), x.exponent + max_exponent, 6)
+  word.power_is_a_factor(x.size_in_units(), 6)
+}
+
+proof fn is_in_billionths(x: Number, a: Word) {
+  require x.exponent >= 0
+  claim past_half_turns(x) == x.billionths() % 180_000_000_000 * billionth()
+  claim times_ten_to(value(a), 6 + max_exponent) == 1_000_000 * value(a) * billionth()
+
+  word.powers_add(value(x.digits), x.exponent, max_exponent)
+  word.power_is_a_factor(x.billionths(), max_exponent)
+  word.power_is_a_factor(value(a), 6 + max_exponent)
+}
+
+proof fn odd_quarter_turns_in_units(x: Number) {
+  claim is_odd_quarter_turn(x) == (past_half_turns(x) == whole_in_units(90))
+
+  if x.exponent < 0 { is_under_a_degree(x) } else { is_in_billionths(x, 0) }
+}
+
+// Angles that are whole turns apart fold to the same angle, and their tangents get the same sign.
+pub proof fn folds_alike(x: Number, z: Number) {
+  require are_whole_turns_apart(x, z)
+
+  spec (x_past, z_past) = (past_half_turns(x), past_half_turns(z))
+  spec (x_fold, z_fold) = (fold_for(x_past), fold_for(z_past))
+
+  claim is_odd_quarter_turn(x) == is_odd_quarter_turn(z)
+  claim folded(x_past) == folded(z_past) and x_fold.is_reciprocal == z_fold.is_reciprocal
+  claim if folded(x_past) != 0 {
+    (x.is_negative != x_fold.is_negated) == (z.is_negative != z_fold.is_negated)
+  }
+
+  odd_quarter_turns_in_units(x)
+  odd_quarter_turns_in_units(z)
+  unfold are_whole_turns_apart(x, z)
+  prove z_past
+    == if x.is_negative == z.is_negative or x_past == 0 {
+      x_past
+    } else {
+      whole_in_units(180) - x_past
+    }
+}

@@ -173,3 +173,30 @@ pub proof fn splits_at(word: Word, place: Int) {
   prove is_sum(shift_left(high, place), low, word) by bits
   sum_has_value(shift_left(high, place), low, word, 0)
 }
+
+pub proof fn of_value_reads_back(word: Word) {
+  require is_decimal(word)
+  claim of_value(value(word)) == word
+  decreases word
+
+  prove word % 16 <= 9 and is_decimal(word / 16) by bits
+
+  if word > 0 { of_value_reads_back(word / 16) }
+}
+
+pub proof fn zeros_are_not_leading(n: Int, power: Int) {
+  require 1_000_000_000_000_000 <= n <= value(nines) and power >= 0
+  claim times_ten_to(n, power) >= n and leading_digits(times_ten_to(n, power)) == (n, power)
+  decreases power
+
+  if power > 0 { zeros_are_not_leading(n, power - 1) }
+}
+
+pub proof fn power_is_a_factor(n: Int, power: Int) {
+  claim times_ten_to(n, power) == n * times_ten_to(1, power)
+}
+
+pub proof fn product_grows(n: Int, low: Int, high: Int) {
+  require n >= 0 and low <= high
+  claim times_ten_to(n, low) <= times_ten_to(n, high)
+}
