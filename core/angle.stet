@@ -60,7 +60,6 @@ pub fn reduce(edit r: Registers, x: Number, unit: AngleUnit) -> Fold fails Flag 
   match unit {
     :degrees => {
       remove_half_turns(edit r, x)
-      proof word.values_compare_alike(r.a, quarter_turn)
       if r.a == quarter_turn { fail Flag.domain }
       fold = fold_degrees(edit r)
       proof is_in_billionths(x, r.a)
@@ -89,7 +88,6 @@ inline fn multiply_to_radians(edit r: Registers) {
   claim if old r.a == 0 { r.a == 0 } else { r.a != 0 and r.is_below_one() }
   claim holds_radians_of(r, times_ten_to(value(old r.a), old r.exponent + max_exponent)) by {
     if old r.a != 0 { finds_leading_digits(old r.a, old r.exponent + max_exponent) }
-    word.power_is_a_factor(value(old r.a), old r.exponent + max_exponent)
     word.of_value_reads_back(r.a)
   }
 
@@ -136,7 +134,6 @@ fn fold_degrees(edit r: Registers) -> Fold {
   claim result == fold_for(value(old r.a) * billionth())
   claim value(r.a) * billionth() == folded(value(old r.a) * billionth())
 
-  proof word.values_compare_alike(r.a, quarter_turn)
   is_negated = r.a > quarter_turn
   if is_negated { r.a = r.difference(half_turn, r.a) }
   proof word.values_compare_alike(r.a, eighth_turn)
@@ -157,7 +154,6 @@ fn divide_by_pi(edit r: Registers, x: Number) {
 
   (r.a, r.c) = (0, 0)
   for place in 0..precision {
-    invariant has_collected(r, 9 * place) and r.has_counted(old r, 18 * place)
     invariant joined(r.a, r.c) == table_sum(x, place)
 
     power = x.exponent - (precision - 1) + place
@@ -185,7 +181,7 @@ fn divide_by_pi(edit r: Registers, x: Number) {
 fn places_of_reciprocal_pi(power: Int) -> Word {
   require -word.width <= power <= max_exponent + part_size
 
-  claim is_part(result) by { cases power }
+  claim is_part(result)
 
   at = (power + word.width) / word.width
   skipped = (power + word.width) % word.width

@@ -194,7 +194,6 @@ fn remove_decades(edit r: Registers, base: Base, is_negative: Bool) -> Int {
   }
 
   var decades = 0
-  prove r.a < registers.one by bits
   for done in 0..r.exponent {
     invariant r.can_divide() and r.has_counted(old r, 10 * done)
     invariant 0 <= decades < word.times_ten_to(1, done)
@@ -217,17 +216,15 @@ proof fn units_digit_decides(x: Number) {
   }
 
   if places < 0 {
-    word.powers_add(word.value(x.digits), -places, 9)
-    prove word.times_ten_to(word.value(x.digits), -places) % 2 == 0
-    unfold word.times_ten_to(word.times_ten_to(word.value(x.digits), -places), 9) 10
+    word.powers_add(value(x.digits), -places, 9)
   } else if places < precision and not x.has_fraction() {
     spec whole = word.shift_right(x.digits, places)
     prove word.leading_zeros(whole) >= places and word.shift_left(whole, places) == x.digits by {
       cases places
     }
 
-    word.powers_add(word.value(whole), places, x.exponent)
-    prove word.value(whole) % 2 == word.digit(x.digits, places) % 2
-    unfold word.times_ten_to(word.value(whole), 9) 10
+    word.powers_add(value(whole), places, x.exponent)
+    prove value(whole) % 2 == word.digit(x.digits, places) % 2
+    unfold word.times_ten_to(value(whole), 9) 10
   }
 }

@@ -121,7 +121,6 @@ inline fn inversion_stage(edit r: Registers, kind: Kind, stage: Int) -> Word {
   var count: Word = 0
   while r.a >= r.b {
     invariant is_decimal(r.a) and is_decimal(r.b) and r.b > 0 and stays_within_one(r, stage)
-    invariant count <= 9 and r.has_counted(old r, 2 * count)
     invariant if count == 0 {
       r.a == old r.a and r.b == old r.b
     } else {
@@ -227,5 +226,4 @@ proof fn growth_is_small(a: Int, b: Int, stage: Int) {
   decreases stage
 
   if stage > 1 { growth_is_small(a, b, stage - 1) }
-  unfold over_ten_to(a, 2 * stage) 3
 }

@@ -28,6 +28,7 @@ pub spec fn Registers.has_value(self) -> Bool { is_decimal(@a) and -1000 <= @exp
 
 pub spec fn Registers.is_below_one(self) -> Bool { @exponent < word.leading_zeros(@a) }
 
+// Whether so many more additions would keep the count within its limit.
 pub spec fn Registers.has_room_for(self, additions: Int) -> Bool {
   0 <= @steps.additions <= max_additions - additions
 }
@@ -137,10 +138,8 @@ pub inline fn Registers.division_stage(edit self) -> Word {
   while @a >= @b {
     // What has been taken away and what remains always make up the dividend.
     invariant is_decimal(@a) and value(old @a) == count * value(@b) + value(@a)
-    invariant count <= 10 and @has_counted(old self, count)
 
     proof word.values_compare_alike(@a, @b)
-    prove count <= 9
     @a = @difference(@a, @b)
     count += 1
   }
@@ -162,7 +161,6 @@ pub inline fn Registers.multiplication_stage(edit self) {
   prove value(@a) < value(one) and value(@b) < value(one)
   for done in 0..word.digit(@q, 0) {
     invariant is_decimal(@a) and value(@a) == value(old @a) / 10 + done * value(@b)
-    invariant @has_counted(old self, done)
 
     @a = @sum(@a, @b)
   }
@@ -204,7 +202,6 @@ pub fn Registers.multiply(edit self, factor: Factor) {
   }
 
   prove word.lowest_at_top(multiplier, word.width) == multiplier
-  prove multiplier == word.shift_left(old @a, shifts)
   @exponent += factor.exponent
 }
 
@@ -239,8 +236,6 @@ pub fn Registers.load_ratio(edit self, numerator: Factor, denominator: Factor) {
 
   @a = numerator.fraction
   @b = denominator.fraction
-  proof word.values_compare_alike(@a, one)
-  proof word.values_compare_alike(@b, tenth)
   @divide(word.width - 1)
   @exponent = numerator.exponent - denominator.exponent
 }

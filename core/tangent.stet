@@ -68,7 +68,8 @@ fn turn_from_axis(edit r: Registers) {
   rotate(edit r, first, last)
 }
 
-// Turns a vector from the angle that remains in A, by the rotations that Q counts.
+// Turns a vector from the angle that remains in A, by the rotations that Q counts. The first stage
+// may count ten, since its entry is just under 1.
 inline fn rotate(edit r: Registers, first: Int, last: Int) {
   proved require 1 <= first <= last <= finest_stage and last - first < 5
   proved require is_decimal(r.a) and r.has_room_for(100)
@@ -104,6 +105,8 @@ inline fn rotation_stage(edit r: Registers, stage: Int) {
   r.a = word.shift_right(r.a, 1)
   for uses in 0..word.digit(r.q, 0) {
     invariant is_decimal(r.a) and is_decimal(r.b) and r.has_counted(old r, 2 * uses)
+
+    // A starts under 0.12, and each rotation adds B, which is at most 0.1.
     invariant min(uses, 1) <= value(r.a) <= 120_000_000_000_000 + uses * value(tenth)
     invariant least_run(stage, uses) <= value(r.b) <= value(tenth)
 
@@ -127,7 +130,6 @@ pub fn atan(edit r: Registers, x: Number, unit: AngleUnit) -> Number fails Flag 
     (r.a, r.b) = (tenth, word.shift_right(Factor.of(x).fraction, 1))
     turn_to_axis(edit r, x.exponent + 1)
     r.align(0)
-    prove r.a < registers.one by bits
     r.a = r.difference(constants.half_pi, r.a)
   }
 
@@ -149,7 +151,7 @@ fn turn_to_axis(edit r: Registers, first: Int) {
     return
   }
 
-  proof word.quotient_shrinks(value(r.a), 1, first)
+  // At a power of ten, A is ten times B. B still grows at once, if only by a unit at stage 7.
   prove word.shift_right(r.a, 2 * first) > 0 by bits
   pseudo.invert(edit r, :arctangent, first, last_stage(first))
 }
@@ -187,9 +189,7 @@ proof fn run_stays_positive(a: word.Word, b: word.Word, stage: Int, uses: Int) {
   if stage >= 2 { word.quotient_shrinks(value(a), 4, 2 * stage) }
   prove value(taken) <= if stage >= 2 { value(a) / 10_000 } else { value(a) / 100 } by {
     unfold word.over_ten_to(value(a), 4) 5
-    unfold word.over_ten_to(value(a), 2) 3
   }
 
-  prove 0 < least_run(stage, uses + 1) <= value(b) - value(taken)
   word.values_compare_alike(taken, b)
 }

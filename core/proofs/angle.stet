@@ -98,7 +98,6 @@ proof fn misses_quarter_turns(x: Number) {
   prove multiplier_fits(x.exponent, 0) by { all_multipliers_fit() }
 
   multiplied_sum_is_small(x, precision)
-  prove word.digit(x.digits, precision - 1) > 0 by bits
   multiple_decides(multipliers[x.exponent], table_sum(x, precision), multiplied_sum(x, precision))
 }
 
@@ -124,8 +123,6 @@ proof fn splits_at_part_size(sum: Word) {
   claim is_part(low) and value(sum) == joined(high, low)
 
   word.splits_at(sum, part_size)
-  unfold times_ten_to(value(high), part_size) 15
-  prove is_decimal(low) and low <= nines by bits
 }
 
 proof fn finds_leading_digits(a: Word, power: Int) {
@@ -138,7 +135,6 @@ proof fn finds_leading_digits(a: Word, power: Int) {
     == (value(word.shift_left(a, shifts)), power - shifts)
 
   prove word.shift_left(a, shifts) >= registers.one by bits
-  word.powers_add(value(a), shifts, power - shifts)
   word.zeros_are_not_leading(value(word.shift_left(a, shifts)), power - shifts)
 }
 
@@ -154,8 +150,6 @@ proof fn is_under_a_degree(x: Number) {
   word.product_grows(value(x.digits), x.exponent + max_exponent, max_exponent - 1)
   word.power_is_a_factor(value(x.digits), max_exponent - 1)
   word.powers_add(value(x.digits), 6, x.exponent + max_exponent)
-  word.powers_add(value(x.digits), x.exponent + max_exponent, 6)
-  word.power_is_a_factor(x.size_in_units(), 6)
 }
 
 proof fn is_in_billionths(x: Number, a: Word) {
@@ -165,7 +159,6 @@ proof fn is_in_billionths(x: Number, a: Word) {
 
   word.powers_add(value(x.digits), x.exponent, max_exponent)
   word.power_is_a_factor(x.billionths(), max_exponent)
-  word.power_is_a_factor(value(a), 6 + max_exponent)
 }
 
 proof fn odd_quarter_turns_in_units(x: Number) {
@@ -188,7 +181,7 @@ pub proof fn folds_alike(x: Number, z: Number) {
   }
 
   odd_quarter_turns_in_units(x)
-  odd_quarter_turns_in_units(z)
+  odd_quarter_turns_in_units(z)  // Either angle may be under a degree.
   unfold are_whole_turns_apart(x, z)
   prove z_past
     == if x.is_negative == z.is_negative or x_past == 0 {

@@ -35,7 +35,7 @@ proof fn sum_has_value(a: Word, b: Word, sum: Word, place: Int) {
     // Take one column off each of the three words.
     split_digit(a, place)
     split_digit(b, place)
-    split_digit(sum, place)
+    split_digit(sum, place)  // The sum is the third.
     sum_has_value(a, b, sum, place + 1)
   }
 }
@@ -82,11 +82,9 @@ proof fn sizes_agree(word: Word) {
   }
 
   if is_decimal(word) {
-    values_compare_alike(word, 0)
     values_compare_alike(word, 0x0100_0000_0000_0000)
     values_compare_alike(word, 0x1000_0000_0000_0000)
     values_compare_alike(word, nines)
-    prove word <= nines by bits
   }
 }
 
@@ -130,7 +128,7 @@ pub proof fn next_digit_at_top(word: Word, count: Int) {
   spec top = u64(digit(word, count)) << 60
   spec rest = before >> 4
   prove before == 16 * rest and top <= 0x9000_0000_0000_0000 by bits
-  prove is_sum(top, rest, after) by bits
+  prove is_sum(top, rest, after) by bits  // The two have no digit in common.
   sum_has_value(top, rest, after, 0)
   prove value(top) == digit(word, count) * 1_000_000_000_000_000 by { cases digit(word, count) }
 }
@@ -169,7 +167,6 @@ pub proof fn splits_at(word: Word, place: Int) {
 
   claim value(word) == times_ten_to(value(high), place) + value(low)
 
-  prove leading_zeros(high) >= place by bits
   prove is_sum(shift_left(high, place), low, word) by bits
   sum_has_value(shift_left(high, place), low, word, 0)
 }
