@@ -57,14 +57,21 @@ demo/main.stet is a calculator whose keys are its arguments.
 bench/main.stet times each function. On one Xeon core a call took from 0.4 µs for `:exp` to 1.3 µs for `:power`, which averages 280 additions.
 
 ## What's proved
+These hold for every argument. The claims are in bcdmath.stet, apart from those on words and registers.
+- Nothing in the package panics, including reading and writing numbers. Every register holds decimal digits when it's added or rounded, no sum or shift overflows, and no tangent divides by zero.
+- None of the seven functions loops forever or allocates memory, and none takes more than 700 additions.
 - An error leaves x, y and the angle unit as they were. Otherwise only x changes, to the value that's returned.
 - `:domain` is flagged for just the arguments in the table above.
-- An angle of a degree or more, however large, is reduced to exactly its size modulo 180. That the tangent is then the same after any number of full turns is only tested.
-- Adding or subtracting two words of packed digits gives the exact decimal result, if it fits.
-- None of the seven functions loops forever or allocates memory.
+- Two angles in degrees that are any number of full turns apart get the same tangent and the same flag, whatever their signs and sizes. Their steps may differ. The reduction to between 0 and 45 degrees is exact.
+- A power that isn't zero is negative just when y is negative and x is odd.
+- Adding or subtracting two words of packed digits gives the exact decimal result, and a register's product is the exact one, cut off to fit.
+
+The proofs stop short of an answer's digits. They don't say that a logarithm, a power or a tangent is near its true value, or that the constants are right.
 
 ## What's only tested
 - The common logarithm of a power of ten is exact. The test tries all 199 of them.
 - An answer is within 0.51 of a unit in its last digit, or 0.6 for `:power`, where perfect rounding would be 0.5. So an answer that fits in ten digits is exact. The tests compare each function with a power series to 160 places, near zero and one and out to the ends of the range. In 2 million cases checked once against mpmath, the worst errors were under 0.505, and 0.52 for `:power`.
-- When `:overflow` and `:underflow` are flagged, the step counts, and the written and packed forms.
-- No argument causes a panic. That the digits of each answer are decimal is checked on every call.
+- Every digit of all 36 constants matches a power series.
+- `steps.additions` is the number of additions and subtractions that were done, even if there's a flag. The compiler checks that each goes through a method that counts it, but that the total reaches the caller is only tested.
+- The factors or rotations in `steps.uses` make up the argument, and those of `:power` are its logarithm's and its exponential's together.
+- When `:overflow` and `:underflow` are flagged, and the written and packed forms.
