@@ -68,6 +68,8 @@ These hold for every argument. The claims are in bcdmath.stet, apart from those 
 
 The proofs stop short of an answer's digits. They don't say that a logarithm, a power or a tangent is near its true value, or that the constants are right.
 
+`stet add` proves again that nothing panics, which takes about 40 seconds. Your own program can then say `must not panic`. slow/importer.sh tries that, and isn't run by `stet test`.
+
 ## What's only tested
 - The common logarithm of a power of ten is exact. The test tries all 199 of them.
 - An answer is within 0.51 of a unit in its last digit, or 0.6 for `:power`, where perfect rounding would be 0.5. So an answer that fits in ten digits is exact. The tests compare each function with a power series to 160 places, near zero and one and out to the ends of the range. In 2 million cases checked once against mpmath, the worst errors were under 0.505, and 0.52 for `:power`.

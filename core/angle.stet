@@ -8,7 +8,8 @@ import ./constants
 import ./number { Number, max_exponent, precision, whole_in_units }
 import ./outcome { Flag }
 import ./registers { Registers }
-import ./word { Word, is_decimal, times_ten_to, value }
+import ./plain { is_decimal }
+import ./word { Word, times_ten_to, value }
 
 pub type AngleUnit = degrees | radians
 
@@ -68,9 +69,10 @@ pub fn reduce(edit r: Registers, x: Number, unit: AngleUnit) -> Fold fails Flag 
     }
     :radians => {
       divide_by_pi(edit r, x)
-      proof if not x.is_zero() { misses_quarter_turns(x) }
+      prove if x.digits == 0 { r.a == 0 and r.c == 0 }
+      proof if x.digits != 0 { misses_quarter_turns(x) }
       fold = fold_fraction(edit r)
-      proof word.values_compare_alike(r.a, word.shift_left(quarter, 2))
+      proof word.values_compare_alike(r.a, plain.shift_left(quarter, 2))
       r.multiply(constants.pi)
       prove r.a == 0 or r.is_below_one()
       fold
@@ -79,11 +81,11 @@ pub fn reduce(edit r: Registers, x: Number, unit: AngleUnit) -> Fold fails Flag 
 }
 
 inline fn multiply_to_radians(edit r: Registers) {
-  spec shifts = word.leading_zeros(old r.a)
+  spec shifts = plain.leading_zeros(old r.a)
 
   proved require r.has_value() and r.has_room_for(144)
   proved require r.is_below_one() or r.exponent == word.width - precision and r.a <= eighth_turn
-  proved require r.exponent - word.leading_zeros(r.a) >= -max_exponent
+  proved require r.exponent - plain.leading_zeros(r.a) >= -max_exponent
 
   claim if old r.a == 0 { r.a == 0 } else { r.a != 0 and r.is_below_one() }
   claim holds_radians_of(r, times_ten_to(value(old r.a), old r.exponent + max_exponent)) by {
@@ -92,9 +94,9 @@ inline fn multiply_to_radians(edit r: Registers) {
   }
 
   proof if r.a != 0 {
-    word.values_compare_alike(word.shift_left(r.a, shifts), 0x4500_0000_0000_0000)
+    word.values_compare_alike(plain.shift_left(r.a, shifts), 0x4500_0000_0000_0000)
     prove if r.exponent - shifts >= 1 {
-      r.exponent - shifts == 1 and word.shift_left(r.a, shifts) <= 0x4500_0000_0000_0000
+      r.exponent - shifts == 1 and plain.shift_left(r.a, shifts) <= 0x4500_0000_0000_0000
     } by bits
   }
 
@@ -159,7 +161,7 @@ fn divide_by_pi(edit r: Registers, x: Number) {
     power = x.exponent - (precision - 1) + place
     r.b = places_of_reciprocal_pi(power)
     r.q = places_of_reciprocal_pi(power + part_size)
-    prove word.digit(x.digits, place) <= 9 by bits
+    prove plain.digit(x.digits, place) <= 9 by bits
     for done in 0..word.digit(x.digits, place) {
       invariant has_collected(r, 9 * place + done) and r.has_counted(old r, 18 * place + 2 * done)
       invariant joined(r.a, r.c) == table_sum(x, place) + done * joined(r.b, r.q)
@@ -181,7 +183,7 @@ fn divide_by_pi(edit r: Registers, x: Number) {
 fn places_of_reciprocal_pi(power: Int) -> Word {
   require -word.width <= power <= max_exponent + part_size
 
-  claim is_part(result)
+  claim is_part(result) and result == plain_places(power)
 
   at = (power + word.width) / word.width
   skipped = (power + word.width) % word.width
@@ -199,7 +201,7 @@ fn fold_fraction(edit r: Registers) -> Fold {
   proved require is_part(r.a) and is_part(r.c) and r.has_room_for(4)
 
   claim is_decimal(r.a) and -13 <= r.exponent <= -1 and r.has_counted(old r, 4)
-  claim if r.exponent == -1 { registers.one <= r.a < word.shift_left(quarter, 2) }
+  claim if r.exponent == -1 { registers.one <= r.a < plain.shift_left(quarter, 2) }
   claim if old r.a == 0 and old r.c == 0 { not result.is_reciprocal }
   claim if is_off_axis(joined(old r.a, old r.c)) { r.a != 0 }
 
@@ -275,21 +277,34 @@ spec fn is_off_axis(units: Int) -> Bool {
   0 < units % (units_per_half_turn() / 2) < units_per_half_turn() / 2 - 1
 }
 
+// What `places_of_reciprocal_pi` returns, for claims, which mustn't call code (see plain.stet).
+spec fn plain_places(power: Int) -> Word {
+  require -word.width <= power <= max_exponent + part_size
+
+  (at, skipped) = ((power + word.width) / word.width, (power + word.width) % word.width)
+  next = if at < 8 { constants.reciprocal_pi[at + 1] } else { 0 }
+  plain.shift_right(
+    plain.shift_left(constants.reciprocal_pi[at], skipped)
+      | plain.shift_right(next, word.width - skipped),
+    2,
+  )
+}
+
 // The first 28 decimal places of 10^power / π.
 spec fn table_entry(power: Int) -> Int {
   require -precision < power <= max_exponent
 
-  joined(places_of_reciprocal_pi(power), places_of_reciprocal_pi(power + part_size))
+  joined(plain_places(power), plain_places(power + part_size))
 }
 
 // The lowest digits of x, each multiplied by its entry.
 spec fn table_sum(x: Number, count: Int) -> Int {
   require x.exponent >= 0 and count <= precision
-  claim result >= 0
+  claim result >= 0 and if x.digits == 0 { result == 0 }
 
   if count <= 0 { return 0 }
   table_sum(x, count - 1)
-    + word.digit(x.digits, count - 1) * table_entry(x.exponent - precision + count)
+    + plain.digit(x.digits, count - 1) * table_entry(x.exponent - precision + count)
 }
 
 // Whether A and C are no more than the sums of so many parts.

@@ -8,7 +8,8 @@ import ./number { Number, precision }
 import ./outcome { Flag, Steps }
 import ./pseudo
 import ./registers { Factor, Registers, tenth }
-import ./word { is_decimal, value }
+import ./plain { is_decimal }
+import ./word { value }
 
 // After this stage, the remainder t is under 10^-7, and e^t is 1 + t to fourteen places.
 const last_stage = 7
@@ -39,7 +40,7 @@ pub fn power(edit r: Registers, base: Number, x: Number) -> Number fails Flag {
   proved require r.steps == Steps {}
 
   claim r.has_counted(old r, 675)
-  claim if succeeds and not result.is_zero() {
+  claim if succeeds and result.digits != 0 {
     result.is_negative == (base.is_negative and x.is_odd())
   }
 
@@ -110,7 +111,7 @@ inline fn multiply_by_ln_10(edit r: Registers) {
     and r.exponent == 0
     and r.has_room_for(144)
 
-  spec ln_10 = word.shift_left(constants.ln_10.fraction, 1)
+  spec ln_10 = plain.shift_left(constants.ln_10.fraction, 1)
 
   claim is_decimal(r.a) and r.has_counted(old r, 144)
   claim value(r.a) <= value(ln_10) by { word.values_compare_alike(r.a, ln_10) }
@@ -129,20 +130,20 @@ inline fn multiply_by_ln_10(edit r: Registers) {
 // size, since it may come out at just over 10.
 inline fn multiply_factors(edit r: Registers) {
   proved require is_decimal(r.a) and r.has_room_for(73)
-  proved require word.digit(r.q, last_stage) <= 3
-  proved require every stage in 1..last_stage + 1 { word.digit(r.q, last_stage - stage) <= 9 }
+  proved require plain.digit(r.q, last_stage) <= 3
+  proved require every stage in 1..last_stage + 1 { plain.digit(r.q, last_stage - stage) <= 9 }
 
   claim is_decimal(r.a) and r.has_counted(old r, 73)
 
-  prove word.shift_right(r.a, last_stage + 2) < 0x1000_0000 by bits
+  prove plain.shift_right(r.a, last_stage + 2) < 0x1000_0000 by bits
   r.a = r.sum(tenth, word.shift_right(r.a, last_stage + 2))
   for stage in reverse 0..last_stage + 1 {
     invariant is_decimal(r.a) and value(r.a) <= product_limit(stage, 9)
-    invariant r.q == word.shift_right(old r.q, last_stage + 1 - stage)
+    invariant r.q == plain.shift_right(old r.q, last_stage + 1 - stage)
     invariant r.has_counted(old r, 1 + 9 * (last_stage + 1 - stage))
 
-    prove word.digit(r.q, 0) == word.digit(old r.q, last_stage - stage) by bits
-    prove word.shift_right(r.q, 1) == word.shift_right(old r.q, last_stage + 1 - stage) by bits
+    prove plain.digit(r.q, 0) == plain.digit(old r.q, last_stage - stage) by bits
+    prove plain.shift_right(r.q, 1) == plain.shift_right(old r.q, last_stage + 1 - stage) by bits
     for uses in 0..word.digit(r.q, 0) {
       invariant is_decimal(r.a) and value(r.a) <= product_limit(stage, uses)
       invariant r.has_counted(old r, 1 + 9 * (last_stage - stage) + uses)
@@ -212,19 +213,19 @@ proof fn units_digit_decides(x: Number) {
   spec places = precision - 1 - x.exponent
 
   claim if not x.has_fraction() {
-    x.is_odd() == (0 <= places < precision and word.digit(x.digits, places) % 2 == 1)
+    x.is_odd() == (0 <= places < precision and plain.digit(x.digits, places) % 2 == 1)
   }
 
   if places < 0 {
     word.powers_add(value(x.digits), -places, 9)
   } else if places < precision and not x.has_fraction() {
-    spec whole = word.shift_right(x.digits, places)
-    prove word.leading_zeros(whole) >= places and word.shift_left(whole, places) == x.digits by {
+    spec whole = plain.shift_right(x.digits, places)
+    prove plain.leading_zeros(whole) >= places and plain.shift_left(whole, places) == x.digits by {
       cases places
     }
 
     word.powers_add(value(whole), places, x.exponent)
-    prove value(whole) % 2 == word.digit(x.digits, places) % 2
+    prove value(whole) % 2 == plain.digit(x.digits, places) % 2
     unfold word.times_ten_to(value(whole), 9) 10
   }
 }

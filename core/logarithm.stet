@@ -7,7 +7,8 @@ import ./number { Number, unit_digits }
 import ./outcome { Flag, Steps }
 import ./pseudo
 import ./registers { Factor, Registers, one, tenth }
-import ./word { Word, is_decimal, value }
+import ./plain { is_decimal }
+import ./word { Word, value }
 
 pub fn ln(edit r: Registers, x: Number) -> Number fails Flag {
   proved require r.steps == Steps {}
@@ -70,17 +71,17 @@ fn load_ln_of_ratio(edit r: Registers, x: Number) {
   }
 
   r.a = r.difference(r.a, r.b)
-  prove 1 <= word.leading_zeros(r.a) <= 10 by bits
+  prove 1 <= plain.leading_zeros(r.a) <= 10 by bits
 
   // Near 1, start at the first factor that fits, so that the answer has no leading zeros.
   var first = word.leading_zeros(r.a) - 1
   if word.shift_left(r.a, first) < r.b { first += 1 }
   proof word.shifts_cancel_out(value(r.a), first)
   proof if first > 0 {
-    word.values_compare_alike(word.shift_left(r.a, first - 1), r.b)
+    word.values_compare_alike(plain.shift_left(r.a, first - 1), r.b)
   }
 
-  prove if first > 0 { word.shift_left(r.a, first - 1) < r.b } by bits
+  prove if first > 0 { plain.shift_left(r.a, first - 1) < r.b } by bits
   r.a = word.shift_left(r.a, first)
 
   // Treating the rest as a straight line is off by 10^-2·last, and the answer is about 10^-first.

@@ -2,6 +2,7 @@
 
 must not panic
 
+import ./plain
 import ./word { Word }
 
 pub const precision = 10
@@ -45,7 +46,7 @@ pub fn Number.is_zero(self) -> Bool { @digits == 0 }
 // Whether any digit after the point isn't 0.
 pub spec fn Number.has_fraction(self) -> Bool {
   any place in 0..10 {
-    @exponent - 9 + place < 0 and word.digit(@digits, place) != 0
+    @exponent - 9 + place < 0 and plain.digit(@digits, place) != 0
   }
 }
 

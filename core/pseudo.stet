@@ -8,12 +8,13 @@ must not panic
 import ./constants
 import ./outcome { factor_count }
 import ./registers { Registers, one }
-import ./word { Word, is_decimal, over_ten_to, value }
+import ./plain { is_decimal }
+import ./word { Word, over_ten_to, value }
 
 // Which function a pseudo-division inverts, and so which of the table's entries it uses.
 pub type Kind = logarithm | arctangent
 
-inline fn Kind.has_stage(self, stage: Int) -> Bool {
+spec fn Kind.has_stage(self, stage: Int) -> Bool {
   match self {
     :logarithm => 0 <= stage < constants.logarithms.size
     :arctangent => 1 <= stage <= constants.arctangents.size
@@ -21,9 +22,9 @@ inline fn Kind.has_stage(self, stage: Int) -> Bool {
 }
 
 inline fn Kind.entry(self, stage: Int) -> Word {
-  require @has_stage(stage)
+  proved require @has_stage(stage)
 
-  claim is_decimal(result) and 0 < result < one
+  claim result == @plain_entry(stage) and is_decimal(result) and 0 < result < one
 
   match self {
     :logarithm => constants.logarithms[stage]
@@ -31,9 +32,16 @@ inline fn Kind.entry(self, stage: Int) -> Word {
   }
 }
 
+// The same entry, for claims, which mustn't call code (see plain.stet).
+spec fn Kind.plain_entry(self, stage: Int) -> Word {
+  require @has_stage(stage)
+
+  if self is :logarithm { constants.logarithms[stage] } else { constants.arctangents[stage - 1] }
+}
+
 // How much B grows when a stage uses its factor or its rotation.
 inline fn Kind.growth(self, a: Word, b: Word, stage: Int) -> Word {
-  require @has_stage(stage)
+  proved require @has_stage(stage)
 
   match self {
     :logarithm => word.shift_right(b, stage)
@@ -52,13 +60,13 @@ inline fn finish_stage(edit r: Registers, stage: Int, count: Word) {
   proved require r.a < one and r.q < one
 
   claim is_decimal(r.a) == is_decimal(old r.a) and value(r.a) == 10 * value(old r.a)
-  claim word.leading_zeros(r.q) >= word.leading_zeros(old r.q) - 1 by bits
+  claim plain.leading_zeros(r.q) >= plain.leading_zeros(old r.q) - 1 by bits
   claim every j in 0..factor_count {
     r.steps.uses[j] == old r.steps.uses[j] + if j == stage { count } else { 0 }
   }
 
-  claim word.digit(r.q, 0) == count by bits
-  claim every place in 1..16 { word.digit(r.q, place) == word.digit(old r.q, place - 1) } by bits
+  claim plain.digit(r.q, 0) == count by bits
+  claim every place in 1..16 { plain.digit(r.q, place) == plain.digit(old r.q, place - 1) } by bits
 
   r.steps.uses[stage] += u8(count)
   r.q = word.shift_left(r.q, 1) | count
@@ -85,7 +93,7 @@ pub inline fn invert(edit r: Registers, kind: Kind, first: Int, last: Int) {
       r.can_divide() and stays_within_one(r, stage)
     }
 
-    invariant is_decimal(r.q) and word.leading_zeros(r.q) >= word.width - (stage - first)
+    invariant is_decimal(r.q) and plain.leading_zeros(r.q) >= word.width - (stage - first)
     invariant r.has_counted(old r, 18 * (stage - first))
     invariant every j in 0..factor_count {
       r.steps.uses[j] <= if j < stage { 9 } else { 0 }
@@ -157,7 +165,9 @@ spec fn can_invert(r: Registers, kind: Kind, stage: Int) -> Bool {
     and r.b > 0
     and stays_within_one(r, stage)
     and (value(r.a) < 10 * value(r.b)
-      or value(r.a) == 10 * value(r.b) and kind.growth(r.a, r.b, stage) > 0)
+      or value(r.a) == 10 * value(r.b)
+        and kind is :arctangent
+        and plain.shift_right(r.a, 2 * stage) > 0)
 }
 
 // Whether B and the most that A can still add to it come to 1 or less.
@@ -170,35 +180,36 @@ pub spec fn stays_within_one(r: Registers, stage: Int) -> Bool {
 pub inline fn decompose(edit r: Registers, kind: Kind, first: Int, last: Int) {
   proved require kind.has_stage(first) and kind.has_stage(last) and first <= last < 8
   proved require r.has_room_for(80) and uses_are_at_most(r, 9)
-  proved require is_decimal(r.a) and value(r.a) < 11 * value(kind.entry(first))
+  proved require is_decimal(r.a) and value(r.a) < 11 * value(kind.plain_entry(first))
 
   claim is_decimal(r.a) and r.has_counted(old r, 80)
 
   // The first count is an ordinary quotient, which may be ten. The others are single digits.
-  claim word.digit(r.q, last - first) == value(old r.a) / value(kind.entry(first))
-  claim every stage in first + 1..last + 1 { word.digit(r.q, last - stage) <= 9 }
+  claim plain.digit(r.q, last - first) == value(old r.a) / value(kind.plain_entry(first))
+  claim every stage in first + 1..last + 1 { plain.digit(r.q, last - stage) <= 9 }
 
   // The counts that are reported are the ones in Q.
   claim every j in 0..factor_count {
     r.steps.uses[j]
-      == old r.steps.uses[j] + if first <= j <= last { word.digit(r.q, last - j) } else { 0 }
+      == old r.steps.uses[j] + if first <= j <= last { plain.digit(r.q, last - j) } else { 0 }
   }
 
   r.q = 0
   for stage in first..last + 1 {
     invariant is_decimal(r.a) and r.has_counted(old r, 10 * (stage - first))
-    invariant word.leading_zeros(r.q) >= word.width - (stage - first)
+    invariant plain.leading_zeros(r.q) >= word.width - (stage - first)
     invariant if stage == first {
       r.a == old r.a
     } else {
-      value(r.a) < 10 * value(kind.entry(stage - 1))
-        and word.digit(r.q, stage - 1 - first) == value(old r.a) / value(kind.entry(first))
+      value(r.a) < 10 * value(kind.plain_entry(stage - 1))
+        and plain.digit(r.q, stage - 1 - first) == value(old r.a) / value(kind.plain_entry(first))
     }
 
-    invariant every j in first + 1..stage { word.digit(r.q, stage - 1 - j) <= 9 }
+    invariant every j in first + 1..stage { plain.digit(r.q, stage - 1 - j) <= 9 }
     invariant every j in 0..factor_count {
       r.steps.uses[j]
-        == old r.steps.uses[j] + if first <= j < stage { word.digit(r.q, stage - 1 - j) } else { 0 }
+        == old r.steps.uses[j]
+          + if first <= j < stage { plain.digit(r.q, stage - 1 - j) } else { 0 }
     }
 
     r.b = kind.entry(stage)
@@ -207,16 +218,16 @@ pub inline fn decompose(edit r: Registers, kind: Kind, first: Int, last: Int) {
     spec earlier = r.q
     finish_stage(edit r, stage, count)
     prove every j in first..stage {
-      word.digit(r.q, stage - j) == word.digit(earlier, stage - 1 - j)
+      plain.digit(r.q, stage - j) == plain.digit(earlier, stage - 1 - j)
     }
   }
 }
 
 proof fn entries_grow(kind: Kind, stage: Int) {
   require kind.has_stage(stage) and kind.has_stage(stage - 1)
-  claim value(kind.entry(stage - 1)) <= value(kind.entry(stage))
+  claim value(kind.plain_entry(stage - 1)) <= value(kind.plain_entry(stage))
 
-  word.values_compare_alike(kind.entry(stage - 1), kind.entry(stage))
+  word.values_compare_alike(kind.plain_entry(stage - 1), kind.plain_entry(stage))
 }
 
 proof fn growth_is_small(a: Int, b: Int, stage: Int) {

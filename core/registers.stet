@@ -6,7 +6,8 @@ must not panic
 
 import ./number { Number, max_exponent, precision }
 import ./outcome { Flag, Steps, max_additions }
-import ./word { Word, is_decimal, value }
+import ./plain { is_decimal }
+import ./word { Word, value }
 
 pub const one: Word = 0x1000_0000_0000_0000
 pub const tenth: Word = 0x0100_0000_0000_0000
@@ -26,7 +27,7 @@ pub data Registers {
 // Whether A and the exponent stand for a number. No function takes an exponent near this limit.
 pub spec fn Registers.has_value(self) -> Bool { is_decimal(@a) and -1000 <= @exponent <= 1000 }
 
-pub spec fn Registers.is_below_one(self) -> Bool { @exponent < word.leading_zeros(@a) }
+pub spec fn Registers.is_below_one(self) -> Bool { @exponent < plain.leading_zeros(@a) }
 
 // Whether so many more additions would keep the count within its limit.
 pub spec fn Registers.has_room_for(self, additions: Int) -> Bool {
@@ -48,7 +49,7 @@ pub spec fn Factor.is_normal(self) -> Bool {
 
 // Leaves out the sign.
 pub fn Factor.of(x: Number) -> Factor {
-  claim if not x.is_zero() { result.is_normal() }
+  claim if x.digits != 0 { result.is_normal() }
 
   Factor { fraction: word.shift_left(x.digits, guard_digits - 1), exponent: x.exponent + 1 }
 }
@@ -89,7 +90,7 @@ pub inline fn Registers.difference(edit self, left: Word, right: Word) -> Word {
 
 // Leaves out the sign.
 pub fn Registers.load(edit self, x: Number) {
-  claim @has_value() and if x.is_zero() { @a == 0 } else { @a >= one }
+  claim @has_value() and if x.digits == 0 { @a == 0 } else { @a >= one }
 
   @a = word.shift_left(x.digits, guard_digits)
   @exponent = x.exponent
@@ -99,13 +100,13 @@ pub fn Registers.load(edit self, x: Number) {
 pub fn Registers.normalize(edit self) {
   proved require @has_value()
 
-  spec shifts = word.leading_zeros(old @a)
+  spec shifts = plain.leading_zeros(old @a)
 
   claim is_decimal(@a)
   claim if old @a == 0 {
     @a == 0 and @exponent == old @exponent
   } else {
-    @a >= one and @a == word.shift_left(old @a, shifts) and @exponent == old @exponent - shifts
+    @a >= one and @a == plain.shift_left(old @a, shifts) and @exponent == old @exponent - shifts
   }
 
   if @a == 0 { return }
@@ -153,11 +154,11 @@ pub inline fn Registers.multiplication_stage(edit self) {
   proved require is_decimal(@a) and is_decimal(@b) and @b < one and is_decimal(@q)
   proved require @has_room_for(9)
 
-  claim is_decimal(@a) and value(@a) == value(old @a) / 10 + word.digit(old @q, 0) * value(@b)
-  claim is_decimal(@q) and @q == word.shift_right(old @q, 1) and @has_counted(old self, 9)
+  claim is_decimal(@a) and value(@a) == value(old @a) / 10 + plain.digit(old @q, 0) * value(@b)
+  claim is_decimal(@q) and @q == plain.shift_right(old @q, 1) and @has_counted(old self, 9)
 
   @a = word.shift_right(@a, 1)
-  prove @a < one and word.digit(@q, 0) <= 9 by bits
+  prove @a < one and plain.digit(@q, 0) <= 9 by bits
   prove value(@a) < value(one) and value(@b) < value(one)
   for done in 0..word.digit(@q, 0) {
     invariant is_decimal(@a) and value(@a) == value(old @a) / 10 + done * value(@b)
@@ -171,13 +172,13 @@ pub inline fn Registers.multiplication_stage(edit self) {
 pub fn Registers.multiply(edit self, factor: Factor) {
   proved require @has_value() and factor.is_normal() and @has_room_for(144)
 
-  spec shifts = word.leading_zeros(old @a)
+  spec shifts = plain.leading_zeros(old @a)
 
-  claim is_decimal(@a) and @has_counted(old self, 144)
+  claim is_decimal(@a) and (@a == 0) == (old @a == 0) and @has_counted(old self, 144)
   claim if old @a == 0 {
     @a == 0 and @exponent == old @exponent
   } else {
-    value(@a) == value(word.shift_left(old @a, shifts)) * value(factor.fraction) / value(one)
+    value(@a) == value(plain.shift_left(old @a, shifts)) * value(factor.fraction) / value(one)
       and @exponent == old @exponent - shifts + factor.exponent
   }
 
@@ -193,11 +194,11 @@ pub fn Registers.multiply(edit self, factor: Factor) {
     // A is the product of B and the multiplier's digits that have been used up.
     invariant is_decimal(@a)
       and value(@a) == value(word.lowest_at_top(multiplier, place)) * value(@b) / value(one)
-    invariant @q == word.shift_right(multiplier, place) and @has_counted(old self, 9 * place)
+    invariant @q == plain.shift_right(multiplier, place) and @has_counted(old self, 9 * place)
 
     proof word.next_digit_at_top(multiplier, place)
-    prove word.shift_right(@q, 1) == word.shift_right(multiplier, place + 1) by bits
-    prove word.digit(@q, 0) == word.digit(multiplier, place) by bits
+    prove plain.shift_right(@q, 1) == plain.shift_right(multiplier, place + 1) by bits
+    prove plain.digit(@q, 0) == plain.digit(multiplier, place) by bits
     @multiplication_stage()
   }
 
@@ -220,7 +221,7 @@ pub fn Registers.divide(edit self, size: Int) {
   @c = 0
   for done in 0..size {
     invariant @can_divide() and @has_counted(old self, 10 * done)
-    invariant is_decimal(@c) and word.leading_zeros(@c) >= word.width - done
+    invariant is_decimal(@c) and plain.leading_zeros(@c) >= word.width - done
 
     @c = word.shift_left(@c, 1) | @division_stage()
     @a = word.shift_left(@a, 1)

@@ -9,7 +9,8 @@ import ./number { Number }
 import ./outcome { Flag, Steps }
 import ./pseudo
 import ./registers { Factor, Registers, tenth }
-import ./word { is_decimal, value }
+import ./plain { is_decimal }
+import ./word { value }
 
 // An angle that's too small for this stage is under 10^-7, and equals its tangent to 14 digits.
 const finest_stage = 7
@@ -34,7 +35,7 @@ pub fn tan(edit r: Registers, x: Number, unit: AngleUnit) -> Number fails Flag {
 // Returns the registers, with the tangent or its reciprocal as their value. It's given nothing but
 // the reduced angle, so the turns that were removed can't affect the answer.
 fn tangent_of_reduced(a: word.Word, exponent: Int, is_reciprocal: Bool) -> Registers {
-  proved require is_decimal(a) and a != 0 and -120 <= exponent < word.leading_zeros(a)
+  proved require is_decimal(a) and a != 0 and -120 <= exponent < plain.leading_zeros(a)
 
   claim result.has_value() and 0 <= result.steps.additions <= 330
 
@@ -73,8 +74,8 @@ fn turn_from_axis(edit r: Registers) {
 inline fn rotate(edit r: Registers, first: Int, last: Int) {
   proved require 1 <= first <= last <= finest_stage and last - first < 5
   proved require is_decimal(r.a) and r.has_room_for(100)
-  proved require word.digit(r.q, last - first) >= 1
-  proved require every stage in first..last + 1 { word.digit(r.q, last - stage) <= 10 }
+  proved require plain.digit(r.q, last - first) >= 1
+  proved require every stage in first..last + 1 { plain.digit(r.q, last - stage) <= 10 }
 
   claim is_decimal(r.a) and r.a != 0 and is_decimal(r.b) and r.b != 0
   claim r.has_counted(old r, 100)
@@ -84,11 +85,11 @@ inline fn rotate(edit r: Registers, first: Int, last: Int) {
   r.b = tenth
   for stage in reverse first..last + 1 {
     invariant is_in_bounds(r, stage) and if stage == first { r.a != 0 }
-    invariant r.q == word.shift_right(old r.q, last + 1 - stage)
+    invariant r.q == plain.shift_right(old r.q, last + 1 - stage)
     invariant r.has_counted(old r, 20 * (last + 1 - stage))
 
-    prove word.digit(r.q, 0) == word.digit(old r.q, last - stage) by bits
-    prove word.shift_right(r.q, 1) == word.shift_right(old r.q, last + 1 - stage) by bits
+    prove plain.digit(r.q, 0) == plain.digit(old r.q, last - stage) by bits
+    prove plain.shift_right(r.q, 1) == plain.shift_right(old r.q, last + 1 - stage) by bits
     rotation_stage(edit r, stage)
     r.q = word.shift_right(r.q, 1)
   }
@@ -96,11 +97,11 @@ inline fn rotate(edit r: Registers, first: Int, last: Int) {
 
 // Shifts A right, and turns the vector as often as Q's last digit says.
 inline fn rotation_stage(edit r: Registers, stage: Int) {
-  proved require 1 <= stage <= finest_stage and word.digit(r.q, 0) <= 10 and r.has_room_for(20)
+  proved require 1 <= stage <= finest_stage and plain.digit(r.q, 0) <= 10 and r.has_room_for(20)
   proved require is_in_bounds(r, stage + 1)
 
   claim is_in_bounds(r, stage) and r.has_counted(old r, 20)
-  claim if word.digit(r.q, 0) >= 1 { r.a != 0 }
+  claim if plain.digit(r.q, 0) >= 1 { r.a != 0 }
 
   r.a = word.shift_right(r.a, 1)
   for uses in 0..word.digit(r.q, 0) {
@@ -152,7 +153,7 @@ fn turn_to_axis(edit r: Registers, first: Int) {
   }
 
   // At a power of ten, A is ten times B. B still grows at once, if only by a unit at stage 7.
-  prove word.shift_right(r.a, 2 * first) > 0 by bits
+  prove plain.shift_right(r.a, 2 * first) > 0 by bits
   pseudo.invert(edit r, :arctangent, first, last_stage(first))
 }
 
@@ -182,10 +183,12 @@ proof fn run_stays_positive(a: word.Word, b: word.Word, stage: Int, uses: Int) {
   require is_decimal(a) and 10 * value(a) <= (12 + 10 * uses) * value(tenth)
   require is_decimal(b) and least_run(stage, uses) <= value(b)
 
-  spec taken = word.shift_right(a, 2 * stage)
+  spec taken = plain.shift_right(a, 2 * stage)
 
   claim taken < b and 0 < least_run(stage, uses + 1) <= value(b) - value(taken)
 
+  word.shift_right_divides(a, 2 * stage)
+  prove is_decimal(taken) by bits
   if stage >= 2 { word.quotient_shrinks(value(a), 4, 2 * stage) }
   prove value(taken) <= if stage >= 2 { value(a) / 10_000 } else { value(a) / 100 } by {
     unfold word.over_ten_to(value(a), 4) 5

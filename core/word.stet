@@ -4,6 +4,8 @@ must not panic
 
 part proofs/word
 
+import ./plain
+
 // Each four bits hold a digit, so a word's hexadecimal form is its decimal one, and `<` orders
 // words by their values.
 pub type Word = u64
@@ -28,9 +30,9 @@ pub inline fn is_decimal(word: Word) -> Bool {
 }
 
 pub inline fn add(a: Word, b: Word) -> Word {
-  proved require is_decimal(a) and is_decimal(b) and value(a) + value(b) <= value(nines)
+  proved require plain.is_decimal(a) and plain.is_decimal(b) and value(a) + value(b) <= value(nines)
 
-  claim result >= a and is_decimal(result) by bits
+  claim result >= a and plain.is_decimal(result) by bits
   claim value(result) == value(a) + value(b) by { sum_has_value(a, b, result, 0) }
 
   proof sum_fits(a, b)
@@ -43,10 +45,10 @@ pub inline fn add(a: Word, b: Word) -> Word {
 
 pub inline fn subtract(a: Word, b: Word) -> Word {
   require a >= b
-  proved require is_decimal(a) and is_decimal(b)
+  proved require plain.is_decimal(a) and plain.is_decimal(b)
 
   claim if b > 0 { result < a } by bits
-  claim is_decimal(result) by bits
+  claim plain.is_decimal(result) by bits
   claim value(result) == value(a) - value(b) by { sum_has_value(result, b, a, 0) }
 
   // A digit that borrowed got sixteen, which is 6 too many.
@@ -62,8 +64,8 @@ pub inline fn shift_right(word: Word, places: Int) -> Word {
   require places >= 0
 
   claim result <= word
-  claim if is_decimal(word) { is_decimal(result) } by bits
-  claim if is_decimal(word) { value(result) == over_ten_to(value(word), places) } by {
+  claim if plain.is_decimal(word) { plain.is_decimal(result) } by bits
+  claim if plain.is_decimal(word) { value(result) == over_ten_to(value(word), places) } by {
     shift_right_divides(word, places)
   }
 
@@ -73,9 +75,9 @@ pub inline fn shift_right(word: Word, places: Int) -> Word {
 // Multiplies by a power of ten.
 pub inline fn shift_left(word: Word, places: Int) -> Word {
   require 0 <= places < width
-  proved require leading_zeros(word) >= places
+  proved require plain.leading_zeros(word) >= places
 
-  claim is_decimal(result) == is_decimal(word) by bits
+  claim plain.is_decimal(result) == plain.is_decimal(word) by bits
   claim value(result) == times_ten_to(value(word), places) by {
     shift_left_multiplies(word, places)
   }
@@ -105,7 +107,7 @@ pub inline fn trailing_zeros(word: Word) -> Int { word.trailing_zeros() / 4 }
 pub inline fn of_two_digits(n: Int) -> Word {
   require 0 <= n <= 99
 
-  claim is_decimal(result) and result <= 0x99
+  claim plain.is_decimal(result) and result <= 0x99
 
   u64(n / 10 * 16 + n % 10)
 }
@@ -132,7 +134,7 @@ pub spec fn over_ten_to(n: Int, power: Int) -> Int {
 
 // The lowest digits, moved up to the top of a word.
 pub spec fn lowest_at_top(word: Word, count: Int) -> Word {
-  if 1 <= count <= width { drop_leading(word, width - count) } else { 0 }
+  if 1 <= count <= width { plain.shift_left(word, width - count) } else { 0 }
 }
 
 // The word whose digits stand for a number.

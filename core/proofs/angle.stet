@@ -69,7 +69,7 @@ spec fn multiplied_sum(x: Number, count: Int) -> Int {
 
   if count <= 0 { return 0 }
   multiplied_sum(x, count - 1)
-    + word.digit(x.digits, count - 1) * multiplied_entry(x.exponent, count - 1)
+    + plain.digit(x.digits, count - 1) * multiplied_entry(x.exponent, count - 1)
 }
 
 proof fn multiplied_sum_is_small(x: Number, count: Int) {
@@ -80,19 +80,19 @@ proof fn multiplied_sum_is_small(x: Number, count: Int) {
 
   claim (m * table_sum(x, count) - total) % units_per_half_turn() == 0
   claim 0 <= total <= times_ten_to(first_limit, count) - first_limit
-  claim if count > 0 and word.digit(x.digits, count - 1) > 0 { total > m.abs() }
+  claim if count > 0 and plain.digit(x.digits, count - 1) > 0 { total > m.abs() }
 
   decreases count
 
   if count > 0 {
     multiplied_sum_is_small(x, count - 1)
     prove multiplier_fits(x.exponent, count - 1) by { all_multipliers_fit() }
-    prove word.digit(x.digits, count - 1) <= 9 by bits
+    prove plain.digit(x.digits, count - 1) <= 9 by bits
   }
 }
 
 proof fn misses_quarter_turns(x: Number) {
-  require x.exponent >= 0 and not x.is_zero()
+  require x.exponent >= 0 and x.digits != 0
   claim is_off_axis(table_sum(x, precision) % units_per_half_turn())
 
   prove multiplier_fits(x.exponent, 0) by { all_multipliers_fit() }
@@ -117,8 +117,8 @@ proof fn multiple_decides(m: Int, sum: Int, total: Int) {
 proof fn splits_at_part_size(sum: Word) {
   require is_decimal(sum)
 
-  spec high = word.shift_right(sum, part_size)
-  spec low = word.low_digits(sum, part_size)
+  spec high = plain.shift_right(sum, part_size)
+  spec low = plain.low_digits(sum, part_size)
 
   claim is_part(low) and value(sum) == joined(high, low)
 
@@ -126,22 +126,25 @@ proof fn splits_at_part_size(sum: Word) {
 }
 
 proof fn finds_leading_digits(a: Word, power: Int) {
-  spec shifts = word.leading_zeros(a)
+  spec shifts = plain.leading_zeros(a)
 
   require is_decimal(a) and a != 0 and power >= shifts
 
   claim times_ten_to(value(a), power) > 0
   claim word.leading_digits(times_ten_to(value(a), power))
-    == (value(word.shift_left(a, shifts)), power - shifts)
+    == (value(plain.shift_left(a, shifts)), power - shifts)
 
-  prove word.shift_left(a, shifts) >= registers.one by bits
-  word.zeros_are_not_leading(value(word.shift_left(a, shifts)), power - shifts)
+  prove plain.shift_left(a, shifts) >= registers.one by bits
+  prove is_decimal(plain.shift_left(a, shifts)) by bits
+  word.shift_left_multiplies(a, shifts)
+  word.powers_add(value(a), shifts, power - shifts)
+  word.zeros_are_not_leading(value(plain.shift_left(a, shifts)), power - shifts)
 }
 
 proof fn is_under_a_degree(x: Number) {
   require x.exponent < 0
 
-  spec loaded = word.shift_left(x.digits, 6)
+  spec loaded = plain.shift_left(x.digits, 6)
 
   claim 0 <= x.size_in_units() < whole_in_units(1)
   claim times_ten_to(value(loaded), x.exponent + max_exponent) == 1_000_000 * x.size_in_units()

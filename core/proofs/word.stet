@@ -2,33 +2,35 @@
 
 part of word
 
-// The word without its lowest digits.
-spec fn above(word: Word, place: Int) -> Word {
-  if 0 <= place < width { word >> (4 * place) } else { 0 }
-}
-
 // The digits below a place carried into it if they ended up smaller than what was added.
 spec fn carry(added: Word, sum: Word, place: Int) -> Int {
-  if 0 <= place < width and low_digits(sum, place) < low_digits(added, place) { 1 } else { 0 }
+  if 0 <= place < width and plain.low_digits(sum, place) < plain.low_digits(added, place) {
+    1
+  } else {
+    0
+  }
 }
 
 // Addition as it's done on paper, a column at a time.
 spec fn is_sum(a: Word, b: Word, sum: Word) -> Bool {
   every place in 0..16 {
-    digit(a, place) + digit(b, place) + carry(b, sum, place)
-      == digit(sum, place) + 10 * carry(b, sum, place + 1)
+    plain.digit(a, place) + plain.digit(b, place) + carry(b, sum, place)
+      == plain.digit(sum, place) + 10 * carry(b, sum, place + 1)
   }
 }
 
 proof fn split_digit(word: Word, place: Int) {
   require 0 <= place < width
-  claim value(above(word, place)) == digit(word, place) + 10 * value(above(word, place + 1))
+  claim value(plain.shift_right(word, place))
+    == plain.digit(word, place) + 10 * value(plain.shift_right(word, place + 1))
 }
 
 proof fn sum_has_value(a: Word, b: Word, sum: Word, place: Int) {
   require 0 <= place <= width and is_sum(a, b, sum)
-  claim value(above(sum, place))
-    == value(above(a, place)) + value(above(b, place)) + carry(b, sum, place)
+  claim value(plain.shift_right(sum, place))
+    == value(plain.shift_right(a, place))
+      + value(plain.shift_right(b, place))
+      + carry(b, sum, place)
   decreases width - place
 
   if place < width {
@@ -41,17 +43,17 @@ proof fn sum_has_value(a: Word, b: Word, sum: Word, place: Int) {
 }
 
 proof fn order_is_by_value(a: Word, b: Word) {
-  require is_decimal(a) and is_decimal(b) and a < b
+  require plain.is_decimal(a) and plain.is_decimal(b) and a < b
   claim value(a) < value(b)
   decreases b
 
-  prove a % 16 <= 9 and is_decimal(a / 16) and is_decimal(b / 16) by bits
+  prove a % 16 <= 9 and plain.is_decimal(a / 16) and plain.is_decimal(b / 16) by bits
 
   if a / 16 < b / 16 { order_is_by_value(a / 16, b / 16) }
 }
 
 pub proof fn values_compare_alike(a: Word, b: Word) {
-  require is_decimal(a) and is_decimal(b)
+  require plain.is_decimal(a) and plain.is_decimal(b)
 
   claim (a < b) == (value(a) < value(b)) and (a == b) == (value(a) == value(b))
 
@@ -59,9 +61,9 @@ pub proof fn values_compare_alike(a: Word, b: Word) {
   if b < a { order_is_by_value(b, a) }
 }
 
-proof fn shift_left_multiplies(word: Word, places: Int) {
-  require 0 <= places < width and leading_zeros(word) >= places
-  claim value(word <<% (4 * places)) == times_ten_to(value(word), places)
+pub proof fn shift_left_multiplies(word: Word, places: Int) {
+  require 0 <= places < width and plain.leading_zeros(word) >= places
+  claim value(plain.shift_left(word, places)) == times_ten_to(value(word), places)
   decreases places
 
   if places > 0 {
@@ -73,7 +75,7 @@ proof fn shift_left_multiplies(word: Word, places: Int) {
 // Most limits are a tenth or one, where a word has its point after its first digit.
 proof fn sizes_agree(word: Word) {
   about value(word)
-  claim if is_decimal(word) {
+  claim if plain.is_decimal(word) {
     (word == 0) == (value(word) == 0)
       and (word < 0x0100_0000_0000_0000) == (value(word) < 100_000_000_000_000)
       and (word < 0x1000_0000_0000_0000) == (value(word) < 1_000_000_000_000_000)
@@ -81,7 +83,7 @@ proof fn sizes_agree(word: Word) {
       and value(word) <= value(nines)
   }
 
-  if is_decimal(word) {
+  if plain.is_decimal(word) {
     values_compare_alike(word, 0x0100_0000_0000_0000)
     values_compare_alike(word, 0x1000_0000_0000_0000)
     values_compare_alike(word, nines)
@@ -93,24 +95,24 @@ pub proof fn powers_add(n: Int, first: Int, second: Int) {
   claim times_ten_to(times_ten_to(n, first), second) == times_ten_to(n, first + second)
 }
 
-proof fn shift_right_divides(word: Word, places: Int) {
-  require is_decimal(word) and places >= 0
-  claim value(above(word, places)) == over_ten_to(value(word), places)
+pub proof fn shift_right_divides(word: Word, places: Int) {
+  require plain.is_decimal(word) and places >= 0
+  claim value(plain.shift_right(word, places)) == over_ten_to(value(word), places)
   decreases places
 
   if places > 0 { shift_right_divides(word, places - 1) }
   if 0 < places <= width {
-    prove digit(word, places - 1) <= 9 by bits
+    prove plain.digit(word, places - 1) <= 9 by bits
     split_digit(word, places - 1)
   }
 }
 
 // The room above a is its nines' complement, which takes no borrows to work out.
 proof fn sum_fits(a: Word, b: Word) {
-  require is_decimal(a) and is_decimal(b) and value(a) + value(b) <= value(nines)
+  require plain.is_decimal(a) and plain.is_decimal(b) and value(a) + value(b) <= value(nines)
   claim a + b <= nines
 
-  prove a <= nines and is_decimal(nines - a) by bits
+  prove a <= nines and plain.is_decimal(nines - a) by bits
   prove is_sum(a, nines - a, nines) by bits
 
   sum_has_value(a, nines - a, nines, 0)
@@ -118,19 +120,21 @@ proof fn sum_fits(a: Word, b: Word) {
 }
 
 pub proof fn next_digit_at_top(word: Word, count: Int) {
-  require is_decimal(word) and 0 <= count < width
+  require plain.is_decimal(word) and 0 <= count < width
 
   spec before = lowest_at_top(word, count)
   spec after = lowest_at_top(word, count + 1)
 
-  claim 10 * value(after) == digit(word, count) * 10_000_000_000_000_000 + value(before)
+  claim 10 * value(after) == plain.digit(word, count) * 10_000_000_000_000_000 + value(before)
 
-  spec top = u64(digit(word, count)) << 60
+  spec top = u64(plain.digit(word, count)) << 60
   spec rest = before >> 4
   prove before == 16 * rest and top <= 0x9000_0000_0000_0000 by bits
   prove is_sum(top, rest, after) by bits  // The two have no digit in common.
   sum_has_value(top, rest, after, 0)
-  prove value(top) == digit(word, count) * 1_000_000_000_000_000 by { cases digit(word, count) }
+  prove value(top) == plain.digit(word, count) * 1_000_000_000_000_000 by {
+    cases plain.digit(word, count)
+  }
 }
 
 pub proof fn quotients_add(m: Int, n: Int, power: Int) {
@@ -160,23 +164,25 @@ pub proof fn quotient_shrinks(n: Int, low: Int, high: Int) {
 }
 
 pub proof fn splits_at(word: Word, place: Int) {
-  require is_decimal(word) and 0 <= place < width
+  require plain.is_decimal(word) and 0 <= place < width
 
-  spec high = shift_right(word, place)
-  spec low = low_digits(word, place)
+  spec high = plain.shift_right(word, place)
+  spec low = plain.low_digits(word, place)
 
   claim value(word) == times_ten_to(value(high), place) + value(low)
 
-  prove is_sum(shift_left(high, place), low, word) by bits
-  sum_has_value(shift_left(high, place), low, word, 0)
+  prove is_sum(plain.shift_left(high, place), low, word) by bits
+  sum_has_value(plain.shift_left(high, place), low, word, 0)
+  prove plain.leading_zeros(high) >= place by bits
+  shift_left_multiplies(high, place)
 }
 
 pub proof fn of_value_reads_back(word: Word) {
-  require is_decimal(word)
+  require plain.is_decimal(word)
   claim of_value(value(word)) == word
   decreases word
 
-  prove word % 16 <= 9 and is_decimal(word / 16) by bits
+  prove word % 16 <= 9 and plain.is_decimal(word / 16) by bits
 
   if word > 0 { of_value_reads_back(word / 16) }
 }
