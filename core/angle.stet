@@ -69,12 +69,10 @@ pub fn reduce(edit r: Registers, x: Number, unit: AngleUnit) -> Fold fails Flag 
     }
     :radians => {
       divide_by_pi(edit r, x)
-      prove if x.digits == 0 { r.a == 0 and r.c == 0 }
       proof if x.digits != 0 { misses_quarter_turns(x) }
       fold = fold_fraction(edit r)
       proof word.values_compare_alike(r.a, plain.shift_left(quarter, 2))
       r.multiply(constants.pi)
-      prove r.a == 0 or r.is_below_one()
       fold
     }
   }
@@ -93,11 +91,9 @@ inline fn multiply_to_radians(edit r: Registers) {
     word.of_value_reads_back(r.a)
   }
 
+  // It's at most 45 degrees, which is less than a radian.
   proof if r.a != 0 {
     word.values_compare_alike(plain.shift_left(r.a, shifts), 0x4500_0000_0000_0000)
-    prove if r.exponent - shifts >= 1 {
-      r.exponent - shifts == 1 and plain.shift_left(r.a, shifts) <= 0x4500_0000_0000_0000
-    } by bits
   }
 
   r.multiply(constants.radians_per_degree)

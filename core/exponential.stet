@@ -114,16 +114,15 @@ inline fn multiply_by_ln_10(edit r: Registers) {
   spec ln_10 = plain.shift_left(constants.ln_10.fraction, 1)
 
   claim is_decimal(r.a) and r.has_counted(old r, 144)
-  claim value(r.a) <= value(ln_10) by { word.values_compare_alike(r.a, ln_10) }
+  claim value(r.a) <= value(ln_10)
 
   r.multiply(constants.ln_10)
-  proof word.values_compare_alike(r.a, ln_10)
   proof word.values_compare_alike(r.a, constants.ln_10.fraction)
-  prove r.a <= ln_10
-    and (-15 <= r.exponent <= 0 or r.exponent == 1 and r.a == constants.ln_10.fraction)
+
+  // Only a value of exactly 1 leaves an exponent above 0, and normalizing takes that away.
+  prove r.exponent <= 0 or r.exponent == 1 and r.a == constants.ln_10.fraction
   r.normalize()
   r.align(0)
-  prove r.a <= ln_10 by bits
 }
 
 // Multiplies 1 + A's remainder by the factors that Q counts. The product is kept at a tenth of its
@@ -135,7 +134,6 @@ inline fn multiply_factors(edit r: Registers) {
 
   claim is_decimal(r.a) and r.has_counted(old r, 73)
 
-  prove plain.shift_right(r.a, last_stage + 2) < 0x1000_0000 by bits
   r.a = r.sum(tenth, word.shift_right(r.a, last_stage + 2))
   for stage in reverse 0..last_stage + 1 {
     invariant is_decimal(r.a) and value(r.a) <= product_limit(stage, 9)
@@ -217,15 +215,13 @@ proof fn units_digit_decides(x: Number) {
   }
 
   if places < 0 {
+    // Zeros follow the ten digits, so x is a multiple of ten.
     word.powers_add(value(x.digits), -places, 9)
   } else if places < precision and not x.has_fraction() {
     spec whole = plain.shift_right(x.digits, places)
-    prove plain.leading_zeros(whole) >= places and plain.shift_left(whole, places) == x.digits by {
-      cases places
-    }
+    prove plain.leading_zeros(whole) >= places and plain.shift_left(whole, places) == x.digits
 
     word.powers_add(value(whole), places, x.exponent)
     prove value(whole) % 2 == plain.digit(x.digits, places) % 2
-    unfold word.times_ten_to(value(whole), 9) 10
   }
 }

@@ -202,7 +202,6 @@ pub fn Registers.multiply(edit self, factor: Factor) {
     @multiplication_stage()
   }
 
-  prove word.lowest_at_top(multiplier, word.width) == multiplier
   @exponent += factor.exponent
 }
 

@@ -137,6 +137,8 @@ proof fn finds_leading_digits(a: Word, power: Int) {
   prove plain.shift_left(a, shifts) >= registers.one by bits
   prove is_decimal(plain.shift_left(a, shifts)) by bits
   word.shift_left_multiplies(a, shifts)
+
+  // Normalizing takes up some of the power, and the rest only adds zeros.
   word.powers_add(value(a), shifts, power - shifts)
   word.zeros_are_not_leading(value(plain.shift_left(a, shifts)), power - shifts)
 }

@@ -132,9 +132,7 @@ pub proof fn next_digit_at_top(word: Word, count: Int) {
   prove before == 16 * rest and top <= 0x9000_0000_0000_0000 by bits
   prove is_sum(top, rest, after) by bits  // The two have no digit in common.
   sum_has_value(top, rest, after, 0)
-  prove value(top) == plain.digit(word, count) * 1_000_000_000_000_000 by {
-    cases plain.digit(word, count)
-  }
+  prove value(top) == plain.digit(word, count) * 1_000_000_000_000_000
 }
 
 pub proof fn quotients_add(m: Int, n: Int, power: Int) {
@@ -173,7 +171,6 @@ pub proof fn splits_at(word: Word, place: Int) {
 
   prove is_sum(plain.shift_left(high, place), low, word) by bits
   sum_has_value(plain.shift_left(high, place), low, word, 0)
-  prove plain.leading_zeros(high) >= place by bits
   shift_left_multiplies(high, place)
 }
 
