@@ -14,6 +14,8 @@ SPEC.md is a brief, so these were decided here.
 4. An argument outside a function's domain gives an error, and no other argument gives that error.
 5. An error leaves my stored operands as they were.
 6. No argument crashes or hangs my calculator, and no function needs a heap.
+7. The step counts are the work that was really done for my key, whatever its flag.
+8. A negative number's power is negative just when x is odd.
 
 ## Other rules
 - Rounding comes before the range is checked, so a value that rounds up to 1e-99 isn't an underflow, and one that rounds up to 1e100 is an overflow.
@@ -23,4 +25,5 @@ SPEC.md is a brief, so these were decided here.
 - A packed word that isn't in normal form is refused: a leading 0 digit, a digit above 9, or a minus sign on a zero or on a zero exponent.
 - A number is written without an exponent from 0.0001 to 9999999999, and always without zeros at the end of its fraction.
 - `:power` leaves y as it was, and a new calculator is in degrees.
+- A tangent can use its first rotation ten times, as for 0.09999999999 radians, so a count isn't always one digit.
 - The factor counts of `:power` are those of its logarithm and its exponential, added together. After an error, the steps are those that were taken before it was found.

@@ -57,7 +57,7 @@ demo/main.stet is a calculator whose keys are its arguments.
 bench/main.stet times each function. On one Xeon core a call took from 0.4 µs for `:exp` to 1.3 µs for `:power`, which averages 280 additions.
 
 ## What's proved
-These hold for every argument. The claims are in bcdmath.stet, apart from those on words and registers.
+These hold for every argument. bcdmath.stet has the claims about what a caller gets.
 - Nothing in the package panics, including reading and writing numbers. Every register holds decimal digits when it's added or rounded, no sum or shift overflows, and no tangent divides by zero.
 - None of the seven functions loops forever or allocates memory, and none takes more than 700 additions.
 - An error leaves x, y and the angle unit as they were. Otherwise only x changes, to the value that's returned.
