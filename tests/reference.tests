@@ -114,9 +114,15 @@ pub fn tan(x: Real) -> Real {
   over(sums[1], sums[0])
 }
 
-// How far an answer is from the truth, in units of the truth's tenth digit.
+// How far an answer is from the truth, in units of the tenth digit. If a power of ten lies between
+// the two, it's the smaller one's tenth digit.
 pub fn error(answer: Number, truth: Real) -> F64 {
   miss = real(answer).sub(truth).abs()
-  last_place = ten_to(max(truth.abs().decimal().size - 10, 0))
-  miss.divide_to_float(last_place) else F64.infinity()
+  size = min(truth.abs().decimal().size, real(answer).abs().decimal().size)
+  miss.divide_to_float(ten_to(max(size - 10, 0))) else F64.infinity()
 }
+
+expect error(Number.parse("1.000000003"), whole(1)) == 3.0
+expect error(Number.parse("0.9999999997"), whole(1)) == 3.0
+expect error(Number.one(), real(Number.parse("0.9999999997"))) == 3.0
+expect error(Number.zero(), whole(0)) == 0.0
