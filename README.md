@@ -72,7 +72,7 @@ The proofs stop short of an answer's digits. They don't say that a logarithm, a 
 
 ## What's only tested
 - The common logarithm of a power of ten is exact. The test tries all 199 of them.
-- An answer is within 0.51 of a unit in its last digit, or 0.6 for `:power`, where perfect rounding would be 0.5. So an answer that fits in ten digits is exact. The tests compare each function with a power series to 160 places, near zero and one and out to the ends of the range. In 2 million cases checked once against mpmath, the worst errors were under 0.505, and 0.52 for `:power`.
+- An answer is within 0.51 of a unit in its last digit, or 0.53 for `:power`, where perfect rounding would be 0.5. So an answer that fits in ten digits is exact. The tests compare each function with a power series to 160 places, near zero and one and out to the ends of the range. In 32 million cases of each function, checked once against 113-bit floats, the worst errors were under 0.505, and 0.52 for `:power`.
 - Every digit of all 36 constants matches a power series.
 - `steps.additions` is the number of additions and subtractions that were done, even if there's a flag. The compiler checks that each goes through a method that counts it, but that the total reaches the caller is only tested.
 - The factors or rotations in `steps.uses` make up the argument, and those of `:power` are its logarithm's and its exponential's together.

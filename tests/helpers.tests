@@ -5,6 +5,9 @@ import ./reference { Real }
 // The most that an answer may be off, in units of its last digit. Perfect rounding would be 0.5.
 pub const tolerance = 0.51
 
+// A power magnifies the error in its base's logarithm by up to 230 times.
+pub const power_tolerance = 0.53
+
 pub fn number(text: Str) -> Number {
   Number.parse(text) catch e { panic("{text}: {e}") }
 }

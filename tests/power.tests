@@ -1,10 +1,7 @@
 import bcdmath { Calculator, Number, Outcome }
 import random
-import ./helpers { display, draw, is_close, negated, number }
+import ./helpers { display, draw, is_close, negated, number, power_tolerance }
 import ./reference { real, times }
-
-// A power magnifies the error in its base's logarithm by up to 230 times.
-const tolerance = 0.6
 
 fn raise(y: Number, x: Number) -> Outcome { Calculator { x, y }.evaluate(:power) }
 
@@ -88,7 +85,7 @@ test "powers agree with the series, out to the ends of the range" (seed: u64) {
     leading = reference.over(size, ln_y).abs().decimal()
     x = number("{leading.first_bytes(10)}e{leading.size - 10 - reference.places}")
     for signed in [x, negated(x)] {
-      expect is_close(raise(y, signed), reference.exp(times(real(signed), ln_y)), tolerance)
+      expect is_close(raise(y, signed), reference.exp(times(real(signed), ln_y)), power_tolerance)
     }
   }
 }
