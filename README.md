@@ -76,4 +76,5 @@ The proofs stop short of an answer's digits. They don't say that a logarithm, a 
 - Every digit of all 36 constants matches a power series.
 - `steps.additions` is the number of additions and subtractions that were done, even if there's a flag. The compiler checks that each goes through a method that counts it, but that the total reaches the caller is only tested.
 - The factors or rotations in `steps.uses` make up the argument, and those of `:power` are its logarithm's and its exponential's together.
-- When `:overflow` and `:underflow` are flagged, and the written and packed forms.
+- `:overflow` and `:underflow` are flagged just when the true value rounds to something out of range, within the same tolerance. Every key is tried with both signs, all sizes and both angle units.
+- The written and packed forms.
