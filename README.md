@@ -60,6 +60,7 @@ bench/main.stet times each function. On one Xeon core a call took from 0.4 µs f
 These hold for every argument. bcdmath.stet has the claims about what a caller gets.
 - Nothing in the package panics, including reading and writing numbers. Every register holds decimal digits when it's added or rounded, no sum or shift overflows, and no tangent divides by zero.
 - None of the seven functions loops forever or allocates memory, and none takes more than 700 additions.
+- `enter` moves x to y, stores the new x and keeps the angle unit.
 - An error leaves x, y and the angle unit as they were. Otherwise only x changes, to the value that's returned.
 - `:domain` is flagged for just the arguments in the table above.
 - Two angles in degrees that are any number of full turns apart get the same tangent and the same flag, whatever their signs and sizes. Their steps may differ. The reduction to between 0 and 45 degrees is exact.

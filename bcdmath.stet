@@ -34,6 +34,8 @@ pub data Calculator {
 
 // Moves x to y, and stores a new x.
 pub fn Calculator.enter(edit self, x: Number) {
+  claim identical(self, Calculator { ..old self, x, y: old @x })
+
   @y = @x
   @x = x
 }
