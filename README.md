@@ -65,6 +65,7 @@ These hold for every argument. bcdmath.stet has the claims about what a caller g
 - `:domain` is flagged for just the arguments in the table above.
 - Two angles in degrees that are any number of full turns apart get the same tangent and the same flag, whatever their signs and sizes. Their steps may differ. The reduction to between 0 and 45 degrees is exact.
 - A power that isn't zero is negative just when y is negative and x is odd.
+- `packed()` has the layout above. `from_packed` gives back the number that was packed, and refuses every other word.
 - Adding or subtracting two words of packed digits gives the exact decimal result, and a register's product is the exact one, cut off to fit.
 
 The proofs stop short of an answer's digits. They don't say that a logarithm, a power or a tangent is near its true value, or that the constants are right.
@@ -78,4 +79,4 @@ The proofs stop short of an answer's digits. They don't say that a logarithm, a 
 - `steps.additions` is the number of additions and subtractions that were done, even if there's a flag. The compiler checks that each goes through a method that counts it, but that the total reaches the caller is only tested.
 - The factors or rotations in `steps.uses` make up the argument, and those of `:power` are its logarithm's and its exponential's together.
 - `:overflow` and `:underflow` are flagged just when the true value rounds to something out of range, within the same tolerance. Every key is tried with both signs, all sizes and both angle units.
-- The written and packed forms.
+- The written form.

@@ -74,6 +74,11 @@ pub spec fn Number.is_odd(self) -> Bool {
 // Returns fourteen packed digits: a sign, the ten digits, another sign and the exponent's two
 // digits. A sign is 0 for plus and 9 for minus, so -1.25e-7 is 0x9_1250000000_9_07.
 pub fn Number.packed(self) -> u64 {
+  claim plain.shift_right(result, 13) == if @is_negative { 9 } else { 0 }
+  claim plain.low_digits(plain.shift_right(result, 3), precision) == @digits
+  claim plain.digit(result, 2) == if @exponent < 0 { 9 } else { 0 }
+  claim 10 * plain.digit(result, 1) + plain.digit(result, 0) == @exponent.abs()
+
   signs = (sign_digit(@is_negative) << 52) | (sign_digit(@exponent < 0) << 8)
   signs | (@digits << 12) | word.of_two_digits(@exponent.abs())
 }
@@ -84,6 +89,8 @@ fn sign_digit(is_negative: Bool) -> Word {
 
 // Returns none for anything that `packed` wouldn't return.
 pub fn Number.from_packed(packed: u64) -> Number? {
+  claim if result is some(number) { number.packed() == packed }
+
   size = 10 * word.digit(packed, 1) + word.digit(packed, 0)
   number = try Number.from_parts(
     word.digit(packed, 13) != 0,
@@ -92,6 +99,11 @@ pub fn Number.from_packed(packed: u64) -> Number? {
   )
 
   if number.packed() == packed { number } else { none }
+}
+
+// Every number's packed form is accepted, and gives that number back.
+pub proof fn packed_form_reads_back(number: Number) {
+  claim Number.from_packed(number.packed()) == number
 }
 
 pub type ParseError = malformed | too_many_digits | out_of_range

@@ -108,6 +108,7 @@ pub inline fn of_two_digits(n: Int) -> Word {
   require 0 <= n <= 99
 
   claim plain.is_decimal(result) and result <= 0x99
+  claim 10 * plain.digit(result, 1) + plain.digit(result, 0) == n
 
   u64(n / 10 * 16 + n % 10)
 }
