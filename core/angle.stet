@@ -231,6 +231,12 @@ pub spec fn are_whole_turns_apart(x: Number, z: Number) -> Bool {
   (z.in_units() - x.in_units()) % whole_in_units(360) == 0
 }
 
+// The rule about full turns says nothing of angles that this leaves out. It has to cover -0.5 and
+// 359.5, which are just one turn apart.
+claim Number.from_parts(true, 0x50_0000_0000, -1) is some(x)
+  and Number.from_parts(false, 0x35_9500_0000, 2) is some(z)
+  and are_whole_turns_apart(x, z)
+
 // How far an angle's size is past a multiple of 180 degrees, in a Number's units.
 spec fn past_half_turns(x: Number) -> Int { x.size_in_units() % whole_in_units(180) }
 
