@@ -67,6 +67,7 @@ These hold for every argument. bcdmath.stet has the claims about what a caller g
 - A power that isn't zero is negative just when y is negative and x is odd.
 - `packed()` has the layout above. `from_packed` gives back the number that was packed, and refuses every other word.
 - Adding or subtracting two words of packed digits gives the exact decimal result, and a register's product is the exact one, cut off to fit.
+- The last step rounds the register to the nearest ten digits, with a half going away from zero. It flags `:overflow` or `:underflow` just when that's out of range.
 
 The proofs stop short of an answer's digits. They don't say that a logarithm, a power or a tangent is near its true value, or that the constants are right.
 

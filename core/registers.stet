@@ -244,15 +244,35 @@ pub fn Registers.load_ratio(edit self, numerator: Factor, denominator: Factor) {
 pub fn Registers.rounded(edit self, is_negative: Bool) -> Number fails Flag {
   proved require @has_value() and @has_room_for(1)
 
+  spec shifts = plain.leading_zeros(old @a)
+  spec nearest = (value(plain.shift_left(old @a, shifts)) + 500_000) / 1_000_000
+  spec carries = nearest == 10_000_000_000
+  spec exponent = old @exponent - shifts + if carries { 1 } else { 0 }
+
   claim @has_counted(old self, 1)
+  claim (fails :overflow) == (old @a != 0 and exponent > max_exponent)
+  claim (fails :underflow) == (old @a != 0 and exponent < -max_exponent)
+  claim if succeeds {
+    if old @a == 0 {
+      result.digits == 0
+    } else {
+      value(result.digits) == (if carries { nearest / 10 } else { nearest })
+        and result.exponent == exponent
+        and result.is_negative == is_negative
+    }
+  }
 
   if @a == 0 { return Number.zero() }
   @normalize()
+  proof one_digit_decides(@a)
   rounds_up = word.digit(@a, guard_digits - 1) >= 5
   @a = word.shift_right(@a, guard_digits)
   prove number.unit_digits <= @a <= 0x99_9999_9999 by bits
   if rounds_up { @a = @sum(@a, 1) }
   prove @a <= 0x100_0000_0000 by bits
+  prove value(@a) == nearest
+  proof word.values_compare_alike(@a, 0x100_0000_0000)
+  prove (plain.digit(@a, precision) != 0) == carries
   if word.digit(@a, precision) != 0 {
     @a = word.shift_right(@a, 1)
     @exponent += 1
@@ -262,4 +282,16 @@ pub fn Registers.rounded(edit self, is_negative: Bool) -> Number fails Flag {
   if @exponent > max_exponent { fail Flag.overflow }
   if @exponent < -max_exponent { fail Flag.underflow }
   Number.from_parts(is_negative, @a, @exponent) else panic("the registers hold decimal digits")
+}
+
+proof fn one_digit_decides(a: Word) {
+  require is_decimal(a)
+
+  claim (value(a) + 500_000) / 1_000_000
+    == value(plain.shift_right(a, 6)) + if plain.digit(a, 5) >= 5 { 1 } else { 0 }
+
+  word.shift_right_divides(a, 5)
+  word.split_digit(a, 5)
+  prove plain.digit(a, 5) <= 9 by bits
+  prove word.over_ten_to(value(a), 5) == value(a) / 100_000
 }

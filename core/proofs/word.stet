@@ -19,7 +19,7 @@ spec fn is_sum(a: Word, b: Word, sum: Word) -> Bool {
   }
 }
 
-proof fn split_digit(word: Word, place: Int) {
+pub proof fn split_digit(word: Word, place: Int) {
   require 0 <= place < width
   claim value(plain.shift_right(word, place))
     == plain.digit(word, place) + 10 * value(plain.shift_right(word, place + 1))
