@@ -103,6 +103,9 @@ test "the additions are those that the method needs" {
 
   // The angle is too small to rotate by, and dividing it by 1 takes 2 + 5 subtractions.
   expect summary(in_radians(:tan, number("2.5e-20")).steps) == (7, "")
+
+  // Dividing 1 by 3 gives a 0 and fourteen 3s. That's taken from π/2, which is then rounded up.
+  expect summary(in_radians(:atan, number("3e20")).steps) == (14 * 3 + 1 + 1, "")
 }
 
 test "an outcome with a flag has the steps that were taken before it was found" {
