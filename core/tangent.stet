@@ -26,25 +26,26 @@ pub fn tan(edit r: Registers, x: Number, unit: AngleUnit) -> Number fails Flag {
 
   fold = angle.reduce(edit r, x, unit)
   if r.a == 0 and not fold.is_reciprocal { return Number.zero() }
+
+  // Clear all but the reduced angle, so that the turns that were removed can't affect the answer.
   reducing = r.steps.additions
-  r = tangent_of_reduced(r.a, r.exponent, fold.is_reciprocal)
+  r = Registers { a: r.a, exponent: r.exponent }
+  load_tangent(edit r, fold.is_reciprocal)
   r.steps.additions += reducing
   r.rounded(x.is_negative != fold.is_negated)
 }
 
-// Returns the registers, with the tangent or its reciprocal as their value. It's given nothing but
-// the reduced angle, so the turns that were removed can't affect the answer.
-fn tangent_of_reduced(a: word.Word, exponent: Int, is_reciprocal: Bool) -> Registers {
-  proved require is_decimal(a) and a != 0 and -120 <= exponent < plain.leading_zeros(a)
+// Replaces a reduced angle with its tangent, or with the reciprocal of that.
+fn load_tangent(edit r: Registers, is_reciprocal: Bool) {
+  proved require is_decimal(r.a) and r.a != 0 and -120 <= r.exponent and r.is_below_one()
+  proved require r.steps == Steps {}
 
-  claim result.has_value() and 0 <= result.steps.additions <= 330
+  claim r.has_value() and r.has_counted(old r, 330)
 
-  var r = Registers { a, exponent }
   turn_from_axis(edit r)
   rise = Factor.normalized(r.a, r.exponent)
   run = Factor.normalized(r.b, 0)
   if is_reciprocal { r.load_ratio(run, rise) } else { r.load_ratio(rise, run) }
-  r
 }
 
 // Takes an angle that's above 0 and less than a radian, and leaves its tangent as the value over B.
