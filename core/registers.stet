@@ -269,10 +269,7 @@ pub fn Registers.rounded(edit self, is_negative: Bool) -> Number fails Flag {
   @a = word.shift_right(@a, guard_digits)
   prove number.unit_digits <= @a <= 0x99_9999_9999 by bits
   if rounds_up { @a = @sum(@a, 1) }
-  prove @a <= 0x100_0000_0000 by bits
-  prove value(@a) == nearest
   proof word.values_compare_alike(@a, 0x100_0000_0000)
-  prove (plain.digit(@a, precision) != 0) == carries
   if word.digit(@a, precision) != 0 {
     @a = word.shift_right(@a, 1)
     @exponent += 1
@@ -292,6 +289,4 @@ proof fn one_digit_decides(a: Word) {
 
   word.shift_right_divides(a, 5)
   word.split_digit(a, 5)
-  prove plain.digit(a, 5) <= 9 by bits
-  prove word.over_ten_to(value(a), 5) == value(a) / 100_000
 }

@@ -191,7 +191,6 @@ proof fn run_stays_positive(a: word.Word, b: word.Word, stage: Int, uses: Int) {
   word.shift_right_divides(a, 2 * stage)
   prove is_decimal(taken) by bits
   if stage >= 2 { word.quotient_shrinks(value(a), 4, 2 * stage) }
-  prove value(taken) <= if stage >= 2 { value(a) / 10_000 } else { value(a) / 100 }
 
   word.values_compare_alike(taken, b)
 }

@@ -138,8 +138,10 @@ proof fn finds_leading_digits(a: Word, power: Int) {
   prove is_decimal(plain.shift_left(a, shifts)) by bits
   word.shift_left_multiplies(a, shifts)
 
-  // Normalizing takes up some of the power, and the rest only adds zeros.
+  // Normalizing takes up some of the power.
   word.powers_add(value(a), shifts, power - shifts)
+
+  // The rest only adds zeros.
   word.zeros_are_not_leading(value(plain.shift_left(a, shifts)), power - shifts)
 }
 

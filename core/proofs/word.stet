@@ -169,7 +169,6 @@ pub proof fn splits_at(word: Word, place: Int) {
 
   claim value(word) == times_ten_to(value(high), place) + value(low)
 
-  prove is_sum(plain.shift_left(high, place), low, word) by bits
   sum_has_value(plain.shift_left(high, place), low, word, 0)
   shift_left_multiplies(high, place)
 }
