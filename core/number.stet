@@ -74,6 +74,7 @@ pub spec fn Number.is_odd(self) -> Bool {
 // Returns fourteen packed digits: a sign, the ten digits, another sign and the exponent's two
 // digits. A sign is 0 for plus and 9 for minus, so -1.25e-7 is 0x9_1250000000_9_07.
 pub fn Number.packed(self) -> u64 {
+  claim plain.is_decimal(result)
   claim plain.shift_right(result, 13) == if @is_negative { 9 } else { 0 }
   claim plain.low_digits(plain.shift_right(result, 3), precision) == @digits
   claim plain.digit(result, 2) == if @exponent < 0 { 9 } else { 0 }
