@@ -57,7 +57,7 @@ demo/main.stet is a calculator whose keys are its arguments.
 bench/main.stet times each function. On one Xeon core a call took from 0.4 µs for `:exp` to 1.3 µs for `:power`, which averages 280 additions.
 
 ## What's proved
-These hold for every argument. bcdmath.stet has the claims about what a caller gets.
+These hold for every argument. bcdmath.stet and core/number.stet have the claims about what a caller gets.
 - Nothing in the package panics, including reading and writing numbers. Every register holds decimal digits when it's added or rounded, no sum or shift overflows, and no tangent divides by zero.
 - None of the seven functions loops forever or allocates memory, and none takes more than 700 additions.
 - `enter` moves x to y, stores the new x and keeps the angle unit.
@@ -67,7 +67,7 @@ These hold for every argument. bcdmath.stet has the claims about what a caller g
 - A power that isn't zero is negative just when y is negative and x is odd.
 - `packed()` has the layout above. `from_packed` gives back the number that was packed, and refuses every other word.
 - Adding or subtracting two words of packed digits gives the exact decimal result, and a register's product is the exact one, cut off to fit.
-- The last step rounds the register to the nearest ten digits, with a half going away from zero. It flags `:overflow` or `:underflow` just when that's out of range.
+- The last step rounds the register to the nearest ten digits, with a half going away from zero. It flags `:overflow` or `:underflow` just when that's out of range. The register isn't exact, so a true value that's halfway may still go either way.
 
 The proofs stop short of an answer's digits. They don't say that a logarithm, a power or a tangent is near its true value, or that the constants are right.
 
