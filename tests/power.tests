@@ -32,6 +32,38 @@ test power {
   "-1", "1e-99"             => "domain"
 }
 
+test "a whole power that's exactly halfway rounds away from zero" {
+  (y, x, answer) = each(
+    ("1.05", "5", "1.276281563"),
+    ("1.15", "5", "2.011357188"),
+    ("0.505", "4", "0.06503775063"),
+    ("0.000505", "4", "6.503775063e-14"),
+    ("-1.5", "9", "-38.44335938"),
+    ("-1.00005", "2", "1.000100003"),
+    ("2", "-15", "3.051757813e-5"),
+    ("32768", "-1", "3.051757813e-5"),
+    ("1.00005e49", "2", "1.000100003e98"),
+    ("5e-6", "15", "3.051757813e-80"),
+  )
+
+  expect power(y, x) == answer
+}
+
+test "a whole power that's just short of halfway rounds toward zero" {
+  // It's 10.007010984996.
+  expect power("3.163386", "2") == "10.00701098"
+}
+
+test "a half that's out of range is flagged" {
+  before = Calculator { x: number("5"), y: number("1.05e20") }
+  var calculator = copy before
+  expect calculator.apply(:power).flag == :overflow
+  expect calculator == before
+
+  tiny = raise(number("1.05e-20"), number("5"))
+  expect tiny.flag == :underflow and tiny.value == Number.zero()
+}
+
 test "a negative base's power is negative just when x is odd, however many digits x has" {
   for size in 1..=10 {
     for last_digit in 0..=9 {
