@@ -91,6 +91,26 @@ pub proof fn full_turns_change_nothing(first: Calculator, second: Calculator) {
   angle.folds_alike(first.x, second.x)
 }
 
+// A whole power that's exactly halfway between two ten-digit numbers rounds away from zero. Its
+// size has eleven digits, and the last is a 5.
+pub proof fn halves_round_away(calculator: Calculator, n: Int, half: Int, exponent: Int) {
+  require calculator.x.equals_whole(n) and calculator.y.power_equals(n, half, exponent - 10)
+  require 10_000_000_000 <= half < 100_000_000_000 and half % 10 == 5
+
+  claim calculator.evaluate(:power).is_rounded_from(half, exponent)
+}
+
+// That says nothing of powers that its terms leave out. They have to cover 1.05^5 and 2^-15.
+claim Number.from_parts(false, 0x10_5000_0000, 0) is some(y)
+  and Number.from_parts(false, 0x50_0000_0000, 0) is some(x)
+  and x.equals_whole(5)
+  and y.power_equals(5, 12_762_815_625, -10)
+
+claim Number.from_parts(false, 0x20_0000_0000, 0) is some(y)
+  and Number.from_parts(true, 0x15_0000_0000, 1) is some(x)
+  and x.equals_whole(-15)
+  and y.power_equals(-15, 30_517_578_125, -15)
+
 pub spec fn Calculator.is_outside_domain(self, function: Function) -> Bool {
   is_positive = not @x.is_negative and @x.digits != 0
   match function {

@@ -71,6 +71,18 @@ pub spec fn Number.is_odd(self) -> Bool {
   @exponent >= 0 and @billionths() % 2_000_000_000 == 1_000_000_000
 }
 
+pub spec fn Number.equals_whole(self, n: Int) -> Bool {
+  @exponent >= 0 and @billionths() == n.abs() * 1_000_000_000 and @is_negative == (n < 0)
+}
+
+// Whether the size's nth power is exactly digits × 10^place. Whatever would divide one side
+// multiplies the other.
+pub spec fn Number.power_equals(self, n: Int, digits: Int, place: Int) -> Bool {
+  shift = n * (@exponent - 9) - place
+  word.times_ten_to(word.raised(word.value(@digits), n), shift)
+    == word.times_ten_to(digits * word.raised(word.value(@digits), -n), -shift)
+}
+
 // Returns fourteen packed digits: a sign, the ten digits, another sign and the exponent's two
 // digits. A sign is 0 for plus and 9 for minus, so -1.25e-7 is 0x9_1250000000_9_07.
 pub fn Number.packed(self) -> u64 {

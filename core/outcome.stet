@@ -1,6 +1,7 @@
 // What a function reports.
 
-import ./number { Number }
+import ./number { Number, max_exponent }
+import ./word
 
 pub type Flag = domain | overflow | underflow
 
@@ -31,3 +32,21 @@ pub data Steps {
 
 // `value` is none after an error, which is :domain or :overflow. After :underflow it's zero.
 pub data Outcome { value: Number?, flag: Flag?, steps: Steps }
+
+// Whether it's the right outcome for a size that starts with these eleven digits, and has this
+// exponent. A last digit of 5 or more rounds up, and then the range is checked.
+pub spec fn Outcome.is_rounded_from(self, leading: Int, exponent: Int) -> Bool {
+  nearest = (leading + 5) / 10
+  (digits, carried) = if nearest == 10_000_000_000 {
+    (nearest / 10, exponent + 1)
+  } else {
+    (nearest, exponent)
+  }
+
+  if carried > max_exponent { return @flag == :overflow }
+  if carried < -max_exponent { return @flag == :underflow }
+  @flag is none
+    and @value is some(answer)
+    and word.value(answer.digits) == digits
+    and answer.exponent == carried
+}

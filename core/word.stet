@@ -126,6 +126,13 @@ pub spec fn times_ten_to(n: Int, power: Int) -> Int {
   if power <= 0 { n } else { 10 * times_ten_to(n, power - 1) }
 }
 
+// It's 1 for a power that's negative, just as `times_ten_to` leaves its number alone.
+pub spec fn raised(n: Int, power: Int) -> Int {
+  claim if n >= 1 { result >= 1 }
+
+  if power <= 0 { 1 } else { n * raised(n, power - 1) }
+}
+
 // Divides by a power of ten, and drops the remainder.
 pub spec fn over_ten_to(n: Int, power: Int) -> Int {
   claim if n >= 0 { 0 <= result <= n }

@@ -1,0 +1,98 @@
+// Powers with a whole x, compared with their exact values.
+
+import bcdmath { Calculator, Number }
+import big { Integer }
+import random
+import ./helpers { display, negated, number }
+import ./reference
+
+fn power(y: Number, n: Int) -> Text { display(Calculator { x: number("{n}"), y }.evaluate(:power)) }
+
+// y^n rounded as on paper, or the flag that it should get.
+fn on_paper(y: Number, n: Int) -> Text {
+  digits = Integer.parse_decimal(y.digits.hex(1)) else panic("a number's digits are decimal")
+  product = digits.pow(n.abs())
+
+  // A reciprocal is taken to enough places to have eleven digits.
+  places = 10 * n.abs() + 11
+  (numerator, denominator) = if n > 0 {
+    (product, Integer.from_int(1))
+  } else {
+    (Integer.from_int(1), product)
+  }
+
+  division = numerator.mul(reference.ten_to(places)).div_rem_truncated(denominator)
+  written = (division else panic("y isn't zero")).quotient.decimal()
+  leading = written.first_bytes(11).to_int() else panic("those are digits")
+  exponent = n * (y.exponent - 9) - places + written.size - 10
+  sign = if y.is_negative and n % 2 != 0 { "-" } else { "" }
+  answer = Number.parse("{sign}{(leading + 5) / 10}e{exponent}") catch _ {
+    return if exponent > 0 { "overflow" } else { "underflow" }
+  }
+
+  "{answer}"
+}
+
+expect on_paper(number("-1.5"), 9) == "-38.44335938"
+expect on_paper(number("3"), -1) == "0.3333333333"
+expect on_paper(number("1e50"), 2) == "overflow"
+
+fn is_half(digits: Int) -> Bool { 10.pow(10) <= digits < 10.pow(11) and digits % 10 == 5 }
+
+// The significant digits of y, and x, for every power that's exactly halfway.
+fn halves() -> List<(Int, Int)> {
+  var found = List<(Int, Int)>()
+
+  // Anything else has over eleven digits when it's squared.
+  for digits in 2..1_000_000 {
+    var product = digits, n = 1
+    while digits % 10 != 0 and product < 10.pow(11) {
+      if is_half(product) { found.push((digits, n)) }
+      (product, n) = (product * digits, n + 1)
+    }
+  }
+
+  // A reciprocal only comes to an end for a power of 2 or 5, and has the digits of the other's.
+  for (prime, other) in [(2, 5), (5, 2)] {
+    for count in 1..=33 {
+      for n in 1..=36 {
+        if other.checked_pow(count * n) is some(product) and is_half(product) {
+          found.push((prime.pow(count), -n))
+        }
+      }
+    }
+  }
+
+  found
+}
+
+// The number with these significant digits, and this exponent.
+fn with_exponent(digits: Int, exponent: Int) -> Number {
+  number("{digits}e{exponent - "{digits}".size + 1}")
+}
+
+test "every half rounds away from zero" {
+  all = halves()
+  expect all.size == 21_911
+
+  // The sign and the point vary from one half to the next, and keep the answer in range.
+  var rng = random.new(1)
+  for (digits, n) in all {
+    reach = 99 / n.abs() - 1
+    size = with_exponent(digits, rng.below(2 * reach + 1) - reach)
+    y = if rng.below(2) == 0 { negated(size) } else { size }
+    expect (y, n, power(y, n)) == (y, n, on_paper(y, n))
+  }
+}
+
+test "a half rounds the same way for either sign of y, wherever its point is" {
+  // These are the first and the last half for each x.
+  for n, group in halves().group_by(half => half.1) {
+    for (digits, _) in [group[0], group[group.size - 1]] {
+      for exponent in -99..=99 {
+        size = with_exponent(digits, exponent)
+        for y in [size, negated(size)] { expect (y, n, power(y, n)) == (y, n, on_paper(y, n)) }
+      }
+    }
+  }
+}
