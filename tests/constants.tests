@@ -1,8 +1,6 @@
 // Sets each entry of the constant table beside what it stands for, to its last digit.
 
-import big { Integer }
 import ../core/constants
-import ../core/registers { Factor }
 import ../core/word { Word }
 import ./reference { Real, over, pi, ten_to, ten_to_minus, whole }
 
