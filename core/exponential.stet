@@ -9,6 +9,7 @@ import ./outcome { Flag, Steps }
 import ./pseudo
 import ./registers { Factor, Registers, tenth }
 import ./plain { is_decimal }
+import ./whole_power
 import ./word { value }
 
 // After this stage, the remainder t is under 10^-7, and e^t is 1 + t to fourteen places.
@@ -52,9 +53,14 @@ pub fn power(edit r: Registers, base: Number, x: Number) -> Number fails Flag {
   if x.is_zero() { return Number.one() }
   if base.is_negative and not is_whole(x) { fail Flag.domain }
 
-  logarithm.load_ln(edit r, base)
-  r.multiply(Factor.of(x))
-  exponentiate(edit r, :e, (base.exponent < 0) != x.is_negative)
+  if is_whole(x) and whole_power.is_short(base, x) {
+    whole_power.load(edit r, base, x)
+  } else {
+    logarithm.load_ln(edit r, base)
+    r.multiply(Factor.of(x))
+    exponentiate(edit r, :e, (base.exponent < 0) != x.is_negative)
+  }
+
   r.rounded(base.is_negative and is_odd(x))
 }
 

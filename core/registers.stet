@@ -25,7 +25,7 @@ pub data Registers {
 }
 
 // Whether A and the exponent stand for a number. No function takes an exponent near this limit.
-pub spec fn Registers.has_value(self) -> Bool { is_decimal(@a) and -1000 <= @exponent <= 1000 }
+pub spec fn Registers.has_value(self) -> Bool { is_decimal(@a) and -5000 <= @exponent <= 5000 }
 
 pub spec fn Registers.is_below_one(self) -> Bool { @exponent < plain.leading_zeros(@a) }
 
@@ -118,7 +118,7 @@ pub fn Registers.normalize(edit self) {
 // Shifts A right until it has this exponent.
 pub fn Registers.align(edit self, exponent: Int) {
   require exponent >= @exponent
-  proved require is_decimal(@a) and exponent - @exponent <= 2000
+  proved require is_decimal(@a) and exponent - @exponent <= 10_000
 
   @a = word.shift_right(@a, exponent - @exponent)
   @exponent = exponent

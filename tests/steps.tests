@@ -108,6 +108,30 @@ test "the additions are those that the method needs" {
   expect summary(in_radians(:atan, number("3e20")).steps) == (14 * 3 + 1 + 1, "")
 }
 
+fn power_steps(y: Str, x: Str) -> (Int, Text) {
+  summary(Calculator { x: number(x), y: number(y) }.evaluate(:power).steps)
+}
+
+test "a short whole power counts its multiplications, and uses no factors" {
+  // Each of four multiplications by 105 takes 1 + 5 additions, and another rounds the half up.
+  expect power_steps("1.05", "5") == (4 * 6 + 1, "")
+  expect power_steps("-1.05e-7", "5") == (4 * 6 + 1, "")
+  expect power_steps("1.05e20", "5") == (4 * 6 + 1, "")
+  expect power_steps("1234567891", "1") == (0, "")
+
+  // Dividing 1 by 32768 takes a subtraction for each unit in the digits of 30517578125.
+  expect power_steps("32768", "-1") == (44 + 1, "")
+  expect power_steps("2", "-15") == (14 * 2 + 44 + 1, "")
+}
+
+test "a whole power that isn't short has the steps of its logarithm and exponential alone" {
+  // Each is just past a limit. The counts are those from before any power was multiplied out.
+  expect power_steps("2", "16") == (136, "35172224")
+  expect power_steps("23456789", "2") == (276, "3497481284")
+  expect power_steps("1.05", "7").0 == 315
+  expect power_steps("1.5", "-11").0 == 259
+}
+
 test "an outcome with a flag has the steps that were taken before it was found" {
   // 450 is brought down to 90 by subtracting 180 twice.
   undefined = outcome(:tan, number("450"))

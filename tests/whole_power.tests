@@ -96,3 +96,20 @@ test "a half rounds the same way for either sign of y, wherever its point is" {
     }
   }
 }
+
+test "a short whole power is always its true value correctly rounded" (seed: u64) {
+  var rng = random.new(seed)
+  for size in 1..=10 {
+    (least, greatest) = (10.pow(size - 1), 10.pow(size) - 1)
+    between = least + rng.below(greatest - least + 1)
+    for digits in [least, least + rng.below(least), 2 * least - 1, 2 * least, between, greatest] {
+      longest = 30 / (2 * size - if digits < 2 * least { 1 } else { 0 })
+      for count in [1 + rng.below(longest), longest] {
+        reach = if rng.below(4) == 0 { 99 } else { 99 / count }
+        positive = with_exponent(digits, rng.below(2 * reach + 1) - reach)
+        y = if rng.below(2) == 0 { negated(positive) } else { positive }
+        for n in [count, -count] { expect (y, n, power(y, n)) == (y, n, on_paper(y, n)) }
+      }
+    }
+  }
+}
