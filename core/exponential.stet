@@ -53,8 +53,8 @@ pub fn power(edit r: Registers, base: Number, x: Number) -> Number fails Flag {
   if x.is_zero() { return Number.one() }
   if base.is_negative and not is_whole(x) { fail Flag.domain }
 
-  if is_whole(x) and whole_power.is_short(base, x) {
-    whole_power.load(edit r, base, x)
+  if is_whole(x) and whole_power.short_count(base, x) is some(n) {
+    whole_power.load(edit r, base, n)
   } else {
     logarithm.load_ln(edit r, base)
     r.multiply(Factor.of(x))

@@ -28,3 +28,5 @@ pub spec fn low_digits(word: u64, count: Int) -> u64 {
 }
 
 pub spec fn leading_zeros(word: u64) -> Int { word.leading_zeros() / 4 }
+
+pub spec fn trailing_zeros(word: u64) -> Int { word.trailing_zeros() / 4 }
