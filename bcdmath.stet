@@ -12,6 +12,7 @@ import ./core/number
 import ./core/outcome
 import ./core/registers { Registers }
 import ./core/tangent
+import ./core/whole_power
 import ./core/word
 
 pub type Number = number.Number
@@ -89,6 +90,22 @@ pub proof fn full_turns_change_nothing(first: Calculator, second: Calculator) {
   claim first.evaluate(:tan).flag == second.evaluate(:tan).flag
 
   angle.folds_alike(first.x, second.x)
+}
+
+// A whole power that's short enough to multiply out is its true value, correctly rounded.
+pub proof fn short_powers_round_correctly(calculator: Calculator, n: Int, exponent: Int) {
+  require calculator.x.equals_whole(n) and whole_power.is_short(calculator.y, n)
+
+  spec leading = calculator.y.power_digits(n, exponent - 10)
+
+  claim if 10_000_000_000 <= leading < 100_000_000_000 {
+    calculator.evaluate(:power).is_rounded_from(leading, exponent)
+  }
+
+  whole_power.reads_as_count(calculator.y, calculator.x, n)
+  if 10_000_000_000 <= leading < 100_000_000_000 {
+    whole_power.place_is_unique(calculator.y, n, exponent - 10)
+  }
 }
 
 // A whole power that's exactly halfway between two ten-digit numbers rounds away from zero. Its

@@ -75,6 +75,14 @@ pub spec fn Number.equals_whole(self, n: Int) -> Bool {
   @exponent >= 0 and @billionths() == n.abs() * 1_000_000_000 and @is_negative == (n < 0)
 }
 
+// The size's nth power in units of 10^place, without its fraction.
+pub spec fn Number.power_digits(self, n: Int, place: Int) -> Int {
+  require @digits != 0
+
+  digits = word.value(@digits)
+  word.scaled(word.raised(digits, n), word.raised(digits, -n), n * (@exponent - 9) - place)
+}
+
 // Whether the size's nth power is exactly digits × 10^place. Whatever would divide one side
 // multiplies the other.
 pub spec fn Number.power_equals(self, n: Int, digits: Int, place: Int) -> Bool {

@@ -215,12 +215,16 @@ pub fn Registers.divide(edit self, size: Int) {
   require 1 <= size <= word.width and @b > 0
   proved require @can_divide() and @has_room_for(10 * size)
 
+  spec quotient = word.times_ten_to(value(old @a), size - 1) / value(old @b)
+
   claim is_decimal(@a) and @has_counted(old self, 10 * size)
+  claim value(@a) == word.times_ten_to(quotient, word.width - size)
 
   @c = 0
   for done in 0..size {
     invariant @can_divide() and @has_counted(old self, 10 * done)
     invariant is_decimal(@c) and plain.leading_zeros(@c) >= word.width - done
+    invariant word.times_ten_to(value(old @a), done) == 10 * value(@c) * value(@b) + value(@a)
 
     @c = word.shift_left(@c, 1) | @division_stage()
     @a = word.shift_left(@a, 1)
@@ -233,6 +237,8 @@ pub fn Registers.load_ratio(edit self, numerator: Factor, denominator: Factor) {
   proved require numerator.is_normal() and denominator.is_normal() and @has_room_for(150)
 
   claim @has_value() and @has_counted(old self, 150)
+  claim value(@a) == 10 * (value(numerator.fraction) * value(tenth) / value(denominator.fraction))
+  claim @exponent == numerator.exponent - denominator.exponent
 
   @a = numerator.fraction
   @b = denominator.fraction

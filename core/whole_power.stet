@@ -11,7 +11,7 @@ import ./number { Number, precision }
 import ./outcome { Steps }
 import ./registers { Factor, Registers }
 import ./plain { is_decimal }
-import ./word { Word, raised, times_ten_to, value }
+import ./word { Word, raised, scaled, times_ten_to, value }
 
 // A product's digits have to fit in a Factor, in case it's divided by.
 const max_size = word.width - 1
@@ -30,6 +30,10 @@ spec fn size_of(base: Number) -> Int { precision - plain.trailing_zeros(base.dig
 // The significant digits, as a whole number.
 spec fn significand(base: Number) -> Int {
   value(plain.shift_right(base.digits, plain.trailing_zeros(base.digits)))
+}
+
+spec fn first_eleven(digits: Word) -> Int {
+  value(plain.shift_left(digits, plain.leading_zeros(digits))) / 100_000
 }
 
 // Returns x as a count of factors, with its sign, if the power's digits are sure to fit. This takes
@@ -56,6 +60,9 @@ pub fn load(edit r: Registers, base: Number, n: Int) {
   proved require is_short(base, n) and r.steps == Steps {}
 
   claim r.has_value() and r.has_counted(old r, 420)
+  claim 10_000_000_000 <= first_eleven(r.a) < 100_000_000_000 by { has_eleven_digits(r.a) }
+  claim r.a != 0
+    and first_eleven(r.a) == base.power_digits(n, r.exponent - plain.leading_zeros(r.a) - 10)
 
   zeros = word.trailing_zeros(base.digits)
   r.c = word.shift_right(base.digits, zeros)
@@ -73,6 +80,7 @@ pub fn load(edit r: Registers, base: Number, n: Int) {
 
   // A holds a whole number, so its point is after its last digit.
   r.exponent = word.width - 1
+  spec product = r.a
   if n < 0 {
     r.load_ratio(Factor.of(Number.one()), Factor.normalized(r.a, r.exponent))
   }
@@ -80,7 +88,9 @@ pub fn load(edit r: Registers, base: Number, n: Int) {
   prove -3240 <= n * (base.exponent - (precision - 1) + zeros) <= 3240
   prove -20 <= r.exponent <= 20
   prove r.has_counted(old r, 420)
+  proof if n < 0 { reciprocal_has_digits(product, r.a) } else { product_has_digits(product) }
   r.exponent += n * (base.exponent - (precision - 1) + zeros)
+  proof trailing_zeros_only_scale(base, n, r.exponent - plain.leading_zeros(r.a) - 10)
 }
 
 // Multiplies the whole number in A by the one in C, which has `size` digits. B starts far enough

@@ -121,7 +121,7 @@ pub spec fn value(word: Word) -> Int {
 }
 
 pub spec fn times_ten_to(n: Int, power: Int) -> Int {
-  claim if n >= 0 { result >= 0 }
+  claim if n >= 0 { result >= n }
 
   if power <= 0 { n } else { 10 * times_ten_to(n, power - 1) }
 }
@@ -138,6 +138,13 @@ pub spec fn over_ten_to(n: Int, power: Int) -> Int {
   claim if n >= 0 { 0 <= result <= n }
 
   if power <= 0 { n } else { over_ten_to(n, power - 1) / 10 }
+}
+
+// A fraction times a power of ten, which may be negative. It drops the remainder.
+pub spec fn scaled(numerator: Int, denominator: Int, power: Int) -> Int {
+  require denominator >= 1
+
+  times_ten_to(numerator, power) / times_ten_to(denominator, -power)
 }
 
 // The lowest digits, moved up to the top of a word.

@@ -85,3 +85,140 @@ proof fn has_room_to_shift(a: Word, c: Word, size: Int) {
   has_size(a, word.width - size)
   prove value(a) < times_ten_to(1, word.width - size) by { cases size }
 }
+
+proof fn product_has_digits(product: Word) {
+  require is_decimal(product) and product != 0
+  claim first_eleven(product) == scaled(value(product), 1, plain.leading_zeros(product) - 5)
+
+  word.shift_left_multiplies(product, plain.leading_zeros(product))
+  word.scales_either_part(value(product), 1, plain.leading_zeros(product), 5)
+}
+
+proof fn reciprocal_has_digits(product: Word, quotient: Word) {
+  spec zeros = plain.leading_zeros(product)
+  spec divisor = plain.shift_right(plain.shift_left(product, zeros), 1)
+
+  require is_decimal(product) and 0 < product < registers.one and is_decimal(quotient)
+  require value(divisor) > 0 and value(quotient) == 10 * (times_ten_to(1, 28) / value(divisor))
+
+  claim quotient != 0
+  claim first_eleven(quotient)
+    == scaled(1, value(product), 25 - zeros + plain.leading_zeros(quotient))
+
+  prove divisor == plain.shift_left(product, zeros - 1) by bits
+  prove is_decimal(divisor) and registers.tenth <= divisor < registers.one by bits
+  word.shift_left_multiplies(product, zeros - 1)
+  word.scales_either_part(1, value(product), 28, zeros - 1)
+  quotient_bound(times_ten_to(1, 28), value(divisor), 10_000_000_000_000)
+  prove quotient >= registers.tenth
+  prove plain.leading_zeros(quotient) <= 1 by bits
+  word.shift_left_multiplies(quotient, plain.leading_zeros(quotient))
+  word.scaling_down_drops_digits(1, value(product), 29 - zeros, 4 - plain.leading_zeros(quotient))
+}
+
+proof fn raises_zeros(n: Int, zeros: Int, count: Int) {
+  require zeros >= 0 and count >= 0
+  claim raised(times_ten_to(n, zeros), count) == times_ten_to(raised(n, count), count * zeros)
+  decreases count
+
+  if count > 0 {
+    raises_zeros(n, zeros, count - 1)
+    spec rest = times_ten_to(raised(n, count - 1), (count - 1) * zeros)
+    multiplies_inside(n, raised(n, count - 1), (count - 1) * zeros)
+    multiplies_inside(rest, n, zeros)
+    word.powers_add(raised(n, count), (count - 1) * zeros, zeros)
+  }
+}
+
+proof fn multiplies_inside(factor: Int, n: Int, power: Int) {
+  claim factor * times_ten_to(n, power) == times_ten_to(factor * n, power)
+}
+
+proof fn trailing_zeros_only_scale(base: Number, n: Int, place: Int) {
+  require base.digits != 0
+
+  spec digits = significand(base)
+  spec zeros = precision - size_of(base)
+
+  claim digits >= 1
+    and base.power_digits(n, place)
+      == scaled(raised(digits, n), raised(digits, -n), n * (base.exponent - 9 + zeros) - place)
+
+  has_significand(base)
+  spec shift = n * (base.exponent - 9) - place
+  spec (above, below) = (max(n, 0) * zeros, max(-n, 0) * zeros)
+  raises_zeros(digits, zeros, n.abs())
+  prove raised(value(base.digits), n) == times_ten_to(raised(digits, n), above)
+  prove raised(value(base.digits), -n) == times_ten_to(raised(digits, -n), below)
+  word.powers_add(raised(digits, n), above, max(shift, 0))
+  word.powers_add(raised(digits, -n), below, max(-shift, 0))
+  word.scales_either_part(
+    raised(digits, n),
+    raised(digits, -n),
+    above + max(shift, 0),
+    below + max(-shift, 0),
+  )
+}
+
+// A value has its first eleven digits at just one place.
+pub proof fn place_is_unique(base: Number, n: Int, place: Int) {
+  require base.digits != 0 and 10_000_000_000 <= base.power_digits(n, place) < 100_000_000_000
+  claim every other: Int {
+    if 10_000_000_000 <= base.power_digits(n, other) < 100_000_000_000 { other == place }
+  } by {
+    places_are_ordered(base, n, place, other)
+    places_are_ordered(base, n, other, place)
+  }
+}
+
+proof fn places_are_ordered(base: Number, n: Int, first: Int, second: Int) {
+  require base.digits != 0
+  claim if base.power_digits(n, first) < 100_000_000_000
+      and base.power_digits(n, second) >= 10_000_000_000 {
+    second <= first
+  }
+
+  if second > first {
+    spec digits = value(base.digits)
+    word.scaling_down_drops_digits(
+      raised(digits, n),
+      raised(digits, -n),
+      n * (base.exponent - 9) - first,
+      second - first,
+    )
+    word.quotient_shrinks(base.power_digits(n, first), 1, second - first)
+  }
+}
+
+proof fn has_eleven_digits(digits: Word) {
+  require is_decimal(digits) and digits != 0
+  claim 10_000_000_000 <= first_eleven(digits) < 100_000_000_000
+
+  spec normal = plain.shift_left(digits, plain.leading_zeros(digits))
+  prove is_decimal(normal) and normal >= registers.one by bits
+}
+
+pub proof fn reads_as_count(base: Number, x: Number, n: Int) {
+  require x.equals_whole(n) and is_short(base, n)
+
+  claim x.digits != 0 and not x.has_fraction() and short_count(base, x) == n
+
+  has_significand(base)
+  prove n.abs() <= 30
+  word.values_compare_alike(x.digits, number.unit_digits)
+  if x.exponent >= 2 { word.product_grows(value(x.digits), 2, x.exponent) }
+  prove x.exponent <= 1
+  spec places = 9 - x.exponent
+  spec rest = plain.low_digits(x.digits, places)
+  word.splits_at(x.digits, places)
+  prove is_decimal(rest) and plain.leading_zeros(rest) >= word.width - places by bits
+  has_size(rest, places)
+  prove value(rest) == 0 and value(plain.shift_right(x.digits, places)) == n.abs() by {
+    cases x.exponent == 0
+  }
+
+  prove rest == 0
+  word.split_digit(x.digits, 8)
+  word.split_digit(x.digits, 9)
+  prove plain.shift_right(x.digits, 10) == 0 by bits
+}
