@@ -115,6 +115,9 @@ pub proof fn halves_round_away(calculator: Calculator, n: Int, half: Int, expone
   require 10_000_000_000 <= half < 100_000_000_000 and half % 10 == 5
 
   claim calculator.evaluate(:power).is_rounded_from(half, exponent)
+
+  whole_power.halves_are_short(calculator.y, n, half, exponent - 10)
+  short_powers_round_correctly(calculator, n, exponent)
 }
 
 // That says nothing of powers that its terms leave out. They have to cover 1.05^5 and 2^-15.

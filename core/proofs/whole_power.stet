@@ -3,8 +3,7 @@
 part of whole_power
 
 proof fn raised_grows(low: Int, few: Int, high: Int, many: Int) {
-  require 1 <= low <= high and few <= many
-  claim raised(low, few) <= raised(high, many)
+  claim if 1 <= low <= high and few <= many { raised(low, few) <= raised(high, many) }
   decreases many
 
   if many > 0 { raised_grows(low, few - 1, high, many - 1) }
@@ -130,6 +129,15 @@ proof fn raises_zeros(n: Int, zeros: Int, count: Int) {
   }
 }
 
+proof fn moves_zeros_out(digits: Int, zeros: Int, n: Int, shift: Int) {
+  require zeros >= 0
+  claim times_ten_to(raised(times_ten_to(digits, zeros), n), shift)
+    == times_ten_to(raised(digits, n), max(n, 0) * zeros + max(shift, 0))
+
+  raises_zeros(digits, zeros, max(n, 0))
+  word.powers_add(raised(digits, n), max(n, 0) * zeros, max(shift, 0))
+}
+
 proof fn multiplies_inside(factor: Int, n: Int, power: Int) {
   claim factor * times_ten_to(n, power) == times_ten_to(factor * n, power)
 }
@@ -146,18 +154,10 @@ proof fn trailing_zeros_only_scale(base: Number, n: Int, place: Int) {
 
   has_significand(base)
   spec shift = n * (base.exponent - 9) - place
-  spec (above, below) = (max(n, 0) * zeros, max(-n, 0) * zeros)
-  raises_zeros(digits, zeros, n.abs())
-  prove raised(value(base.digits), n) == times_ten_to(raised(digits, n), above)
-  prove raised(value(base.digits), -n) == times_ten_to(raised(digits, -n), below)
-  word.powers_add(raised(digits, n), above, max(shift, 0))
-  word.powers_add(raised(digits, -n), below, max(-shift, 0))
-  word.scales_either_part(
-    raised(digits, n),
-    raised(digits, -n),
-    above + max(shift, 0),
-    below + max(-shift, 0),
-  )
+  spec (up, down) = (max(n, 0) * zeros + max(shift, 0), max(-n, 0) * zeros + max(-shift, 0))
+  moves_zeros_out(digits, zeros, n, shift)
+  moves_zeros_out(digits, zeros, -n, -shift)
+  word.scales_either_part(raised(digits, n), raised(digits, -n), up, down)
 }
 
 // A value has its first eleven digits at just one place.
@@ -221,4 +221,132 @@ pub proof fn reads_as_count(base: Number, x: Number, n: Int) {
   word.split_digit(x.digits, 8)
   word.split_digit(x.digits, 9)
   prove plain.shift_right(x.digits, 10) == 0 by bits
+}
+
+// Whether a product is even or a multiple of five depends on just its factors' last digits.
+proof fn last_digits_multiply(a: Int, b: Int) {
+  require a >= 0 and b >= 0
+  claim (a * b % 2 == 0) == (a % 2 == 0 or b % 2 == 0)
+  claim (a * b % 5 == 0) == (a % 5 == 0 or b % 5 == 0)
+
+  prove a * b == 10 * (a / 10 * b + a % 10 * (b / 10)) + a % 10 * (b % 10)
+  prove a * b % 10 == a % 10 * (b % 10) % 10
+  prove (a * b % 2 == 0) == (a % 2 == 0 or b % 2 == 0) by { cases a % 10 }
+  prove (a * b % 5 == 0) == (a % 5 == 0 or b % 5 == 0) by { cases a % 10 }
+}
+
+proof fn raising_adds_no_prime(n: Int, count: Int) {
+  require n >= 1 and count >= 1
+  claim (raised(n, count) % 2 == 0) == (n % 2 == 0) and (raised(n, count) % 5 == 0) == (n % 5 == 0)
+  decreases count
+
+  if count > 1 {
+    raising_adds_no_prime(n, count - 1)
+    last_digits_multiply(n, raised(n, count - 1))
+  }
+}
+
+// If one factor of a power of ten has no twos and the other no fives, each has all of the rest.
+proof fn splits_power_of_ten(fives: Int, twos: Int, power: Int) {
+  require fives >= 1 and twos >= 1 and fives % 2 != 0 and twos % 5 != 0
+  require fives * twos == times_ten_to(1, power)
+  claim fives == raised(5, power) and twos == raised(2, power)
+  decreases power
+
+  if power > 0 {
+    last_digits_multiply(fives, twos)
+    prove fives % 5 == 0 and twos % 2 == 0
+    prove fives * twos == 10 * (fives / 5 * (twos / 2))
+    splits_power_of_ten(fives / 5, twos / 2, power - 1)
+  }
+}
+
+proof fn tens_cancel(left: Int, up: Int, right: Int, down: Int) {
+  require up >= 0 and down >= 0 and times_ten_to(left, up) == times_ten_to(right, down)
+  claim times_ten_to(left, up - down) == times_ten_to(right, down - up)
+  decreases up
+
+  if up > 0 and down > 0 { tens_cancel(left, up - 1, right, down - 1) }
+}
+
+// A half's digits are those of a power of something that ends in 5, or those of 1 / 2^15.
+proof fn half_has_two_forms(digits: Int, n: Int, half: Int, shift: Int) {
+  require digits >= 1 and digits % 10 != 0
+  require 10_000_000_000 <= half < 100_000_000_000 and half % 10 == 5
+  require times_ten_to(raised(digits, n), shift) == times_ten_to(half * raised(digits, -n), -shift)
+
+  claim n > 0 and digits % 10 == 5 and raised(digits, n) == half
+    or n < 0 and raised(digits, -n) == 32_768
+
+  if n != 0 { raising_adds_no_prime(digits, n.abs()) }
+  if n >= 0 {
+    prove raised(digits, n) % 10 != 0 and half * raised(digits, -n) == half
+    prove shift == 0
+  } else {
+    spec product = raised(digits, -n)
+    prove half * product >= half and shift > 0
+    last_digits_multiply(half, product)
+    splits_power_of_ten(half, product, shift)
+    raised_grows(5, shift, 5, 14)
+    raised_grows(5, 16, 5, shift)
+    prove shift == 15
+  }
+}
+
+proof fn small_power_is_short(base: Number, n: Int) {
+  spec (digits, count) = (significand(base), n.abs())
+
+  require base.digits != 0 and n != 0
+  require digits % 10 == 5 and raised(digits, count) < 100_000_000_000
+    or raised(digits, count) == 32_768
+
+  claim is_short(base, n)
+
+  has_significand(base)
+  if digits == 1 { one_stays_one(count) }
+
+  // Each is the least base of its size, with a count that would make it too long.
+  raised_grows(2, 16, digits, count)
+  raised_grows(5, 16, digits, count)
+  raised_grows(10, 11, digits, count)
+  raised_grows(20, 8, digits, count)
+  raised_grows(25, 8, digits, count)
+  raised_grows(100, 6, digits, count)
+  raised_grows(1000, 4, digits, count)
+  raised_grows(10_000, 3, digits, count)
+  raised_grows(1_000_000, 2, digits, count)
+  prove count * half_digits(base) <= 30 by { cases size_of(base) }
+}
+
+proof fn one_stays_one(count: Int) { claim raised(1, count) == 1 }
+
+pub proof fn halves_are_short(base: Number, n: Int, half: Int, place: Int) {
+  require base.power_equals(n, half, place)
+  require 10_000_000_000 <= half < 100_000_000_000 and half % 10 == 5
+
+  claim is_short(base, n) and base.power_digits(n, place) == half
+
+  spec shift = n * (base.exponent - 9) - place
+  multiplies_inside(half, raised(value(base.digits), -n), -shift)
+  if base.digits == 0 {
+    multiplies_inside(0, 1, shift)
+    multiplies_inside(0, 1, -shift)
+  }
+
+  prove base.digits != 0
+  quotient_bound(
+    times_ten_to(raised(value(base.digits), n), shift),
+    times_ten_to(raised(value(base.digits), -n), -shift),
+    half,
+  )
+
+  has_significand(base)
+  spec (digits, zeros) = (significand(base), precision - size_of(base))
+  spec (up, down) = (max(n, 0) * zeros + max(shift, 0), max(-n, 0) * zeros + max(-shift, 0))
+  moves_zeros_out(digits, zeros, n, shift)
+  moves_zeros_out(digits, zeros, -n, -shift)
+  multiplies_inside(half, raised(digits, -n), down)
+  tens_cancel(raised(digits, n), up, half * raised(digits, -n), down)
+  half_has_two_forms(digits, n, half, up - down)
+  small_power_is_short(base, n)
 }
