@@ -118,7 +118,6 @@ fn multiply_by_c(edit r: Registers, size: Int) {
     invariant value(r.a) + 10 * value(r.q) * value(r.b) == times_ten_to(product, size - done)
     invariant r.has_counted(old r, 9 * done)
 
-    proof word.split_digit(r.q, 0)
     r.multiplication_stage()
   }
 }

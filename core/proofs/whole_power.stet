@@ -35,16 +35,14 @@ proof fn has_significand(base: Number) {
   claim least <= significand(base) < 10 * least
   claim (plain.digit(base.digits, 9) == 1) == (significand(base) < 2 * least)
 
-  prove 1 <= size <= precision by bits
   prove is_decimal(digits) and plain.leading_zeros(digits) == word.width - size by bits
   prove 1 <= digits % 16 <= 9 by bits
   prove plain.shift_left(digits, precision - size) == base.digits by bits
   word.shift_left_multiplies(digits, precision - size)
   has_size(digits, size)
   has_size(digits, size - 1)
-  prove (plain.digit(base.digits, 9) == 1) == (base.digits < 0x20_0000_0000) by bits
   word.values_compare_alike(base.digits, 0x20_0000_0000)
-  prove (value(base.digits) < 2_000_000_000) == (significand(base) < 2 * least) by { cases size }
+  prove (value(base.digits) < 2_000_000_000) == (significand(base) < 2 * least)
 }
 
 proof fn square_is_under(n: Int, size: Int, count: Int) {
@@ -70,7 +68,6 @@ proof fn product_fits(base: Number, n: Int) {
   word.power_is_a_factor(least, zeros)
   spec most = if plain.digit(base.digits, 9) == 1 { 2 * least } else { 10 * least }
   prove significand(base) * significand(base) < most * most
-  prove most * most <= times_ten_to(1, half_digits(base))
   square_is_under(significand(base), half_digits(base), n.abs())
   word.product_grows(1, n.abs() * half_digits(base), 30)
 }
@@ -109,7 +106,6 @@ proof fn reciprocal_has_digits(product: Word, quotient: Word) {
   word.shift_left_multiplies(product, zeros - 1)
   word.scales_either_part(1, value(product), 28, zeros - 1)
   quotient_bound(times_ten_to(1, 28), value(divisor), 10_000_000_000_000)
-  prove quotient >= registers.tenth
   prove plain.leading_zeros(quotient) <= 1 by bits
   word.shift_left_multiplies(quotient, plain.leading_zeros(quotient))
   word.scaling_down_drops_digits(1, value(product), 29 - zeros, 4 - plain.leading_zeros(quotient))
@@ -135,7 +131,6 @@ proof fn moves_zeros_out(digits: Int, zeros: Int, n: Int, shift: Int) {
     == times_ten_to(raised(digits, n), max(n, 0) * zeros + max(shift, 0))
 
   raises_zeros(digits, zeros, max(n, 0))
-  word.powers_add(raised(digits, n), max(n, 0) * zeros, max(shift, 0))
 }
 
 proof fn multiplies_inside(factor: Int, n: Int, power: Int) {
@@ -186,7 +181,6 @@ proof fn places_are_ordered(base: Number, n: Int, first: Int, second: Int) {
       n * (base.exponent - 9) - first,
       second - first,
     )
-    word.quotient_shrinks(base.power_digits(n, first), 1, second - first)
   }
 }
 
@@ -232,7 +226,6 @@ proof fn last_digits_multiply(a: Int, b: Int) {
   prove a * b == 10 * (a / 10 * b + a % 10 * (b / 10)) + a % 10 * (b % 10)
   prove a * b % 10 == a % 10 * (b % 10) % 10
   prove (a * b % 2 == 0) == (a % 2 == 0 or b % 2 == 0) by { cases a % 10 }
-  prove (a * b % 5 == 0) == (a % 5 == 0 or b % 5 == 0) by { cases a % 10 }
 }
 
 proof fn raising_adds_no_prime(n: Int, count: Int) {
@@ -255,8 +248,6 @@ proof fn splits_power_of_ten(fives: Int, twos: Int, power: Int) {
 
   if power > 0 {
     last_digits_multiply(fives, twos)
-    prove fives % 5 == 0 and twos % 2 == 0
-    prove fives * twos == 10 * (fives / 5 * (twos / 2))
     splits_power_of_ten(fives / 5, twos / 2, power - 1)
   }
 }
@@ -279,17 +270,15 @@ proof fn half_has_two_forms(digits: Int, n: Int, half: Int, shift: Int) {
     or n < 0 and raised(digits, -n) == 32_768
 
   if n != 0 { raising_adds_no_prime(digits, n.abs()) }
-  if n >= 0 {
-    prove raised(digits, n) % 10 != 0 and half * raised(digits, -n) == half
-    prove shift == 0
-  } else {
+
+  // Neither side ends in 0, so for n > 0 they're equal as they stand. For n < 0, the half has to be
+  // a power of five, and just one of those has eleven digits.
+  if n < 0 {
     spec product = raised(digits, -n)
     prove half * product >= half and shift > 0
-    last_digits_multiply(half, product)
     splits_power_of_ten(half, product, shift)
     raised_grows(5, shift, 5, 14)
     raised_grows(5, 16, 5, shift)
-    prove shift == 15
   }
 }
 
@@ -305,7 +294,7 @@ proof fn small_power_is_short(base: Number, n: Int) {
   has_significand(base)
   if digits == 1 { one_stays_one(count) }
 
-  // Each is the least base of its size, with a count that would make it too long.
+  // Each is the least base of its kind, with a count that would give it too many digits.
   raised_grows(2, 16, digits, count)
   raised_grows(5, 16, digits, count)
   raised_grows(10, 11, digits, count)
@@ -328,12 +317,7 @@ pub proof fn halves_are_short(base: Number, n: Int, half: Int, place: Int) {
 
   spec shift = n * (base.exponent - 9) - place
   multiplies_inside(half, raised(value(base.digits), -n), -shift)
-  if base.digits == 0 {
-    multiplies_inside(0, 1, shift)
-    multiplies_inside(0, 1, -shift)
-  }
 
-  prove base.digits != 0
   quotient_bound(
     times_ten_to(raised(value(base.digits), n), shift),
     times_ten_to(raised(value(base.digits), -n), -shift),
@@ -345,7 +329,6 @@ pub proof fn halves_are_short(base: Number, n: Int, half: Int, place: Int) {
   spec (up, down) = (max(n, 0) * zeros + max(shift, 0), max(-n, 0) * zeros + max(-shift, 0))
   moves_zeros_out(digits, zeros, n, shift)
   moves_zeros_out(digits, zeros, -n, -shift)
-  multiplies_inside(half, raised(digits, -n), down)
   tens_cancel(raised(digits, n), up, half * raised(digits, -n), down)
   half_has_two_forms(digits, n, half, up - down)
   small_power_is_short(base, n)

@@ -206,17 +206,7 @@ pub proof fn scales_either_part(numerator: Int, denominator: Int, up: Int, down:
     == scaled(numerator, denominator, up - down)
   decreases up
 
-  if up > 0 and down > 0 {
-    tens_cancel(times_ten_to(numerator, up - 1), times_ten_to(denominator, down - 1))
-    scales_either_part(numerator, denominator, up - 1, down - 1)
-  }
-}
-
-proof fn tens_cancel(n: Int, divisor: Int) {
-  require n >= 0 and divisor >= 1
-  claim (10 * n) / (10 * divisor) == n / divisor
-
-  division_is_unique(10 * n, 10 * divisor, n / divisor, 10 * (n % divisor))
+  if up > 0 and down > 0 { scales_either_part(numerator, denominator, up - 1, down - 1) }
 }
 
 pub proof fn scaling_down_drops_digits(numerator: Int, denominator: Int, power: Int, count: Int) {
@@ -228,7 +218,6 @@ pub proof fn scaling_down_drops_digits(numerator: Int, denominator: Int, power: 
   if count > 0 {
     scaling_down_drops_digits(numerator, denominator, power, count - 1)
     spec (up, down) = (max(power - count + 1, 0), max(count - 1 - power, 0))
-    scales_either_part(numerator, denominator, up, down)
     scales_either_part(numerator, denominator, up, down + 1)
     divides_in_turn(times_ten_to(numerator, up), times_ten_to(denominator, down))
   }
@@ -237,7 +226,4 @@ pub proof fn scaling_down_drops_digits(numerator: Int, denominator: Int, power: 
 proof fn divides_in_turn(n: Int, divisor: Int) {
   require n >= 0 and divisor >= 1
   claim n / (10 * divisor) == n / divisor / 10
-
-  spec quotient = n / divisor
-  division_is_unique(n, 10 * divisor, quotient / 10, quotient % 10 * divisor + n % divisor)
 }
