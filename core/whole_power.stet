@@ -41,9 +41,10 @@ spec fn first_eleven(digits: Word) -> Int {
 pub fn short_count(base: Number, x: Number) -> Int? {
   proved require base.digits != 0 and x.digits != 0 and not x.has_fraction()
 
-  claim if result is some(n) { is_short(base, n) }
+  claim if result is some(n) { x.equals_whole(n) and is_short(base, n) }
 
   if x.exponent > 1 { return none }
+  proof is_its_first_digits(x)
   var count = word.digit(x.digits, precision - 1)
   if x.exponent == 1 { count = 10 * count + word.digit(x.digits, precision - 2) }
 

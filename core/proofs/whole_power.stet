@@ -192,6 +192,19 @@ proof fn has_eleven_digits(digits: Word) {
   prove is_decimal(normal) and normal >= registers.one by bits
 }
 
+proof fn is_its_first_digits(x: Number) {
+  require x.digits != 0 and not x.has_fraction() and x.exponent <= 1
+
+  spec (first, second) = (plain.digit(x.digits, 9), plain.digit(x.digits, 8))
+
+  claim x.billionths() == 1_000_000_000 * if x.exponent == 0 { first } else { 10 * first + second }
+
+  prove x.exponent >= 0 and plain.low_digits(x.digits, 9 - x.exponent) == 0 by bits
+  word.splits_at(x.digits, 9 - x.exponent)
+  word.split_digit(x.digits, 8)
+  word.split_digit(x.digits, 9)
+}
+
 pub proof fn reads_as_count(base: Number, x: Number, n: Int) {
   require x.equals_whole(n) and is_short(base, n)
 
