@@ -40,6 +40,13 @@ Both calls return an `Outcome`:
 - `value` is the rounded answer. It's none after the two errors, `:domain` and `:overflow`, and zero after `:underflow`.
 - `steps.additions` counts the additions and subtractions. `steps.uses[j]` counts the uses of the factor 1 + 10^-j, or of the rotation by atan(10^-j).
 
+## Whole powers
+When x is whole, a power that's exactly halfway between two ten-digit numbers rounds away from zero, so 1.05^5 = 1.2762815625 is 1.276281563. When x isn't whole, an exact half may go to either neighbor: 1.1025^2.5 has the same true value, and gives 1.276281562.
+
+A power is *short* if x is whole, neither operand is 0, and |x| times the number of y's significant digits is at most 15, where a leading 1 counts as half a digit. So 2^15, 1.05^6 and 1.5^-10 are short, and so is every half with a whole x. A power's steps depend on which kind it is:
+- A short power is multiplied out exactly, so its `uses` are all 0. Its `additions` are those of |x| - 1 multiplications, each of which takes as many as y's digits add up to, then those of a division if x is negative, and one more if it rounds up. For 1.05^5 that's 4 × 6 + 1.
+- Any other is worked out as e^(x ln |y|), unless an operand is 0, and its `uses` are the logarithm's and the exponential's together.
+
 ## The demo
 demo/main.stet is a calculator whose keys are its arguments.
 
@@ -65,11 +72,13 @@ These hold for every argument. bcdmath.stet and core/number.stet have the claims
 - `:domain` is flagged for just the arguments in the table above.
 - Two angles in degrees that are any number of full turns apart get the same tangent and the same flag, whatever their signs and sizes. Their steps may differ. The reduction to between 0 and 45 degrees is exact.
 - A power that isn't zero is negative just when y is negative and x is odd.
+- A power with a whole x that's exactly halfway rounds away from zero, and is flagged just when that's out of range.
+- Every short power is its true value correctly rounded, and is flagged just when that's out of range.
 - `packed()` has the layout above. `from_packed` gives back the number that was packed, and refuses every other word.
-- Adding or subtracting two words of packed digits gives the exact decimal result, and a register's product is the exact one, cut off to fit.
-- The last step rounds the register to the nearest ten digits, with a half going away from zero. It flags `:overflow` or `:underflow` just when that's out of range. The register isn't exact, so a true value that's halfway may still go either way.
+- Adding or subtracting two words of packed digits gives the exact decimal result, and a register's product or quotient is the exact one, cut off to fit.
+- The last step rounds the register to the nearest ten digits, with a half going away from zero. It flags `:overflow` or `:underflow` just when that's out of range. Except in a short power, the register may not be exact, so a true value at or very near halfway may still go either way.
 
-The proofs stop short of an answer's digits. They don't say that a logarithm, a power or a tangent is near its true value, or that the constants are right.
+Apart from short powers, the proofs don't cover an answer's digits. They don't say that a logarithm, a tangent or any other power is near its true value, or that the constants are right.
 
 `stet add` proves again that nothing panics, which takes about 40 seconds. Your own program can then say `must not panic`. slow/importer.sh tries that, and isn't run by `stet test`.
 
@@ -78,6 +87,6 @@ The proofs stop short of an answer's digits. They don't say that a logarithm, a 
 - An answer is within 0.51 of a unit in its last digit, or 0.53 for `:power`, where perfect rounding would be 0.5. So an answer that fits in ten digits is exact. The tests compare each function with a power series to 160 places, near zero and one and out to the ends of the range. In 32 million cases of each function, checked once against 113-bit floats, the worst errors were under 0.505, and 0.52 for `:power`.
 - Every digit of all 36 constants matches a power series.
 - `steps.additions` is the number of additions and subtractions that were done, even if there's a flag. The compiler checks that each goes through a method that counts it, but that the total reaches the caller is only tested.
-- The factors or rotations in `steps.uses` make up the argument, and those of `:power` are its logarithm's and its exponential's together.
+- The factors or rotations in `steps.uses` make up the argument, and a power's steps are as described above.
 - `:overflow` and `:underflow` are flagged just when the true value rounds to something out of range, within the same tolerance. Every key is tried with both signs, all sizes and both angle units.
 - The written form.
