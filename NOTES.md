@@ -14,10 +14,15 @@ None.
 8. A negative number's power is negative just when x is odd.
 9. A whole power that's exactly halfway always rounds away from zero, for either sign of y or x, and wherever y's point is.
 10. No other answer is made less accurate for the sake of those halves. A power that's multiplied out is always correctly rounded.
+11. Sines and cosines that are equal or opposite in geometry show the same digits and the same flag, whatever the angles' signs and sizes, and even very near halfway. In degrees, full turns change neither, sin a = cos(90 - a) = sin(180 - a), and cos(180 - a) = -cos a. In either unit, sin(-a) = -sin a, cos(-a) = cos a, and asin(-x) = -asin x. The steps may differ.
+12. The arcsine and arccosine give an error just when x is more than 1 in size. A sine or cosine never is, and never gives an error.
 
 ## Other rules
 - A number has ten digits and an exponent from -99 to 99. The four registers stay at sixteen digits, and aren't to be widened for the sake of near halves.
-- "Logarithms, powers and tangents" means ln, log10, e^x, 10^x, y^x, tan and atan. There's no sine, cosine or four-function arithmetic.
+- "Logarithms, powers and tangents" means ln, log10, e^x, 10^x, y^x, tan and atan, and the owner has added sin, cos, asin and acos. There's no four-function arithmetic.
+- An arcsine is from -90 to 90 degrees, and an arccosine is from 0 to 180. In radians the ends are rounded like any answer, so acos -1 is 3.141592654, which is just over π.
+- A true zero, such as the sine of 180 degrees, is 0 with no flag. Only an answer that isn't zero can underflow.
+- sin, cos, asin and acos take at most 1,500 additions, and the other keys at most 700. The table may have at most 40 constants.
 - "Never converting to binary" covers a number's digits. Exponents and counts may be machine integers, and that includes how many factors a short power has.
 - 0^0 is an error.
 - With an x that isn't whole, a power that's exactly halfway may go to either neighbor.
