@@ -12,6 +12,7 @@ import ./word { Word, value }
 pub const one: Word = 0x1000_0000_0000_0000
 pub const tenth: Word = 0x0100_0000_0000_0000
 
+const half: Word = 0x0500_0000_0000_0000
 const guard_digits = word.width - precision
 
 // Between operations, the value so far is a × 10^exponent, and the other registers are free.
@@ -244,6 +245,52 @@ pub fn Registers.load_ratio(edit self, numerator: Factor, denominator: Factor) {
   @b = denominator.fraction
   @divide(word.width - 1)
   @exponent = numerator.exponent - denominator.exponent
+}
+
+// Replaces the value with the first fourteen digits of its square root. A is left as a Factor's
+// fraction.
+pub fn Registers.square_root(edit self) {
+  proved require @has_value() and @a != 0 and @has_room_for(285)
+
+  // The value is split into an even power of ten, and a fraction that's from 0.01 to under 1.
+  spec shifts = plain.leading_zeros(old @a)
+  spec power = old @exponent - shifts
+  spec fraction = plain.shift_right(plain.shift_left(old @a, shifts), 2 - power.floor_mod(2))
+
+  claim is_decimal(@a) and tenth <= @a < one and @has_counted(old self, 285)
+  claim @exponent == power.floor_div(2) + 1
+  claim value(@a) * value(@a) <= value(fraction) * value(one) < (value(@a) + 10) * (value(@a) + 10)
+
+  @normalize()
+  root_exponent = @exponent.floor_div(2) + 1
+  @align(2 * root_exponent)
+
+  // Five times the fraction is half of it, scaled for the first stage.
+  (@a, @b, @q) = (0, @a, 5)
+  @multiplication_stage()
+  @b = 0
+  for stage in 1..word.width - 1 { @root_stage(stage) }
+  (@a, @exponent) = (@b, root_exponent)
+}
+
+// Finds the digit of a square root that's worth 10^-stage. B is the root so far, and A is half of
+// what its square falls short by, times 10^stage. Each unit that's added to the root takes B and
+// half a unit from A, so this is a division by a B that grows.
+fn Registers.root_stage(edit self, stage: Int) {
+  proved require 1 <= stage < word.width - 1 and @has_room_for(20)
+
+  unit = word.shift_right(one, stage)
+  half_unit = word.shift_right(half, stage)
+  @b = @sum(@b, half_unit)
+  while @a >= @b {
+    decreases @a
+
+    @a = @difference(@a, @b)
+    @b = @sum(@b, unit)
+  }
+
+  @b = @difference(@b, half_unit)
+  @a = word.shift_left(@a, 1)
 }
 
 // Rounds the value to ten digits. A half goes away from zero.

@@ -38,3 +38,28 @@ test "a division gives as many digits as were asked for" {
   registers.divide(size)
   expect registers.a.hex(16) == quotient
 }
+
+fn root(x: Str) -> (Text, Int, Int) {
+  var registers = Registers {}
+  registers.load(Number.parse(x))
+  registers.square_root()
+  (registers.a.hex(16), registers.exponent, registers.steps.additions)
+}
+
+// Halving takes 5 additions. Each of the 14 stages takes 2, and 2 more for each unit in its digit.
+test root {
+  "1"            => ("0100000000000000", 1, 33 + 2 * 1)
+  "2"            => ("0141421356237300", 1, 33 + 2 * 42)
+  "20"           => ("0447213595499950", 1, 33 + 2 * 76)
+  "6.25e-98"     => ("0250000000000000", -48, 33 + 2 * 7)
+  "0.9999999999" => ("0999999999949990", 0, 33 + 2 * 121)
+}
+
+test "the root of a square is exact" (n: FiveDigits, exponent: i8) {
+  var registers = Registers {}
+  registers.load(Number.parse("{n * n}"))
+  registers.exponent += 2 * Int(exponent)
+  registers.square_root()
+  registers.exponent -= exponent
+  expect "{registers.rounded(false)}" == "{n}" and word.trailing_zeros(registers.b) >= 10
+}
