@@ -11,6 +11,7 @@ import ./core/logarithm
 import ./core/number
 import ./core/outcome
 import ./core/registers { Registers }
+import ./core/sine
 import ./core/tangent
 import ./core/whole_power
 import ./core/word
@@ -24,7 +25,7 @@ pub type Steps = outcome.Steps
 pub type AngleUnit = angle.AngleUnit
 
 // `power` is y^x, and the others are functions of x.
-pub type Function = ln | log10 | exp | exp10 | power | tan | atan
+pub type Function = ln | log10 | exp | exp10 | power | tan | atan | sin | cos
 
 // The stored operands. Functions work on copies of them, in registers of their own.
 pub data Calculator {
@@ -68,7 +69,7 @@ pub fn Calculator.evaluate(self, function: Function) -> Outcome {
   // Every addition and subtraction goes through a method that counts it.
   claim never uses word.add except [Registers.sum]
   claim never uses word.subtract except [Registers.difference]
-  claim result.steps.additions <= outcome.max_additions
+  claim result.steps.additions <= if function is :sin | :cos { 1500 } else { 700 }
   tested claim result.steps.additions == word.add.calls.size + word.subtract.calls.size
 
   var registers = Registers {}
@@ -137,7 +138,7 @@ pub spec fn Calculator.is_outside_domain(self, function: Function) -> Bool {
     :ln | :log10 => not is_positive
     :power => if @y.digits == 0 { not is_positive } else { @y.is_negative and @x.has_fraction() }
     :tan => @angle_unit is :degrees and angle.is_odd_quarter_turn(@x)
-    :exp | :exp10 | :atan => false
+    :exp | :exp10 | :atan | :sin | :cos => false
   }
 }
 
@@ -152,5 +153,7 @@ fn Calculator.compute(self, edit r: Registers, function: Function) -> Number fai
     :power => exponential.power(edit r, @y, @x)
     :tan => tangent.tan(edit r, @x, @angle_unit)
     :atan => tangent.atan(edit r, @x, @angle_unit)
+    :sin => sine.sin_or_cos(edit r, :sine, @x, @angle_unit)
+    :cos => sine.sin_or_cos(edit r, :cosine, @x, @angle_unit)
   }
 }

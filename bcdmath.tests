@@ -27,24 +27,31 @@ test "an error leaves both operands as they were, ready for another key" {
   expect calculator.apply(:atan) == before.evaluate(:atan)
 }
 
+test "a sine replaces x, and leaves y" {
+  var calculator = Calculator { x: number("30"), y: number("7") }
+  expect calculator.apply(:sin).flag is none
+  expect calculator == Calculator { x: number("0.5"), y: number("7") }
+}
+
 test "an underflow stores zero" {
   var calculator = Calculator { x: number("-100") }
   expect calculator.apply(:exp10).flag == :underflow
   expect calculator.x.is_zero()
 }
 
-test "every key ends within a thousand additions, whatever the operands" (seed: u64) {
+test "every key ends within its limit of additions, whatever the operands" (seed: u64) {
   var rng = random.new(seed)
   for reach in [1, 3, 12, 99] {
     (x, y) = (draw(edit rng, -reach, reach), draw(edit rng, -reach, reach))
     for function in Function.all {
+      limit = if function is :sin | :cos { 1500 } else { 700 }
       for angle_unit in AngleUnit.all {
         for calculator in [
           Calculator { x, y, angle_unit },
           Calculator { x: negated(x), y, angle_unit },
           Calculator { x, y: negated(y), angle_unit },
         ] {
-          expect calculator.evaluate(function).steps.additions < 1000
+          expect calculator.evaluate(function).steps.additions <= limit
         }
       }
     }

@@ -1,4 +1,5 @@
-// Reduces an angle to a small one with the same tangent, apart from a sign and a reciprocal.
+// Reduces an angle to a small one with the same tangent, apart from a sign and a reciprocal. Its
+// sine and cosine are the same too, apart from their signs and which is which.
 
 must not panic
 
@@ -16,12 +17,18 @@ pub type AngleUnit = degrees | radians
 // How to get the tangent of an angle's size from the tangent of the reduced angle.
 pub data Fold { is_negated: Bool = false, is_reciprocal: Bool = false }
 
+pub type Wave = sine | cosine
+
+// Which of the reduced angle's waves gives the one that was asked for, and with which sign.
+pub data Reduced { wave: Wave, is_negated: Bool }
+
 // These are in billionths of a degree. An angle of a degree or more is a whole number of those.
 const half_turn: Word = 0x180_000_000_000
 const quarter_turn: Word = 0x90_000_000_000
 const eighth_turn: Word = 0x45_000_000_000
 
 // Every power of ten from this one up leaves the same remainder when it's divided by `half_turn`.
+// For a full turn, that starts one power later.
 const settled_exponent = 11
 
 // Radians are reduced to a fraction of a half turn, with this many digits in A and as many again in
@@ -52,15 +59,13 @@ pub fn reduce(edit r: Registers, x: Number, unit: AngleUnit) -> Fold fails Flag 
   }
 
   if x.exponent < 0 {
-    r.load(x)
-    proof is_under_a_degree(x)
-    if unit is :degrees { multiply_to_radians(edit r) }
+    load_small(edit r, x, unit)
     return Fold {}
   }
 
   match unit {
     :degrees => {
-      remove_half_turns(edit r, x)
+      _ = remove_half_turns(edit r, x, min(x.exponent, settled_exponent))
       if r.a == quarter_turn { fail Flag.domain }
       fold = fold_degrees(edit r)
       proof is_in_billionths(x, r.a)
@@ -68,14 +73,61 @@ pub fn reduce(edit r: Registers, x: Number, unit: AngleUnit) -> Fold fails Flag 
       fold
     }
     :radians => {
-      divide_by_pi(edit r, x)
+      _ = divide_by_pi(edit r, x)
       proof if x.digits != 0 { misses_quarter_turns(x) }
-      fold = fold_fraction(edit r)
-      proof word.values_compare_alike(r.a, plain.shift_left(quarter, 2))
-      r.multiply(constants.pi)
-      fold
+      fold_radians(edit r)
     }
   }
+}
+
+// Loads the reduced angle for the sine or the cosine of an x that isn't negative.
+pub fn reduce_for(edit r: Registers, wave: Wave, x: Number, unit: AngleUnit) -> Reduced {
+  if x.exponent < 0 {
+    load_small(edit r, x, unit)
+    return Reduced { wave, is_negated: false }
+  }
+
+  match unit {
+    :degrees => {
+      is_odd = remove_half_turns(edit r, x, min(x.exponent, settled_exponent + 1))
+      fold = fold_degrees(edit r)
+
+      // At 45 degrees the two waves are equal, so one of them has to stand for both.
+      reduced = fold.reduced(wave, is_odd)
+      is_diagonal = r.a == eighth_turn
+      proof is_in_billionths(x, r.a)
+      multiply_to_radians(edit r)
+      if is_diagonal { Reduced { ..reduced, wave: :sine } } else { reduced }
+    }
+    :radians => {
+      is_odd = divide_by_pi(edit r, x) != skips_odd_half_turns(x)
+      fold_radians(edit r).reduced(wave, is_odd)
+    }
+  }
+}
+
+// `is_odd` says whether an odd number of half turns were removed before the fold. Each one negates
+// both waves.
+fn Fold.reduced(self, wave: Wave, is_odd: Bool) -> Reduced {
+  Reduced {
+    wave: if (wave is :sine) != @is_reciprocal { :sine } else { :cosine },
+    is_negated: is_odd != (wave is :cosine and @is_negated),
+  }
+}
+
+// Loads an angle that's under 1 in its own unit, and so needs no reducing.
+inline fn load_small(edit r: Registers, x: Number, unit: AngleUnit) {
+  r.load(x)
+  proof is_under_a_degree(x)
+  if unit is :degrees { multiply_to_radians(edit r) }
+}
+
+// Takes a fraction of a half turn in A and C, and loads the reduced angle.
+inline fn fold_radians(edit r: Registers) -> Fold {
+  fold = fold_fraction(edit r)
+  proof word.values_compare_alike(r.a, plain.shift_left(quarter, 2))
+  r.multiply(constants.pi)
+  fold
 }
 
 inline fn multiply_to_radians(edit r: Registers) {
@@ -99,35 +151,40 @@ inline fn multiply_to_radians(edit r: Registers) {
   r.multiply(constants.radians_per_degree)
 }
 
-// Leaves |x| modulo 180 in A, exactly, in billionths of a degree.
-fn remove_half_turns(edit r: Registers, x: Number) {
-  require x.exponent >= 0
-  proved require r.has_room_for(110)
+// Takes x's digits times 10^power as billionths of a degree, and leaves that modulo 180 degrees in
+// A, exactly. It returns whether it removed an odd number of half turns.
+fn remove_half_turns(edit r: Registers, x: Number, power: Int) -> Bool {
+  proved require 0 <= power <= settled_exponent + 1 and r.has_room_for(120)
 
-  claim r.a < half_turn and r.has_counted(old r, 110)
-  claim is_decimal(r.a) and value(r.a) == x.billionths() % 180_000_000_000
+  spec billionths = times_ten_to(value(x.digits), power)
+
+  claim r.a < half_turn and r.has_counted(old r, 120)
+  claim is_decimal(r.a) and value(r.a) == billionths % 180_000_000_000
+  claim result == (billionths % 360_000_000_000 >= 180_000_000_000)
 
   r.a = x.digits
   r.b = half_turn
-  for shifts in 0..min(x.exponent, settled_exponent) {
+  var is_odd = false
+  for shifts in 0..power {
     invariant r.b == half_turn and r.a < half_turn and is_decimal(r.a)
     invariant (times_ten_to(value(x.digits), shifts) - value(r.a)) % 180_000_000_000 == 0
     invariant r.has_counted(old r, 10 * shifts)
 
     proof word.values_compare_alike(r.a, half_turn)
     r.a = word.shift_left(r.a, 1)
-    _ = r.division_stage()
+    is_odd = r.division_stage() % 2 == 1
   }
 
   proof word.values_compare_alike(r.a, half_turn)
-  proof remainder_settles(value(x.digits), max(x.exponent, settled_exponent))
+  is_odd
 }
 
 // Takes billionths of a degree in A, and folds them into 0 to 45 degrees. This is exact too.
 fn fold_degrees(edit r: Registers) -> Fold {
-  proved require is_decimal(r.a) and r.a < half_turn and r.a != quarter_turn and r.has_room_for(2)
+  proved require is_decimal(r.a) and r.a < half_turn and r.has_room_for(2)
 
-  claim is_decimal(r.a) and r.a <= eighth_turn and if result.is_reciprocal { r.a != 0 } by bits
+  claim is_decimal(r.a) and r.a <= eighth_turn by bits
+  claim if result.is_reciprocal and old r.a != quarter_turn { r.a != 0 } by bits
   claim r.exponent == word.width - precision and r.has_counted(old r, 2)
   claim result == fold_for(value(old r.a) * billionth())
   claim value(r.a) * billionth() == folded(value(old r.a) * billionth())
@@ -142,8 +199,9 @@ fn fold_degrees(edit r: Registers) -> Fold {
 }
 
 // Leaves the fractional part of |x| / π in A and C. Each digit of x is multiplied by just the
-// digits of 1/π that land after the point, as Payne and Hanek do in binary.
-fn divide_by_pi(edit r: Registers, x: Number) {
+// digits of 1/π that land after the point, as Payne and Hanek do in binary. It returns whether
+// those products carried an odd number of half turns past the point.
+fn divide_by_pi(edit r: Registers, x: Number) -> Bool {
   require x.exponent >= 0
   proved require r.has_room_for(181)
 
@@ -171,8 +229,25 @@ fn divide_by_pi(edit r: Registers, x: Number) {
   proof splits_at_part_size(r.c)
   r.a = r.sum(r.a, word.shift_right(r.c, part_size))
   proof splits_at_part_size(r.a)
+  is_odd = word.digit(r.a, part_size) % 2 == 1
   r.a = word.low_digits(r.a, part_size)
   r.c = word.low_digits(r.c, part_size)
+  is_odd
+}
+
+// Whether the products that `divide_by_pi` leaves out come to an odd number of half turns. One is
+// odd just when x's digit and the last digit before the point both are, so this takes no additions.
+fn skips_odd_half_turns(x: Number) -> Bool {
+  require x.exponent >= 0
+
+  var is_odd = false
+  for place in 0..precision {
+    power = x.exponent - (precision - 1) + place
+    units = word.digit(places_of_reciprocal_pi(power - 1), part_size - 1)
+    if units % 2 == 1 and word.digit(x.digits, place) % 2 == 1 { is_odd = not is_odd }
+  }
+
+  is_odd
 }
 
 // The first `part_size` decimal places of 10^power / π.

@@ -43,6 +43,9 @@ pub fn Number.from_parts(is_negative: Bool, digits: u64, exponent: Int) -> Numbe
 
 pub fn Number.is_zero(self) -> Bool { @digits == 0 }
 
+// The number without its sign.
+internal fn Number.size(self) -> Number { Number { ..self, is_negative: false } }
+
 // Whether any digit after the point isn't 0.
 pub spec fn Number.has_fraction(self) -> Bool {
   any place in 0..10 {

@@ -18,15 +18,15 @@ pub Flag is Shown {
 // The factors run from 1 + 10^0 to 1 + 10^-13.
 pub const factor_count = 14
 
-// No function takes more additions than this.
-pub const max_additions = 700
+// No function takes more additions than this. bcdmath.stet has a lower limit for most of them.
+pub const max_additions = 1500
 
 pub data Steps {
   // How many times two words were added or subtracted. The time goes roughly by this.
   additions: Int = 0,
 
-  // `uses[j]` is how many times pseudo-division chose the factor 1 + 10^-j, or for a tangent, the
-  // rotation by atan(10^-j).
+  // `uses[j]` is how many times pseudo-division chose the factor 1 + 10^-j, or for a function of
+  // angles, the rotation by atan(10^-j).
   uses: [u8; factor_count] = [0; factor_count],
 }
 

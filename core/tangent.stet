@@ -36,7 +36,7 @@ pub fn tan(edit r: Registers, x: Number, unit: AngleUnit) -> Number fails Flag {
 }
 
 // Replaces a reduced angle with its tangent, or with the reciprocal of that.
-fn load_tangent(edit r: Registers, is_reciprocal: Bool) {
+pub fn load_tangent(edit r: Registers, is_reciprocal: Bool) {
   proved require is_decimal(r.a) and r.a != 0 and -120 <= r.exponent and r.is_below_one()
   proved require r.steps == Steps {}
 

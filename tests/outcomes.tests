@@ -22,6 +22,10 @@ fn true_value(calculator: Calculator, function: Function) -> Real? {
     :tan => reference.tan(x)
     :atan if is_in_degrees => reference.to_degrees(reference.atan(x))
     :atan => reference.atan(x)
+    :sin if is_in_degrees => reference.sin_of_degrees(x)
+    :sin => reference.sin(x)
+    :cos if is_in_degrees => reference.cos_of_degrees(x)
+    :cos => reference.cos(x)
   }
 }
 

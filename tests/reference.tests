@@ -101,8 +101,29 @@ pub fn atan(x: Real) -> Real {
 }
 
 pub fn tan(x: Real) -> Real {
-  angle = x.sub(pi.mul(quotient(x, pi)))
+  (cosine, sine) = cos_and_sin(x.sub(pi.mul(quotient(x, pi))))
+  over(sine, cosine)
+}
 
+pub fn sin(x: Real) -> Real { cos_and_sin(without_turns(x)).1 }
+
+pub fn cos(x: Real) -> Real { cos_and_sin(without_turns(x)).0 }
+
+// The series only comes near 0 at a half turn, so the true zeros are picked out first.
+pub fn sin_of_degrees(x: Real) -> Real {
+  if modulo(x, whole(180)).is_zero() { whole(0) } else { sin(to_radians(x)) }
+}
+
+pub fn cos_of_degrees(x: Real) -> Real {
+  if modulo(x, whole(180)) == whole(90) { whole(0) } else { cos(to_radians(x)) }
+}
+
+fn without_turns(x: Real) -> Real {
+  turn = pi.mul_int(2)
+  x.sub(turn.mul(quotient(x, turn)))
+}
+
+fn cos_and_sin(angle: Real) -> (Real, Real) {
   // The terms of e^ix go to the cosine and the sine in turn.
   var sums = [whole(0), whole(0)], term = whole(1), n = 0
   while not term.is_zero() {
@@ -111,7 +132,7 @@ pub fn tan(x: Real) -> Real {
     term = part(times(term, angle), n)
   }
 
-  over(sums[1], sums[0])
+  (sums[0], sums[1])
 }
 
 // How far an answer is from the truth, in units of the tenth digit. If a power of ten lies between

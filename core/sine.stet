@@ -1,0 +1,48 @@
+// Sines and cosines, by way of the tangent.
+
+must not panic
+
+import ./angle { AngleUnit, Wave }
+import ./number { Number }
+import ./outcome { Flag, Steps }
+import ./registers { Factor, Registers, one }
+import ./tangent
+import ./word
+
+pub fn sin_or_cos(edit r: Registers, wave: Wave, x: Number, unit: AngleUnit) -> Number fails Flag {
+  proved require r.steps == Steps {}
+
+  claim r.has_counted(old r, 1250)
+
+  reduced = angle.reduce_for(edit r, wave, x.size(), unit)
+  if r.a == 0 and reduced.wave is :sine { return Number.zero() }
+
+  // Clear all but the reduced angle, so that the way to it can't affect the answer.
+  reducing = r.steps.additions
+  r = Registers { a: r.a, exponent: r.exponent }
+  load_wave(edit r, reduced.wave)
+  r.steps.additions += reducing
+  r.rounded(reduced.is_negated != (wave is :sine and x.is_negative))
+}
+
+// Replaces a reduced angle with its cosine, which is 1 / √(1 + tan²), or with its sine, which is
+// 1 / √(1 + cot²). Nothing cancels in those, and no rounding can take them above 1.
+fn load_wave(edit r: Registers, wave: Wave) {
+  if r.a == 0 {
+    r.load(Number.one())
+    return
+  }
+
+  tangent.load_tangent(edit r, is_reciprocal: wave is :sine)
+  r.multiply(Factor.normalized(r.a, r.exponent))
+  add_one(edit r)
+  r.square_root()
+  r.load_ratio(Factor.of(Number.one()), Factor { fraction: r.a, exponent: r.exponent })
+}
+
+fn add_one(edit r: Registers) {
+  // The larger of the two starts at the second digit, which leaves room for a carry.
+  r.normalize()
+  r.align(max(r.exponent, 0) + 1)
+  r.a = r.sum(r.a, word.shift_right(one, r.exponent))
+}
