@@ -1,7 +1,7 @@
 // The step counts. A count of uses is checked by what it stands for: the factors or rotations that
 // it names have to make up the argument.
 
-import bcdmath { Calculator, Outcome, Steps }
+import bcdmath { Calculator, Function, Outcome, Steps }
 import random
 import ./helpers { draw, in_radians, negated, number, outcome }
 import ./reference { Real, ln_10, modulo, over, pi, real, ten_to_minus, times, whole }
@@ -77,6 +77,16 @@ test "a tangent's rotations make up the angle to the nearest axis" (seed: u64) {
   expect make_up(uses(in_radians(:tan, small)), rotation_angles, real(small), 5)
 }
 
+test "a sine's or a cosine's rotations are the tangent's" (seed: u64) {
+  var rng = random.new(seed)
+  for x in [draw(edit rng, -9, 2), negated(draw(edit rng, 0, 99))] {
+    for function in [Function.sin, Function.cos] {
+      expect uses(outcome(function, x)) == uses(outcome(:tan, x))
+      expect uses(in_radians(function, x)) == uses(in_radians(:tan, x))
+    }
+  }
+}
+
 test "an arctangent's rotations make up the angle to the nearest axis" (seed: u64) {
   var rng = random.new(seed)
   x = draw(edit rng, -9, 9)
@@ -106,6 +116,20 @@ test "the additions are those that the method needs" {
 
   // Dividing 1 by 3 gives a 0 and fourteen 3s. That's taken from π/2, which is then rounded up.
   expect summary(in_radians(:atan, number("3e20")).steps) == (14 * 3 + 1 + 1, "")
+}
+
+test "a sine's additions are those of each part of its method" {
+  // The cotangent is 4e19, which takes 4 subtractions, and 4 additions to square. One more adds 1.
+  // The root takes 33 and twice its digit, and dividing 1 by that takes 2 + 5.
+  expect summary(in_radians(:sin, number("2.5e-20")).steps) == (4 + 4 + 1 + 33 + 2 * 4 + 7, "")
+
+  // 450 is brought down to 90 by subtracting 180 twice, and then folded to 0.
+  expect summary(outcome(:sin, number("450")).steps) == (3, "")
+  expect summary(outcome(:cos, number("450")).steps) == (3, "")
+
+  // An underflow is only found at the end, so it has all the steps of a larger angle.
+  tiny = outcome(:sin, number("1e-99"))
+  expect tiny.flag == :underflow and tiny.steps == outcome(:sin, number("1e-50")).steps
 }
 
 fn power_steps(y: Str, x: Str) -> (Int, Text) {

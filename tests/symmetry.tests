@@ -1,0 +1,72 @@
+// Answers that are equal in geometry have to be equal to the last digit, and so do their flags.
+
+import bcdmath { AngleUnit, Calculator, Function, Number }
+import big { Integer }
+import random
+import ./helpers { display, draw, negated, number, outcome }
+import ./reference
+
+fn opposite(shown: Str) -> Text {
+  if shown == "0" or shown == "underflow" { return shown }
+  shown.strip_prefix("-") else "-{shown}"
+}
+
+fn degrees(function: Function, x: Str) -> Text { display(outcome(function, number(x))) }
+
+// Tries every sine and cosine within two turns that has the same size as the sine of a ×
+// 10^-places.
+fn expect_symmetry(a: Int, places: Size) {
+  quarter = 90 * 10.pow(places)
+  sine = degrees(:sin, "{a}e-{places}")
+  for turns in -2..=1 {
+    for (function, angle, expected) in [
+      (Function.sin, a, sine),
+      (Function.cos, quarter - a, sine),
+      (Function.cos, a - quarter, sine),
+      (Function.sin, 2 * quarter - a, sine),
+      (Function.sin, -a, opposite(sine)),
+      (Function.cos, quarter + a, opposite(sine)),
+      (Function.sin, 2 * quarter + a, opposite(sine)),
+      (Function.cos, 3 * quarter - a, opposite(sine)),
+    ] {
+      expect degrees(function, "{angle + 4 * quarter * turns}e-{places}") == expected
+    }
+  }
+}
+
+test "the symmetries hold at every whole degree" {
+  for a in 0..=90 { expect_symmetry(a, 0) }
+}
+
+test "the symmetries hold for angles of any size" (seed: u64) {
+  var rng = random.new(seed)
+  expect_symmetry(rng.below(min(900_000_000, 10.pow(1 + rng.below(9)))), 7)
+}
+
+// A search found these, whose sines are within a millionth of a last digit's unit from halfway.
+test "the symmetries hold where a sine is very near halfway" {
+  a = each(3631596, 6844429, 30303402, 35364542, 192646562, 390432304, 626217406, 864729498)
+  expect_symmetry(a, 7)
+}
+
+test "a huge angle has the sine and cosine of what's left after its full turns" (seed: u64) {
+  var rng = random.new(seed)
+  for zeros in [0, 1, 2, 3, 4, rng.below(91)] {
+    angle = reference.ten_to(zeros).mul_int(rng.below(10_000_000_000))
+    division = angle.div_rem_floor(Integer.from_int(360)) else panic("360 isn't zero")
+    expect degrees(:sin, "{angle}") == degrees(:sin, "{division.remainder}")
+    expect degrees(:cos, "{angle}") == degrees(:cos, "{division.remainder}")
+  }
+}
+
+fn shown(function: Function, x: Number, angle_unit: AngleUnit) -> Text {
+  display(Calculator { x, angle_unit }.evaluate(function))
+}
+
+test "a minus sign negates a sine, and leaves a cosine alone" (seed: u64, unit: AngleUnit) {
+  var rng = random.new(seed)
+  for x in [draw(edit rng, -99, -96), draw(edit rng, -3, 3), draw(edit rng, -99, 99)] {
+    expect shown(:sin, negated(x), unit) == opposite(shown(:sin, x, unit))
+    expect shown(:cos, negated(x), unit) == shown(:cos, x, unit)
+  }
+}
