@@ -6,6 +6,7 @@ must not panic
 must terminate
 
 import ./core/angle
+import ./core/arcsine
 import ./core/exponential
 import ./core/logarithm
 import ./core/number
@@ -25,7 +26,7 @@ pub type Steps = outcome.Steps
 pub type AngleUnit = angle.AngleUnit
 
 // `power` is y^x, and the others are functions of x.
-pub type Function = ln | log10 | exp | exp10 | power | tan | atan | sin | cos
+pub type Function = ln | log10 | exp | exp10 | power | tan | atan | sin | cos | asin | acos
 
 // The stored operands. Functions work on copies of them, in registers of their own.
 pub data Calculator {
@@ -69,7 +70,7 @@ pub fn Calculator.evaluate(self, function: Function) -> Outcome {
   // Every addition and subtraction goes through a method that counts it.
   claim never uses word.add except [Registers.sum]
   claim never uses word.subtract except [Registers.difference]
-  claim result.steps.additions <= if function is :sin | :cos { 1500 } else { 700 }
+  claim result.steps.additions <= if function is :sin | :cos | :asin | :acos { 1500 } else { 700 }
   tested claim result.steps.additions == word.add.calls.size + word.subtract.calls.size
 
   var registers = Registers {}
@@ -138,6 +139,7 @@ pub spec fn Calculator.is_outside_domain(self, function: Function) -> Bool {
     :ln | :log10 => not is_positive
     :power => if @y.digits == 0 { not is_positive } else { @y.is_negative and @x.has_fraction() }
     :tan => @angle_unit is :degrees and angle.is_odd_quarter_turn(@x)
+    :asin | :acos => @x.is_more_than_one_in_size()
     :exp | :exp10 | :atan | :sin | :cos => false
   }
 }
@@ -155,5 +157,7 @@ fn Calculator.compute(self, edit r: Registers, function: Function) -> Number fai
     :atan => tangent.atan(edit r, @x, @angle_unit)
     :sin => sine.sin_or_cos(edit r, :sine, @x, @angle_unit)
     :cos => sine.sin_or_cos(edit r, :cosine, @x, @angle_unit)
+    :asin => arcsine.asin(edit r, @x, @angle_unit)
+    :acos => arcsine.acos(edit r, @x, @angle_unit)
   }
 }

@@ -27,6 +27,14 @@ test "an error leaves both operands as they were, ready for another key" {
   expect calculator.apply(:atan) == before.evaluate(:atan)
 }
 
+test "an inverse refuses an x beyond 1 in either unit, and leaves both operands" {
+  (function, x) = each((Function.asin, "1.000000001"), (Function.acos, "-2"))
+  before = Calculator { x: number(x), y: number("7"), angle_unit: each(AngleUnit.all) }
+  var calculator = copy before
+  expect calculator.apply(function) == Outcome { value: none, flag: :domain, steps: Steps {} }
+  expect calculator == before
+}
+
 test "a sine replaces x, and leaves y" {
   var calculator = Calculator { x: number("30"), y: number("7") }
   expect calculator.apply(:sin).flag is none
@@ -44,7 +52,7 @@ test "every key ends within its limit of additions, whatever the operands" (seed
   for reach in [1, 3, 12, 99] {
     (x, y) = (draw(edit rng, -reach, reach), draw(edit rng, -reach, reach))
     for function in Function.all {
-      limit = if function is :sin | :cos { 1500 } else { 700 }
+      limit = if function is :sin | :cos | :asin | :acos { 1500 } else { 700 }
       for angle_unit in AngleUnit.all {
         for calculator in [
           Calculator { x, y, angle_unit },

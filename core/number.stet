@@ -69,6 +69,8 @@ pub spec fn whole_in_units(n: Int) -> Int { n * word.times_ten_to(1, max_exponen
 
 claim Number.one().in_units() == whole_in_units(1)
 
+pub spec fn Number.is_more_than_one_in_size(self) -> Bool { @size_in_units() > whole_in_units(1) }
+
 // Whether it's 1, 3, 5 and so on, with either sign.
 pub spec fn Number.is_odd(self) -> Bool {
   @exponent >= 0 and @billionths() % 2_000_000_000 == 1_000_000_000

@@ -123,20 +123,24 @@ pub fn atan(edit r: Registers, x: Number, unit: AngleUnit) -> Number fails Flag 
   claim r.has_counted(old r, 461)
 
   if x.is_zero() { return Number.zero() }
-  if x.exponent < 0 {
-    (r.a, r.b) = (Factor.of(x).fraction, tenth)
-    turn_to_axis(edit r, -x.exponent)
+  load_arctangent(edit r, Factor.of(x))
+  if unit is :degrees { r.multiply(constants.degrees_per_radian) }
+  r.rounded(x.is_negative)
+}
+
+// Loads the angle that has this slope, in radians.
+pub fn load_arctangent(edit r: Registers, slope: Factor) {
+  if slope.exponent <= 0 {
+    (r.a, r.b) = (slope.fraction, tenth)
+    turn_to_axis(edit r, 1 - slope.exponent)
   } else {
-    // From 1 up, find the smaller angle of the vector (x, 1), and take that from a quarter turn.
-    // B starts under 0.1, since it grows as the vector turns.
-    (r.a, r.b) = (tenth, word.shift_right(Factor.of(x).fraction, 1))
-    turn_to_axis(edit r, x.exponent + 1)
+    // From 1 up, find the smaller angle of the vector (slope, 1), and take that from a quarter
+    // turn. B starts under 0.1, since it grows as the vector turns.
+    (r.a, r.b) = (tenth, word.shift_right(slope.fraction, 1))
+    turn_to_axis(edit r, slope.exponent)
     r.align(0)
     r.a = r.difference(constants.half_pi, r.a)
   }
-
-  if unit is :degrees { r.multiply(constants.degrees_per_radian) }
-  r.rounded(x.is_negative)
 }
 
 // Loads the angle whose tangent is A / B × 10^-first.

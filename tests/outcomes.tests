@@ -26,6 +26,11 @@ fn true_value(calculator: Calculator, function: Function) -> Real? {
     :sin => reference.sin(x)
     :cos if is_in_degrees => reference.cos_of_degrees(x)
     :cos => reference.cos(x)
+    :asin | :acos if x.abs().compare(whole(1)) > 0 => none
+    :asin if is_in_degrees => reference.to_degrees(reference.asin(x))
+    :asin => reference.asin(x)
+    :acos if is_in_degrees => reference.to_degrees(reference.acos(x))
+    :acos => reference.acos(x)
   }
 }
 

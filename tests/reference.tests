@@ -100,6 +100,17 @@ pub fn atan(x: Real) -> Real {
   atan_near_zero(slope).mul_int(4)
 }
 
+// By the tangent of half the angle, which is finite at both ends.
+pub fn asin(x: Real) -> Real {
+  cosine = unit.mul(unit).sub(x.mul(x)).magnitude.sqrt().to_integer()
+  atan(over(x, unit.add(cosine))).mul_int(2)
+}
+
+// The two series for π don't cancel to the last place, so the true zero is picked out first.
+pub fn acos(x: Real) -> Real {
+  if x == unit { whole(0) } else { part(pi, 2).sub(asin(x)) }
+}
+
 pub fn tan(x: Real) -> Real {
   (cosine, sine) = cos_and_sin(x.sub(pi.mul(quotient(x, pi))))
   over(sine, cosine)

@@ -94,6 +94,15 @@ test "an arctangent's rotations make up the angle to the nearest axis" (seed: u6
   expect make_up(uses(outcome(:atan, x)), rotation_angles, angle, 5)
 }
 
+test "an arcsine's or an arccosine's rotations make up the angle to the nearest axis" (seed: u64) {
+  var rng = random.new(seed)
+  for x in [draw(edit rng, -9, -1), draw(edit rng, -1, -1)] {
+    angle = smaller(reference.asin(real(x)), reference.acos(real(x)))
+    expect make_up(uses(outcome(:asin, x)), rotation_angles, angle, 5)
+    expect make_up(uses(outcome(:acos, negated(x))), rotation_angles, angle, 5)
+  }
+}
+
 // The additions, and then the uses as a row of digits.
 fn summary(steps: Steps) -> (Int, Text) {
   used = (steps.uses.find_last_where(count => count > 0) else -1) + 1
@@ -130,6 +139,15 @@ test "a sine's additions are those of each part of its method" {
   // An underflow is only found at the end, so it has all the steps of a larger angle.
   tiny = outcome(:sin, number("1e-99"))
   expect tiny.flag == :underflow and tiny.steps == outcome(:sin, number("1e-50")).steps
+}
+
+test "an arcsine's additions are those of each part of its method" {
+  // 1 - x and 1 + x are both 1, and their product takes another addition. Its root takes 33 + 2.
+  // Dividing by 1 takes 2 + 5 subtractions, once for the slope and once for its arctangent.
+  expect summary(in_radians(:asin, number("2.5e-20")).steps) == (2 + 1 + 35 + 2 * 7, "")
+
+  // The angle for 1 is 0, which takes no work. That's taken from π, and then rounded up.
+  expect summary(in_radians(:acos, number("-1")).steps) == (2, "")
 }
 
 fn power_steps(y: Str, x: Str) -> (Int, Text) {

@@ -70,3 +70,10 @@ test "a minus sign negates a sine, and leaves a cosine alone" (seed: u64, unit: 
     expect shown(:cos, negated(x), unit) == shown(:cos, x, unit)
   }
 }
+
+test "a minus sign negates an arcsine" (seed: u64, unit: AngleUnit) {
+  var rng = random.new(seed)
+  for x in [Number.one(), draw(edit rng, -2, -1), draw(edit rng, -99, -1)] {
+    expect shown(:asin, negated(x), unit) == opposite(shown(:asin, x, unit))
+  }
+}

@@ -1,0 +1,59 @@
+import bcdmath { AngleUnit, Calculator, Function, Number }
+import random
+import ./helpers { display, draw, in_radians, is_close, negated, number, outcome }
+import ./reference { real, to_degrees }
+
+fn in_both_units(function: Function, x: Str) -> (Text, Text) {
+  (display(outcome(function, number(x))), display(in_radians(function, number(x))))
+}
+
+test in_both_units {
+  :asin, "0"            => ("0", "0")
+  :asin, "0.5"          => ("30", "0.5235987756")
+  :asin, "1"            => ("90", "1.570796327")
+  :asin, "-1"           => ("-90", "-1.570796327")
+  :asin, "1e-99"        => ("5.729577951e-98", "1e-99")
+  :asin, "1.000000001"  => ("domain", "domain")
+  :asin, "-10"          => ("domain", "domain")
+  :acos, "1"            => ("0", "0")
+  :acos, "0.5"          => ("60", "1.047197551")
+  :acos, "0"            => ("90", "1.570796327")
+  :acos, "-0.5"         => ("120", "2.094395102")
+  :acos, "-1"           => ("180", "3.141592654")
+  :acos, "0.9999876543" => ("0.2847055523", "0.004969049286")
+  :acos, "0.9999999999" => ("0.0008102846845", "1.414213562e-5")
+  :acos, "-2"           => ("domain", "domain")
+}
+
+fn is_right(x: Number) -> Bool {
+  (arcsine, arccosine) = (reference.asin(real(x)), reference.acos(real(x)))
+  is_close(in_radians(:asin, x), arcsine)
+    and is_close(in_radians(:acos, x), arccosine)
+    and is_close(outcome(:asin, x), to_degrees(arcsine))
+    and is_close(outcome(:acos, x), to_degrees(arccosine))
+}
+
+test "arcsines and arccosines agree with the series" (seed: u64) {
+  var rng = random.new(seed)
+  for x in [draw(edit rng, -99, -1), draw(edit rng, -9, -1), draw(edit rng, -1, -1)] {
+    expect is_right(if rng.below(2) == 0 { x } else { negated(x) })
+  }
+}
+
+test "they're right where the two sides are nearly equal, or one is nearly ten times the other" {
+  middle = each(7071067812, 9950371902, 995037190)
+  x = number("{middle + each(-1..2)}e-10")
+  expect is_right(x) and is_right(negated(x))
+}
+
+test "either inverse accepts any sine or cosine" (seed: u64, angle_unit: AngleUnit) {
+  var rng = random.new(seed)
+  near_axis = number("{90 * 10_000_000 * (1 + rng.below(4)) + rng.below(2001) - 1000}e-7")
+  for x in [near_axis, draw(edit rng, -12, 0), draw(edit rng, -99, 99)] {
+    for wave in [Function.sin, Function.cos] {
+      var calculator = Calculator { x, angle_unit }
+      _ = calculator.apply(wave)
+      expect calculator.evaluate(:asin).flag is none and calculator.evaluate(:acos).flag is none
+    }
+  }
+}
