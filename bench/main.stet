@@ -24,10 +24,12 @@ fn samples(greatest_exponent: Int, angle_unit: AngleUnit) -> timing.Inputs<Calcu
 
 fn main() {
   everyday = samples(1, :degrees)
+  under_one = samples(-1, :degrees)
   huge_radians = samples(99, :radians)
   report = timing.run((edit bench) => {
     for function in Function.all {
-      bench.time(function.name, everyday, calculator => calculator.evaluate(function))
+      inputs = if function is :asin | :acos { under_one } else { everyday }
+      bench.time(function.name, inputs, calculator => calculator.evaluate(function))
     }
 
     bench.time("tan, huge radians", huge_radians, calculator => calculator.evaluate(:tan))
