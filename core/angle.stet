@@ -66,6 +66,7 @@ pub fn reduce(edit r: Registers, x: Number, unit: AngleUnit) -> Fold fails Flag 
   match unit {
     :degrees => {
       _ = remove_half_turns(edit r, x, min(x.exponent, settled_exponent))
+      proof remainder_settles(value(x.digits), max(x.exponent, settled_exponent))
       if r.a == quarter_turn { fail Flag.domain }
       fold = fold_degrees(edit r)
       proof is_in_billionths(x, r.a)
@@ -82,6 +83,11 @@ pub fn reduce(edit r: Registers, x: Number, unit: AngleUnit) -> Fold fails Flag 
 
 // Loads the reduced angle for the sine or the cosine of an x that isn't negative.
 pub fn reduce_for(edit r: Registers, wave: Wave, x: Number, unit: AngleUnit) -> Reduced {
+  proved require r.has_room_for(329)
+
+  claim r.has_counted(old r, 329)
+  claim is_decimal(r.a) and -120 <= r.exponent <= 6 and (r.a == 0 or r.is_below_one())
+
   if x.exponent < 0 {
     load_small(edit r, x, unit)
     return Reduced { wave, is_negated: false }
@@ -117,6 +123,8 @@ fn Fold.reduced(self, wave: Wave, is_odd: Bool) -> Reduced {
 
 // Loads an angle that's under 1 in its own unit, and so needs no reducing.
 inline fn load_small(edit r: Registers, x: Number, unit: AngleUnit) {
+  proved require x.exponent < 0 and r.has_room_for(144)
+
   r.load(x)
   proof is_under_a_degree(x)
   if unit is :degrees { multiply_to_radians(edit r) }
@@ -124,6 +132,8 @@ inline fn load_small(edit r: Registers, x: Number, unit: AngleUnit) {
 
 // Takes a fraction of a half turn in A and C, and loads the reduced angle.
 inline fn fold_radians(edit r: Registers) -> Fold {
+  proved require is_part(r.a) and is_part(r.c) and r.has_room_for(148)
+
   fold = fold_fraction(edit r)
   proof word.values_compare_alike(r.a, plain.shift_left(quarter, 2))
   r.multiply(constants.pi)
@@ -167,7 +177,8 @@ fn remove_half_turns(edit r: Registers, x: Number, power: Int) -> Bool {
   var is_odd = false
   for shifts in 0..power {
     invariant r.b == half_turn and r.a < half_turn and is_decimal(r.a)
-    invariant (times_ten_to(value(x.digits), shifts) - value(r.a)) % 180_000_000_000 == 0
+    invariant times_ten_to(value(x.digits), shifts) % 360_000_000_000
+      == value(r.a) + if is_odd { 180_000_000_000 } else { 0 }
     invariant r.has_counted(old r, 10 * shifts)
 
     proof word.values_compare_alike(r.a, half_turn)

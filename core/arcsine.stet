@@ -8,13 +8,15 @@ import ./constants
 import ./number { Number, unit_digits }
 import ./outcome { Flag, Steps }
 import ./registers { Factor, Registers, one }
+import ./plain { is_decimal }
+import ./pseudo
 import ./tangent
-import ./word
+import ./word { value }
 
 pub fn asin(edit r: Registers, x: Number, unit: AngleUnit) -> Number fails Flag {
   proved require r.steps == Steps {}
 
-  claim r.has_counted(old r, 1045)
+  claim r.has_counted(old r, 1047)
 
   if is_beyond_one(x) { fail Flag.domain }
   load_acute_angle(edit r, :sine, x.size())
@@ -25,7 +27,7 @@ pub fn asin(edit r: Registers, x: Number, unit: AngleUnit) -> Number fails Flag 
 pub fn acos(edit r: Registers, x: Number, unit: AngleUnit) -> Number fails Flag {
   proved require r.steps == Steps {}
 
-  claim r.has_counted(old r, 1045)
+  claim r.has_counted(old r, 1047)
 
   if is_beyond_one(x) { fail Flag.domain }
   load_acute_angle(edit r, :cosine, x.size())
@@ -38,10 +40,18 @@ pub fn acos(edit r: Registers, x: Number, unit: AngleUnit) -> Number fails Flag 
   r.rounded(false)
 }
 
-fn is_beyond_one(x: Number) -> Bool { x.exponent > 0 or x.exponent == 0 and x.digits > unit_digits }
+fn is_beyond_one(x: Number) -> Bool {
+  claim result == x.is_more_than_one_in_size() by { number.compares_with_one(x) }
+
+  x.exponent > 0 or x.exponent == 0 and x.digits > unit_digits
+}
 
 // Loads the angle from 0 to π/2 whose sine or cosine is x, which is from 0 to 1.
 fn load_acute_angle(edit r: Registers, wave: Wave, x: Number) {
+  proved require x.exponent <= 0 and r.steps == Steps {}
+
+  claim tangent.is_acute(r) and r.has_counted(old r, 901)
+
   // At 0 and at 1, one of the sides is 0, and the angle is on an axis.
   if x.exponent == 0 {
     r.a = if x.is_zero() == (wave is :sine) { 0 } else { constants.half_pi }
@@ -61,6 +71,11 @@ fn load_acute_angle(edit r: Registers, wave: Wave, x: Number) {
 
 // Loads √((1 - x)(1 + x)). Near 1, 1 - x is exact, where 1 - x² would have lost most of its digits.
 fn load_other_side(edit r: Registers, x: Number) {
+  proved require x.exponent < 0 and r.has_room_for(435)
+
+  claim is_decimal(r.a) and registers.tenth <= r.a < one and -15 <= r.exponent <= 1
+  claim r.has_counted(old r, 435)
+
   r.load(x)
   r.align(0)
   (r.a, r.b) = (r.difference(one, r.a), r.sum(one, r.a))

@@ -250,26 +250,36 @@ pub fn Registers.load_ratio(edit self, numerator: Factor, denominator: Factor) {
 // Replaces the value with the first fourteen digits of its square root. A is left as a Factor's
 // fraction.
 pub fn Registers.square_root(edit self) {
-  proved require @has_value() and @a != 0 and @has_room_for(285)
+  proved require @has_value() and @a != 0 and @has_room_for(289)
 
   // The value is split into an even power of ten, and a fraction that's from 0.01 to under 1.
   spec shifts = plain.leading_zeros(old @a)
   spec power = old @exponent - shifts
   spec fraction = plain.shift_right(plain.shift_left(old @a, shifts), 2 - power.floor_mod(2))
 
-  claim is_decimal(@a) and tenth <= @a < one and @has_counted(old self, 285)
+  claim is_decimal(@a) and tenth <= @a < one and @has_counted(old self, 289)
   claim @exponent == power.floor_div(2) + 1
   claim value(@a) * value(@a) <= value(fraction) * value(one) < (value(@a) + 10) * (value(@a) + 10)
 
   @normalize()
   root_exponent = @exponent.floor_div(2) + 1
   @align(2 * root_exponent)
+  prove @a == fraction
+  prove 0x0010_0000_0000_0000 <= @a < one by bits
+  proof word.values_compare_alike(@a, 0x0010_0000_0000_0000)
 
   // Five times the fraction is half of it, scaled for the first stage.
   (@a, @b, @q) = (0, @a, 5)
   @multiplication_stage()
   @b = 0
-  for stage in 1..word.width - 1 { @root_stage(stage) }
+  for stage in 1..word.width - 1 {
+    invariant @can_find_root_digit(stage) and @has_counted(old self, 9 + 20 * (stage - 1))
+    invariant @square_and_shortfall(stage) == value(fraction) * value(one)
+
+    @root_stage(stage)
+  }
+
+  prove value(@b) >= value(tenth) - 9
   (@a, @exponent) = (@b, root_exponent)
 }
 
@@ -277,20 +287,58 @@ pub fn Registers.square_root(edit self) {
 // what its square falls short by, times 10^stage. Each unit that's added to the root takes B and
 // half a unit from A, so this is a division by a B that grows.
 fn Registers.root_stage(edit self, stage: Int) {
-  proved require 1 <= stage < word.width - 1 and @has_room_for(20)
+  proved require 1 <= stage < word.width - 1 and @has_room_for(20) and @can_find_root_digit(stage)
+
+  claim @can_find_root_digit(stage + 1) and @has_counted(old self, 20)
+  claim @square_and_shortfall(stage + 1) == (old self).square_and_shortfall(stage)
 
   unit = word.shift_right(one, stage)
   half_unit = word.shift_right(half, stage)
-  @b = @sum(@b, half_unit)
-  while @a >= @b {
-    decreases @a
-
-    @a = @difference(@a, @b)
-    @b = @sum(@b, unit)
+  spec h = value(half_unit)
+  prove value(unit) == 2 * h
+      and 2 * h == unit_at(stage)
+      and h == 5 * unit_at(stage + 1)
+      and h % 5 == 0 by {
+    cases stage
   }
 
+  @b = @sum(@b, half_unit)
+  spec var count = 0
+  while @a >= @b {
+    invariant is_decimal(@a) and is_decimal(@b) and 0 <= count <= 9
+    invariant @steps.additions == old @steps.additions + 1 + 2 * count
+    invariant value(@b) == value(old @b) + (2 * count + 1) * h
+    invariant value(@a) == value(old @a) - count * value(old @b) - count * count * h
+    decreases @a
+
+    proof word.values_compare_alike(@a, @b)
+    prove count < 9
+    @a = @difference(@a, @b)
+    @b = @sum(@b, unit)
+    spec count += 1
+  }
+
+  proof word.values_compare_alike(@a, @b)
+  proof word.values_compare_alike(@b, half_unit)
   @b = @difference(@b, half_unit)
   @a = word.shift_left(@a, 1)
+}
+
+// The value of 10^-stage in a register.
+spec fn unit_at(stage: Int) -> Int { word.over_ten_to(value(one), stage) }
+
+// Whether the root's next digit is decimal, and can't take it up to 1. It never has a last digit.
+spec fn Registers.can_find_root_digit(self, stage: Int) -> Bool {
+  is_decimal(@a)
+    and is_decimal(@b)
+    and value(@a) < 10 * value(@b) + 50 * unit_at(stage)
+    and value(@b) + 10 * unit_at(stage) <= value(one)
+    and value(@b) % 10 == 0
+}
+
+// These always make up the number whose root is being found.
+spec fn Registers.square_and_shortfall(self, stage: Int) -> Int {
+  value(@b) * value(@b) + 2 * unit_at(stage) * value(@a)
 }
 
 // Rounds the value to ten digits. A half goes away from zero.

@@ -5,14 +5,15 @@ must not panic
 import ./angle { AngleUnit, Wave }
 import ./number { Number }
 import ./outcome { Flag, Steps }
-import ./registers { Factor, Registers, one }
+import ./registers { Factor, Registers, one, tenth }
+import ./plain { is_decimal }
 import ./tangent
-import ./word
+import ./word { value }
 
 pub fn sin_or_cos(edit r: Registers, wave: Wave, x: Number, unit: AngleUnit) -> Number fails Flag {
   proved require r.steps == Steps {}
 
-  claim r.has_counted(old r, 1250)
+  claim r.has_counted(old r, 1244)
 
   reduced = angle.reduce_for(edit r, wave, x.size(), unit)
   if r.a == 0 and reduced.wave is :sine { return Number.zero() }
@@ -28,6 +29,12 @@ pub fn sin_or_cos(edit r: Registers, wave: Wave, x: Number, unit: AngleUnit) -> 
 // Replaces a reduced angle with its cosine, which is 1 / √(1 + tan²), or with its sine, which is
 // 1 / √(1 + cot²). Nothing cancels in those, and no rounding can take them above 1.
 fn load_wave(edit r: Registers, wave: Wave) {
+  proved require is_decimal(r.a) and -120 <= r.exponent and (r.a == 0 or r.is_below_one())
+  proved require r.steps == Steps {}
+
+  claim r.has_value() and r.has_counted(old r, 914)
+  claim r.a != 0 and r.a <= one and r.exponent <= 0
+
   if r.a == 0 {
     r.load(Number.one())
     return
@@ -41,6 +48,10 @@ fn load_wave(edit r: Registers, wave: Wave) {
 }
 
 fn add_one(edit r: Registers) {
+  proved require is_decimal(r.a) and r.a != 0 and -350 <= r.exponent <= 350 and r.has_room_for(1)
+
+  claim is_decimal(r.a) and r.a >= tenth and 1 <= r.exponent <= 351 and r.has_counted(old r, 1)
+
   // The larger of the two starts at the second digit, which leaves room for a carry.
   r.normalize()
   r.align(max(r.exponent, 0) + 1)

@@ -40,7 +40,7 @@ pub fn load_tangent(edit r: Registers, is_reciprocal: Bool) {
   proved require is_decimal(r.a) and r.a != 0 and -120 <= r.exponent and r.is_below_one()
   proved require r.steps == Steps {}
 
-  claim r.has_value() and r.has_counted(old r, 330)
+  claim is_decimal(r.a) and r.a != 0 and -150 <= r.exponent <= 150 and r.has_counted(old r, 330)
 
   turn_from_axis(edit r)
   rise = Factor.normalized(r.a, r.exponent)
@@ -130,6 +130,11 @@ pub fn atan(edit r: Registers, x: Number, unit: AngleUnit) -> Number fails Flag 
 
 // Loads the angle that has this slope, in radians.
 pub fn load_arctangent(edit r: Registers, slope: Factor) {
+  proved require slope.is_normal() and -129 <= slope.exponent <= 130
+  proved require r.has_room_for(316) and pseudo.uses_are_at_most(r, 0)
+
+  claim is_acute(r) and r.has_counted(old r, 316)
+
   if slope.exponent <= 0 {
     (r.a, r.b) = (slope.fraction, tenth)
     turn_to_axis(edit r, 1 - slope.exponent)
@@ -146,11 +151,11 @@ pub fn load_arctangent(edit r: Registers, slope: Factor) {
 // Loads the angle whose tangent is A / B × 10^-first.
 fn turn_to_axis(edit r: Registers, first: Int) {
   require first >= 1
-  proved require first <= 100 and r.has_room_for(315) and pseudo.uses_are_at_most(r, 0)
+  proved require first <= 130 and r.has_room_for(315) and pseudo.uses_are_at_most(r, 0)
   proved require is_decimal(r.a) and is_decimal(r.b) and value(r.a) <= 10 * value(r.b)
   proved require tenth <= r.a < registers.one and tenth / 16 <= r.b <= tenth
 
-  claim is_decimal(r.a) and -101 <= r.exponent < 0 and r.has_counted(old r, 315)
+  claim is_decimal(r.a) and -131 <= r.exponent < 0 and r.has_counted(old r, 315)
 
   if first > finest_stage {
     r.load_ratio(Factor.normalized(r.a, -first), Factor.normalized(r.b, 0))
@@ -160,6 +165,11 @@ fn turn_to_axis(edit r: Registers, first: Int) {
   // At a power of ten, A is ten times B. B still grows at once, if only by a unit at stage 7.
   prove plain.shift_right(r.a, 2 * first) > 0 by bits
   pseudo.invert(edit r, :arctangent, first, last_stage(first))
+}
+
+// Whether the value is an angle from 0 to π/2.
+pub spec fn is_acute(r: Registers) -> Bool {
+  is_decimal(r.a) and (-131 <= r.exponent < 0 or r.exponent == 0 and r.a <= constants.half_pi)
 }
 
 // Whether the vector is within its limits, once a stage is done.
