@@ -63,6 +63,21 @@ pub fn Calculator.evaluate(self, function: Function) -> Outcome {
     value.is_negative == (@y.is_negative and @x.is_odd())
   }
 
+  // A sine or a cosine is never an error, and it's always in the domain of both inverses.
+  claim if function is :sin | :cos {
+    result.value is some(value) and not value.is_more_than_one_in_size()
+  }
+
+  // In that domain, an inverse is never an error, and it's at most a quarter or a half of a turn.
+  claim if function is :asin | :acos and not @x.is_more_than_one_in_size() {
+    result.value is some(value)
+      and if function is :asin {
+        arcsine.is_within_quarter_turn(value, @angle_unit)
+      } else {
+        arcsine.is_within_half_turn(value, @angle_unit) and not value.is_negative
+      }
+  }
+
   claim never panics
   claim terminates
   claim never allocates

@@ -5,39 +5,72 @@ must not panic
 
 import ./angle { AngleUnit, Wave }
 import ./constants
-import ./number { Number, unit_digits }
+import ./number { Number, unit_digits, whole_in_units }
 import ./outcome { Flag, Steps }
-import ./registers { Factor, Registers, one }
+import ./registers { Factor, Registers, one, tenth }
 import ./plain { is_decimal }
 import ./pseudo
 import ./tangent
 import ./word { value }
 
+// The table's π, with its point where a register has it.
+const pi = word.shift_left(constants.pi.fraction, 1)
+
 pub fn asin(edit r: Registers, x: Number, unit: AngleUnit) -> Number fails Flag {
   proved require r.steps == Steps {}
 
   claim r.has_counted(old r, 1047)
+  claim (fails :domain) == x.is_more_than_one_in_size() and not fails :overflow
+  claim if succeeds { is_within_quarter_turn(result, unit) }
 
   if is_beyond_one(x) { fail Flag.domain }
   load_acute_angle(edit r, :sine, x.size())
-  if unit is :degrees { r.multiply(constants.degrees_per_radian) }
-  r.rounded(x.is_negative)
+  rounded_angle(edit r, unit, x.is_negative)
 }
 
 pub fn acos(edit r: Registers, x: Number, unit: AngleUnit) -> Number fails Flag {
   proved require r.steps == Steps {}
 
   claim r.has_counted(old r, 1047)
+  claim (fails :domain) == x.is_more_than_one_in_size() and not fails :overflow
+  claim if succeeds { is_within_half_turn(result, unit) and not result.is_negative }
 
   if is_beyond_one(x) { fail Flag.domain }
   load_acute_angle(edit r, :cosine, x.size())
   if x.is_negative {
     r.align(0)
-    r.a = r.difference(word.shift_left(constants.pi.fraction, 1), r.a)
+    r.a = r.difference(pi, r.a)
   }
 
+  rounded_angle(edit r, unit, false)
+}
+
+// Rounds an angle from 0 to π, in the caller's unit.
+fn rounded_angle(edit r: Registers, unit: AngleUnit, is_negative: Bool) -> Number fails Flag {
+  proved require tangent.is_acute(r) or is_decimal(r.a) and r.exponent == 0 and r.a <= pi
+  proved require r.has_room_for(145)
+
+  claim r.has_counted(old r, 145) and if fails { fails :underflow }
+  claim if succeeds {
+    is_within_half_turn(result, unit) and (is_negative or not result.is_negative)
+  } by {
+    number.compares_with(result, 1_800_000_000, 2)
+    number.compares_with(result, 3_141_592_654, 0)
+  }
+
+  claim if succeeds and tangent.is_acute(old r) { is_within_quarter_turn(result, unit) } by {
+    number.compares_with(result, 9_000_000_000, 1)
+    number.compares_with(result, 1_570_796_327, 0)
+  }
+
+  proof word.values_compare_alike(r.a, pi)
+  proof word.values_compare_alike(r.a, constants.half_pi)
+  prove is_decimal(plain.shift_left(r.a, plain.leading_zeros(r.a))) by bits
+  prove if r.a != 0 { plain.shift_left(r.a, plain.leading_zeros(r.a)) >= one } by bits
   if unit is :degrees { r.multiply(constants.degrees_per_radian) }
-  r.rounded(false)
+  prove if tenth <= r.a < one { plain.leading_zeros(r.a) == 1 } by bits
+  proof if tenth <= r.a < one { word.shift_left_multiplies(r.a, 1) }
+  r.rounded(is_negative)
 }
 
 fn is_beyond_one(x: Number) -> Bool {
@@ -73,7 +106,7 @@ fn load_acute_angle(edit r: Registers, wave: Wave, x: Number) {
 fn load_other_side(edit r: Registers, x: Number) {
   proved require x.exponent < 0 and r.has_room_for(435)
 
-  claim is_decimal(r.a) and registers.tenth <= r.a < one and -15 <= r.exponent <= 1
+  claim is_decimal(r.a) and tenth <= r.a < one and -15 <= r.exponent <= 1
   claim r.has_counted(old r, 435)
 
   r.load(x)
@@ -82,3 +115,16 @@ fn load_other_side(edit r: Registers, x: Number) {
   r.multiply(Factor.normalized(r.b, 0))
   r.square_root()
 }
+
+// Whether an angle's size is at most 90 degrees, or 1.570796327 radians.
+pub spec fn is_within_quarter_turn(x: Number, unit: AngleUnit) -> Bool {
+  x.size_in_units() <= if unit is :degrees { whole_in_units(90) } else { billionths(1_570_796_327) }
+}
+
+// Whether an angle's size is at most 180 degrees, or 3.141592654 radians.
+pub spec fn is_within_half_turn(x: Number, unit: AngleUnit) -> Bool {
+  x.size_in_units()
+    <= if unit is :degrees { whole_in_units(180) } else { billionths(3_141_592_654) }
+}
+
+spec fn billionths(n: Int) -> Int { whole_in_units(n) / 1_000_000_000 }

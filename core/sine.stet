@@ -14,6 +14,10 @@ pub fn sin_or_cos(edit r: Registers, wave: Wave, x: Number, unit: AngleUnit) -> 
   proved require r.steps == Steps {}
 
   claim r.has_counted(old r, 1244)
+  claim if fails { fails :underflow }
+  claim if succeeds { not result.is_more_than_one_in_size() } by {
+    number.compares_with_one(result)
+  }
 
   reduced = angle.reduce_for(edit r, wave, x.size(), unit)
   if r.a == 0 and reduced.wave is :sine { return Number.zero() }
