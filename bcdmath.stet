@@ -109,6 +109,71 @@ pub proof fn full_turns_change_nothing(first: Calculator, second: Calculator) {
   angle.folds_alike(first.x, second.x)
 }
 
+// In degrees, any two sines or cosines that geometry makes equal, or opposite, are so to the last
+// digit, whatever the angles' signs and sizes. A cosine counts as the sine of 90 degrees less its
+// angle.
+pub proof fn waves_are_symmetric(first: Calculator, f: Function, second: Calculator, g: Function) {
+  require first.angle_unit is :degrees and second.angle_unit is :degrees
+  require f is :sin | :cos and g is :sin | :cos
+
+  spec (a, b) = (angle.as_sine(f.wave(), first.x), angle.as_sine(g.wave(), second.x))
+
+  claim if angle.have_same_sine(a, b) { first.evaluate(f).is_same_as(second.evaluate(g)) }
+  claim if angle.have_same_sine(a, -b) { first.evaluate(f).is_opposite_of(second.evaluate(g)) }
+
+  passes_on_wave(first, f)
+  passes_on_wave(second, g)
+  angle.elevations_agree(a, b)
+  angle.elevations_agree(a, -b)
+  angle.elevation_is_odd(b)
+  sine.elevation_decides(f.wave(), first.x, g.wave(), second.x)
+}
+
+// That says nothing of angles that its terms leave out. They have to cover the rules that people
+// know: full turns change nothing, sin a = cos(90 - a) = sin(180 - a), and cos(180 - a) = -cos a.
+pub proof fn familiar_identities_hold(first: Calculator, second: Calculator) {
+  require first.angle_unit is :degrees and second.angle_unit is :degrees
+
+  spec total = first.x.in_units() + second.x.in_units()
+
+  claim if angle.are_whole_turns_apart(first.x, second.x) {
+    first.evaluate(:sin).is_same_as(second.evaluate(:sin))
+      and first.evaluate(:cos).is_same_as(second.evaluate(:cos))
+  }
+
+  claim if total == number.whole_in_units(90) {
+    first.evaluate(:sin).is_same_as(second.evaluate(:cos))
+  }
+
+  claim if total == number.whole_in_units(180) {
+    first.evaluate(:sin).is_same_as(second.evaluate(:sin))
+      and first.evaluate(:cos).is_opposite_of(second.evaluate(:cos))
+  }
+
+  angle.familiar_angles_have_same_sine(first.x, second.x)
+  waves_are_symmetric(first, :sin, second, :sin)
+  waves_are_symmetric(first, :sin, second, :cos)
+  waves_are_symmetric(first, :cos, second, :cos)
+}
+
+// In either unit, a minus sign negates a sine or an arcsine, and leaves a cosine alone.
+pub proof fn signs_are_symmetric(first: Calculator, second: Calculator) {
+  require first.angle_unit == second.angle_unit and first.x.is_opposite_of(second.x)
+
+  claim first.evaluate(:sin).is_opposite_of(second.evaluate(:sin))
+  claim first.evaluate(:cos).is_same_as(second.evaluate(:cos))
+  claim first.evaluate(:asin).is_opposite_of(second.evaluate(:asin))
+
+  passes_on_wave(first, :sin)
+  passes_on_wave(second, :sin)
+  passes_on_wave(first, :cos)
+  passes_on_wave(second, :cos)
+  sine.sign_comes_last(first.x, second.x, first.angle_unit)
+  passes_on_arcsine(first)
+  passes_on_arcsine(second)
+  arcsine.sign_comes_last(first.x, second.x, first.angle_unit)
+}
+
 // A whole power that's short enough to multiply out is its true value, correctly rounded.
 pub proof fn short_powers_round_correctly(calculator: Calculator, n: Int, exponent: Int) {
   require calculator.x.equals_whole(n) and whole_power.is_short(calculator.y, n)
@@ -175,4 +240,19 @@ fn Calculator.compute(self, edit r: Registers, function: Function) -> Number fai
     :asin => arcsine.asin(edit r, @x, @angle_unit)
     :acos => arcsine.acos(edit r, @x, @angle_unit)
   }
+}
+
+spec fn Function.wave(self) -> angle.Wave {
+  if self is :sin { :sine } else { :cosine }
+}
+
+proof fn passes_on_wave(calculator: Calculator, f: Function) {
+  require f is :sin | :cos
+  claim calculator.evaluate(f)
+    .is_same_as(sine.outcome_of(f.wave(), calculator.x, calculator.angle_unit))
+}
+
+proof fn passes_on_arcsine(calculator: Calculator) {
+  claim calculator.evaluate(:asin)
+    .is_same_as(arcsine.outcome_of(calculator.x, calculator.angle_unit))
 }

@@ -83,10 +83,18 @@ pub fn reduce(edit r: Registers, x: Number, unit: AngleUnit) -> Fold fails Flag 
 
 // Loads the reduced angle for the sine or the cosine of an x that isn't negative.
 pub fn reduce_for(edit r: Registers, wave: Wave, x: Number, unit: AngleUnit) -> Reduced {
-  proved require r.has_room_for(329)
+  proved require not x.is_negative and r.has_room_for(329)
+
+  spec height = elevation(as_sine(wave, x))
 
   claim r.has_counted(old r, 329)
   claim is_decimal(r.a) and -120 <= r.exponent <= 6 and (r.a == 0 or r.is_below_one())
+  claim if x.digits == 0 { r.a == 0 and result.wave == wave }
+  claim if unit is :degrees {
+    holds_radians_of(r, 1_000_000 * min(height.abs(), whole_in_units(90) - height.abs()))
+      and (result.wave is :cosine) == (height.abs() > whole_in_units(45))
+      and (height == 0 or result.is_negated == (height < 0))
+  }
 
   if x.exponent < 0 {
     load_small(edit r, x, unit)
@@ -96,7 +104,11 @@ pub fn reduce_for(edit r: Registers, wave: Wave, x: Number, unit: AngleUnit) -> 
   match unit {
     :degrees => {
       is_odd = remove_half_turns(edit r, x, min(x.exponent, settled_exponent + 1))
+      proof is_past_full_turns(x)
+      spec past = value(r.a) * billionth()
       fold = fold_degrees(edit r)
+      proof word.values_compare_alike(r.a, eighth_turn)
+      proof folds_to_elevation(x.size_in_units(), past, is_odd)
 
       // At 45 degrees the two waves are equal, so one of them has to stand for both.
       reduced = fold.reduced(wave, is_odd)
@@ -322,6 +334,26 @@ pub spec fn are_whole_turns_apart(x: Number, z: Number) -> Bool {
 claim Number.from_parts(true, 0x50_0000_0000, -1) is some(x)
   and Number.from_parts(false, 0x35_9500_0000, 2) is some(z)
   and are_whole_turns_apart(x, z)
+
+// The angle whose sine is this wave of x degrees, in a Number's units.
+pub spec fn as_sine(wave: Wave, x: Number) -> Int {
+  if wave is :sine { x.in_units() } else { whole_in_units(90) - x.in_units() }
+}
+
+// Whether one angle is the other, or 180 degrees less the other, apart from full turns.
+pub spec fn have_same_sine(a: Int, b: Int) -> Bool {
+  opaque
+
+  (a - b) % whole_in_units(360) == 0 or (a + b - whole_in_units(180)) % whole_in_units(360) == 0
+}
+
+// The angle from -90 to 90 degrees that has the same sine.
+pub spec fn elevation(angle: Int) -> Int {
+  opaque
+
+  past_lowest = (angle + whole_in_units(90)).floor_mod(whole_in_units(360))
+  min(past_lowest, whole_in_units(360) - past_lowest) - whole_in_units(90)
+}
 
 // How far an angle's size is past a multiple of 180 degrees, in a Number's units.
 spec fn past_half_turns(x: Number) -> Int { x.size_in_units() % whole_in_units(180) }

@@ -3,10 +3,12 @@
 
 must not panic
 
+part proofs/arcsine
+
 import ./angle { AngleUnit, Wave }
 import ./constants
 import ./number { Number, unit_digits, whole_in_units }
-import ./outcome { Flag, Steps }
+import ./outcome { Flag, Outcome, Steps }
 import ./registers { Factor, Registers, one, tenth }
 import ./plain { is_decimal }
 import ./pseudo

@@ -97,6 +97,12 @@ pub proof fn compares_with_one(x: Number) {
   word.values_compare_alike(x.digits, unit_digits)
 }
 
+pub spec fn Number.is_opposite_of(self, other: Number) -> Bool {
+  @digits == other.digits
+    and @exponent == other.exponent
+    and (@digits == 0 or @is_negative != other.is_negative)
+}
+
 // Whether it's 1, 3, 5 and so on, with either sign.
 pub spec fn Number.is_odd(self) -> Bool {
   @exponent >= 0 and @billionths() % 2_000_000_000 == 1_000_000_000

@@ -33,6 +33,26 @@ pub data Steps {
 // `value` is none after an error, which is :domain or :overflow. After :underflow it's zero.
 pub data Outcome { value: Number?, flag: Flag?, steps: Steps }
 
+// The outcome that goes with a flag, apart from its steps.
+pub fn of_flag(flag: Flag) -> Outcome {
+  value: Number? = if flag is :underflow { Number.zero() } else { none }
+  Outcome { value, flag, steps: Steps {} }
+}
+
+// Whether two outcomes have the same value and flag. Their steps may differ.
+pub spec fn Outcome.is_same_as(self, other: Outcome) -> Bool {
+  @flag == other.flag and @value == other.value
+}
+
+// Whether they're the same apart from the value's sign, which is opposite unless the value is 0.
+pub spec fn Outcome.is_opposite_of(self, other: Outcome) -> Bool {
+  @flag == other.flag and match (@value, other.value) {
+    (some(a), some(b)) => a.is_opposite_of(b)
+    (none, none) => true
+    else => false
+  }
+}
+
 // Whether it's the right outcome for a size that starts with these eleven digits, and has this
 // exponent. A last digit of 5 or more rounds up, and then the range is checked.
 pub spec fn Outcome.is_rounded_from(self, leading: Int, exponent: Int) -> Bool {

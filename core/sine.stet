@@ -2,9 +2,11 @@
 
 must not panic
 
+part proofs/sine
+
 import ./angle { AngleUnit, Wave }
 import ./number { Number }
-import ./outcome { Flag, Steps }
+import ./outcome { Flag, Outcome, Steps }
 import ./registers { Factor, Registers, one, tenth }
 import ./plain { is_decimal }
 import ./tangent

@@ -10,6 +10,14 @@ proof fn remainder_settles(n: Int, power: Int) {
   if power > settled_exponent { remainder_settles(n, power - 1) }
 }
 
+proof fn full_remainder_settles(n: Int, power: Int) {
+  require power > settled_exponent
+  claim (times_ten_to(n, power) - times_ten_to(n, settled_exponent + 1)) % 360_000_000_000 == 0
+  decreases power
+
+  if power > settled_exponent + 1 { full_remainder_settles(n, power - 1) }
+}
+
 // No angle in radians is reduced to nothing, so a tangent never divides by zero. Take an even
 // multiplier m, and work modulo a half turn. Then m times a multiple of a quarter turn is 0, and m
 // times one unit less is -m. But for each exponent there's an m that takes every digit's table
@@ -196,4 +204,71 @@ pub proof fn folds_alike(x: Number, z: Number) {
     } else {
       whole_in_units(180) - x_past
     }
+}
+
+proof fn is_past_full_turns(x: Number) {
+  require x.exponent >= 0
+
+  spec billionths = times_ten_to(value(x.digits), min(x.exponent, settled_exponent + 1))
+
+  claim x.size_in_units() % whole_in_units(360) == billionths % 360_000_000_000 * billionth()
+
+  full_remainder_settles(value(x.digits), max(x.exponent, settled_exponent + 1))
+  prove x.billionths() % 360_000_000_000 == billionths % 360_000_000_000
+  word.powers_add(value(x.digits), x.exponent, max_exponent)
+  word.power_is_a_factor(x.billionths(), max_exponent)
+}
+
+proof fn folds_to_elevation(size: Int, past: Int, is_odd: Bool) {
+  require size >= 0 and 0 <= past < whole_in_units(180)
+  require size % whole_in_units(360) == past + if is_odd { whole_in_units(180) } else { 0 }
+
+  spec sign = if is_odd { -1 } else { 1 }
+
+  claim elevation(size) == sign * from_horizontal(past)
+  claim elevation(whole_in_units(90) - size) == sign * (whole_in_units(90) - past)
+
+  unfold elevation(size)
+  unfold elevation(whole_in_units(90) - size)
+}
+
+pub proof fn elevations_agree(a: Int, b: Int) {
+  claim if have_same_sine(a, b) { elevation(a) == elevation(b) }
+
+  unfold have_same_sine(a, b)
+  unfold elevation(a)
+  unfold elevation(b)
+}
+
+pub proof fn elevation_is_odd(a: Int) {
+  claim elevation(-a) == -elevation(a)
+
+  unfold elevation(a)
+  unfold elevation(-a)
+}
+
+// An angle's sign negates its sine, and leaves its cosine alone.
+pub proof fn elevation_of_size(wave: Wave, x: Number) {
+  spec of_size = elevation(as_sine(wave, x.size()))
+
+  claim elevation(as_sine(wave, x))
+    == if wave is :sine and x.is_negative { -of_size } else { of_size }
+
+  elevation_is_odd(x.size_in_units())
+  elevations_agree(as_sine(wave, x), as_sine(wave, x.size()))
+  unfold have_same_sine(as_sine(wave, x), as_sine(wave, x.size()))
+}
+
+pub proof fn familiar_angles_have_same_sine(x: Number, z: Number) {
+  spec (sin_x, sin_z) = (as_sine(:sine, x), as_sine(:sine, z))
+  spec (cos_x, cos_z) = (as_sine(:cosine, x), as_sine(:cosine, z))
+
+  claim if are_whole_turns_apart(x, z) {
+    have_same_sine(sin_x, sin_z) and have_same_sine(cos_x, cos_z)
+  }
+
+  claim if sin_x + sin_z == whole_in_units(90) { have_same_sine(sin_x, cos_z) }
+  claim if sin_x + sin_z == whole_in_units(180) {
+    have_same_sine(sin_x, sin_z) and have_same_sine(cos_x, -cos_z)
+  }
 }

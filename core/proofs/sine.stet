@@ -1,0 +1,34 @@
+// Lemmas that compare two sines or cosines.
+
+part of sine
+
+// What the real code gives, starting from clear registers. Only proofs call this.
+pub fn outcome_of(wave: Wave, x: Number, unit: AngleUnit) -> Outcome {
+  claim never panics
+  claim terminates
+
+  var r = Registers {}
+  answer = sin_or_cos(edit r, wave, x, unit) catch flag { return outcome.of_flag(flag) }
+  Outcome { value: answer, flag: none, steps: Steps {} }
+}
+
+pub proof fn sign_comes_last(x: Number, z: Number, unit: AngleUnit) {
+  require x.is_opposite_of(z)
+
+  claim outcome_of(:sine, x, unit).is_opposite_of(outcome_of(:sine, z, unit))
+  claim outcome_of(:cosine, x, unit).is_same_as(outcome_of(:cosine, z, unit))
+
+  prove x.size() == z.size()
+}
+
+pub proof fn elevation_decides(first: Wave, x: Number, second: Wave, z: Number) {
+  spec (a, b) =
+    (angle.elevation(angle.as_sine(first, x)), angle.elevation(angle.as_sine(second, z)))
+  spec (of_x, of_z) = (outcome_of(first, x, :degrees), outcome_of(second, z, :degrees))
+
+  claim if a == b { of_x.is_same_as(of_z) }
+  claim if a == -b { of_x.is_opposite_of(of_z) }
+
+  angle.elevation_of_size(first, x)
+  angle.elevation_of_size(second, z)
+}
