@@ -174,6 +174,17 @@ pub proof fn signs_are_symmetric(first: Calculator, second: Calculator) {
   arcsine.sign_comes_last(first.x, second.x, first.angle_unit)
 }
 
+// In degrees, a sine or a cosine that's truly zero is 0, and isn't an underflow.
+pub proof fn true_zeros_have_no_flag(calculator: Calculator, f: Function) {
+  require calculator.angle_unit is :degrees and f is :sin | :cos
+  require angle.as_sine(f.wave(), calculator.x) % number.whole_in_units(180) == 0
+
+  claim calculator.evaluate(f).value == Number.zero() and calculator.evaluate(f).flag is none
+
+  passes_on_wave(calculator, f)
+  sine.zero_is_exact(f.wave(), calculator.x)
+}
+
 // A whole power that's short enough to multiply out is its true value, correctly rounded.
 pub proof fn short_powers_round_correctly(calculator: Calculator, n: Int, exponent: Int) {
   require calculator.x.equals_whole(n) and whole_power.is_short(calculator.y, n)

@@ -1,4 +1,4 @@
-// Lemmas that compare two sines or cosines.
+// Lemmas about whole sines and cosines, and how two of them compare.
 
 part of sine
 
@@ -31,4 +31,15 @@ pub proof fn elevation_decides(first: Wave, x: Number, second: Wave, z: Number) 
 
   angle.elevation_of_size(first, x)
   angle.elevation_of_size(second, z)
+}
+
+pub proof fn zero_is_exact(wave: Wave, x: Number) {
+  require angle.as_sine(wave, x) % number.whole_in_units(180) == 0
+
+  spec shown = outcome_of(wave, x, :degrees)
+
+  claim shown.value == Number.zero() and shown.flag is none
+
+  prove angle.elevation(angle.as_sine(wave, x)) == 0
+  angle.elevation_of_size(wave, x)
 }
