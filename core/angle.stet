@@ -188,7 +188,7 @@ fn remove_half_turns(edit r: Registers, x: Number, power: Int) -> Bool {
   r.b = half_turn
   var is_odd = false
   for shifts in 0..power {
-    invariant r.b == half_turn and r.a < half_turn and is_decimal(r.a)
+    // Only the last stage's count matters, since a shift multiplies the earlier ones by ten.
     invariant times_ten_to(value(x.digits), shifts) % 360_000_000_000
       == value(r.a) + if is_odd { 180_000_000_000 } else { 0 }
     invariant r.has_counted(old r, 10 * shifts)

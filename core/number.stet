@@ -84,7 +84,6 @@ pub proof fn compares_with(x: Number, digits: Int, exponent: Int) {
   word.values_compare_alike(x.digits, unit_digits)
   word.values_compare_alike(x.digits, 0x99_9999_9999)
   word.power_is_a_factor(word.value(x.digits), own)
-  word.power_is_a_factor(digits, other)
   if own < other { word.product_grows(1, own + 1, other) }
   if other < own { word.product_grows(1, other + 1, own) }
 }

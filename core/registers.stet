@@ -296,11 +296,9 @@ fn Registers.root_stage(edit self, stage: Int) {
   half_unit = word.shift_right(half, stage)
   spec h = value(half_unit)
   prove value(unit) == 2 * h
-      and 2 * h == unit_at(stage)
-      and h == 5 * unit_at(stage + 1)
-      and h % 5 == 0 by {
-    cases stage
-  }
+    and 2 * h == unit_at(stage)
+    and h == 5 * unit_at(stage + 1)
+    and h % 5 == 0
 
   @b = @sum(@b, half_unit)
   spec var count = 0

@@ -237,7 +237,6 @@ pub proof fn elevations_agree(a: Int, b: Int) {
 
   unfold have_same_sine(a, b)
   unfold elevation(a)
-  unfold elevation(b)
 }
 
 pub proof fn elevation_is_odd(a: Int) {
@@ -256,7 +255,6 @@ pub proof fn elevation_of_size(wave: Wave, x: Number) {
 
   elevation_is_odd(x.size_in_units())
   elevations_agree(as_sine(wave, x), as_sine(wave, x.size()))
-  unfold have_same_sine(as_sine(wave, x), as_sine(wave, x.size()))
 }
 
 pub proof fn familiar_angles_have_same_sine(x: Number, z: Number) {
