@@ -106,7 +106,9 @@ pub proof fn full_turns_change_nothing(first: Calculator, second: Calculator) {
   claim first.evaluate(:tan).value == second.evaluate(:tan).value
   claim first.evaluate(:tan).flag == second.evaluate(:tan).flag
 
-  angle.folds_alike(first.x, second.x)
+  passes_on_tangent(first)
+  passes_on_tangent(second)
+  tangent.fold_decides(first.x, second.x)
 }
 
 // In degrees, any two sines or cosines that geometry makes equal, or opposite, are so to the last
@@ -255,6 +257,11 @@ fn Calculator.compute(self, edit r: Registers, function: Function) -> Number fai
 
 spec fn Function.wave(self) -> angle.Wave {
   if self is :sin { :sine } else { :cosine }
+}
+
+proof fn passes_on_tangent(calculator: Calculator) {
+  require calculator.angle_unit is :degrees
+  claim calculator.evaluate(:tan).is_same_as(tangent.outcome_of(calculator.x))
 }
 
 proof fn passes_on_wave(calculator: Calculator, f: Function) {

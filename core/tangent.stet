@@ -3,10 +3,12 @@
 
 must not panic
 
+part proofs/tangent
+
 import ./angle { AngleUnit }
 import ./constants
 import ./number { Number }
-import ./outcome { Flag, Steps }
+import ./outcome { Flag, Outcome, Steps }
 import ./pseudo
 import ./registers { Factor, Registers, tenth }
 import ./plain { is_decimal }
