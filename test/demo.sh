@@ -1,0 +1,24 @@
+#!/bin/sh
+# Builds the demo, and presses the keys for sines, cosines and their inverses.
+set -eu
+
+mkdir -p tmp
+stet build demo/main.stet --dev -o tmp/test-demo > /dev/null
+
+# Takes what x should show after the last key, and then the keys.
+shows() {
+  expected=$1
+  shift
+  shown=$(tmp/test-demo "$@" | awk 'END { print $2 }')
+  [ "$shown" = "$expected" ] || { echo "$*: expected $expected, and got $shown"; exit 1; }
+}
+
+shows 0.5 30 sin
+shows -0.5 120 cos
+shows 30 30 sin asin
+shows 3.141592654 radians -1 acos
+shows -0.9612081681 radians 9.999999999e99 sin
+
+# The error leaves both operands, so the power is of 7 and 2.
+shows 49 7 2 asin power
+tmp/test-demo 2 asin | grep -q "outside the function's domain"
