@@ -287,7 +287,8 @@ pub fn Registers.square_root(edit self) {
 // what its square falls short by, times 10^stage. Each unit that's added to the root takes B and
 // half a unit from A, so this is a division by a B that grows.
 fn Registers.root_stage(edit self, stage: Int) {
-  proved require 1 <= stage < word.width - 1 and @has_room_for(20) and @can_find_root_digit(stage)
+  require 1 <= stage < word.width - 1
+  proved require @has_room_for(20) and @can_find_root_digit(stage)
 
   claim @can_find_root_digit(stage + 1) and @has_counted(old self, 20)
   claim @square_and_shortfall(stage + 1) == (old self).square_and_shortfall(stage)
@@ -300,9 +301,11 @@ fn Registers.root_stage(edit self, stage: Int) {
     and h == 5 * unit_at(stage + 1)
     and h % 5 == 0
 
-  @b = @sum(@b, half_unit)
+  @b = @sum(half_unit, @b)
   spec var count = 0
   while @a >= @b {
+    // An importer's proof that this ends doesn't use the invariants about values.
+    invariant @b > 0
     invariant is_decimal(@a) and is_decimal(@b) and 0 <= count <= 9
     invariant @steps.additions == old @steps.additions + 1 + 2 * count
     invariant value(@b) == value(old @b) + (2 * count + 1) * h
