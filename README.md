@@ -1,6 +1,6 @@
 # bcdmath
 
-Logarithms, powers and tangents for a pocket calculator, computed on packed decimal digits by pseudo-division. A number's digits are never converted to binary. Every function runs on the same four sixteen-digit registers and a table of 36 constants, by shifts, additions and subtractions.
+Logarithms, powers and trigonometry for a pocket calculator, computed on packed decimal digits by pseudo-division. A number's digits are never converted to binary. Every function runs on the same four sixteen-digit registers and a table of 36 constants, by shifts, additions and subtractions.
 
 Add it with `stet add DIR local/bcdmath`, where DIR is this folder.
 
@@ -34,6 +34,9 @@ A `Calculator` stores `x`, `y` and an `angle_unit`, which is `:degrees` or `:rad
 | `:power` | y^x | y = 0 and x ≤ 0, or y < 0 and x isn't whole |
 | `:tan` | the tangent of x | odd multiples of 90 degrees |
 | `:atan` | the angle whose tangent is x | |
+| `:sin`, `:cos` | the sine or cosine of x | |
+| `:asin` | the angle from -90 to 90 degrees whose sine is x | x < -1 or x > 1 |
+| `:acos` | the angle from 0 to 180 degrees whose cosine is x | x < -1 or x > 1 |
 
 Both calls return an `Outcome`:
 - `flag` is none, `:domain`, `:overflow` or `:underflow`.
@@ -46,6 +49,13 @@ When x is whole, a power that's exactly halfway between two ten-digit numbers ro
 A power is *short* if x is whole, neither operand is 0, and |x| times the number of y's significant digits is at most 15, where a leading 1 counts as half a digit. So 2^15, 1.05^6 and 1.5^-10 are short, and so is every half with a whole x. A power's steps depend on which kind it is:
 - A short power is multiplied out exactly, so its `uses` are all 0. Its `additions` are those of |x| - 1 multiplications, each of which takes as many as y's digits add up to, then those of a division if x is negative, and one more if it rounds up. For 1.05^5 that's 4 × 6 + 1.
 - Any other is worked out as e^(x ln |y|), unless an operand is 0, and its `uses` are the logarithm's and the exponential's together.
+
+## Sines, cosines and their inverses
+These four keys use the tangent's or the arctangent's rotations, and a square root. Their `uses` count just the rotations, which make up the angle to the nearest axis, or the angle itself for a sine or cosine of less than 1 radian when the unit is radians. Their `additions` count all of the work:
+- `:sin` and `:cos` reduce the angle as `:tan` does, find its tangent or cotangent t, and work out 1 / √(1 + t²). Their `uses` are the same as the tangent's. On an axis, as for the sine of 90 degrees, there's only the reduction.
+- `:asin` and `:acos` work out √((1 - x)(1 + x)), divide it into x or x into it, and take the arctangent of that. At -1, 0 and 1 they skip all three, and a domain error takes no steps.
+
+A square root takes 33 additions, and twice as many more as its fourteen digits add up to.
 
 ## The demo
 demo/main.stet is a calculator whose keys are its arguments.
@@ -61,32 +71,36 @@ demo/main.stet is a calculator whose keys are its arguments.
 
 2.4442 is 2 × 1.1 × 1.1 × 1.01, so its logarithm is the sum of those factors' table entries. core/pseudo.stet has the method.
 
-bench/main.stet times each function. On one Xeon core a call took from 0.4 µs for `:exp` to 1.3 µs for `:power`, which averages 280 additions.
+bench/main.stet times each function. On one Xeon core a call took from 0.4 µs for `:exp` to 1.3 µs for `:power`, which averages 280 additions. Sines, cosines and their inverses take about 1.4 times as long as a power.
 
 ## What's proved
 These hold for every argument. bcdmath.stet and core/number.stet have the claims about what a caller gets.
 - Nothing in the package panics, including reading and writing numbers. Every register holds decimal digits when it's added or rounded, no sum or shift overflows, and no tangent divides by zero.
-- None of the seven functions loops forever or allocates memory, and none takes more than 700 additions.
+- No function loops forever or allocates memory. `:sin`, `:cos`, `:asin` and `:acos` take at most 1,500 additions, and the other seven at most 700.
 - `enter` moves x to y, stores the new x and keeps the angle unit.
 - An error leaves x, y and the angle unit as they were. Otherwise only x changes, to the value that's returned.
 - `:domain` is flagged for just the arguments in the table above.
 - Two angles in degrees that are any number of full turns apart get the same tangent and the same flag, whatever their signs and sizes. Their steps may differ. The reduction to between 0 and 45 degrees is exact.
+- Sines and cosines that geometry makes equal or opposite have the same digits and the same flag, whatever the angles' signs and sizes. In either unit, sin(-a) = -sin a, cos(-a) = cos a, and asin(-x) = -asin x. In degrees, full turns change neither, sin a = cos(90 - a) = sin(180 - a), and cos(180 - a) = -cos a, and any chain of these rules holds too. Their steps may differ.
+- A sine or cosine is never an error, and never more than 1 in size. In degrees, one that's truly zero is 0, with no flag.
+- An arcsine or arccosine is an error just when x is more than 1 in size. An arcsine is at most 90 degrees or 1.570796327 radians in size, and an arccosine is from 0 to 180 degrees or 3.141592654 radians.
 - A power that isn't zero is negative just when y is negative and x is odd.
 - A power with a whole x that's exactly halfway rounds away from zero, and is flagged just when that's out of range.
 - Every short power is its true value correctly rounded, and is flagged just when that's out of range.
 - `packed()` has the layout above. `from_packed` gives back the number that was packed, and refuses every other word.
-- Adding or subtracting two words of packed digits gives the exact decimal result, and a register's product or quotient is the exact one, cut off to fit.
+- Adding or subtracting two words of packed digits gives the exact decimal result, and a register's product or quotient is the exact one, cut off to fit. The square root of a register's first fourteen or fifteen digits falls short of the exact one by less than a unit in its fourteenth digit.
 - The last step rounds the register to the nearest ten digits, with a half going away from zero. It flags `:overflow` or `:underflow` just when that's out of range. Except in a short power, the register may not be exact, so a true value at or very near halfway may still go either way.
 
-Apart from short powers, the proofs don't cover an answer's digits. They don't say that a logarithm, a tangent or any other power is near its true value, or that the constants are right.
+Apart from short powers, the proofs don't cover an answer's digits. They don't say that a logarithm, a sine, cosine or tangent, one of their inverses or any other power is near its true value, or that the constants are right.
 
 `stet add` proves again that nothing panics, which takes about 40 seconds. Your own program can then say `must not panic`. slow/importer.sh tries that, and isn't run by `stet test`.
 
 ## What's only tested
 - The common logarithm of a power of ten is exact. The test tries all 199 of them.
-- An answer is within 0.51 of a unit in its last digit, or 0.53 for `:power`, where perfect rounding would be 0.5. So an answer that fits in ten digits is exact. The tests compare each function with a power series to 160 places, near zero and one and out to the ends of the range. In 32 million cases of each function, checked once against 113-bit floats, the worst errors were under 0.505, and 0.52 for `:power`.
+- An answer is within 0.51 of a unit in its last digit, or 0.53 for `:power`, where perfect rounding would be 0.5. So an answer that fits in ten digits is exact. The tests compare each function with a power series to 160 places, near zero and one and out to the ends of the range. In 32 million cases of each function, checked once against 113-bit floats, the worst errors were under 0.505, and 0.52 for `:power`. For sines and cosines that check had 28 million cases, and another 346,000 with huge angles were checked to 140 digits.
+- A sine or cosine in radians has the right sign, which depends on counting its half turns. The tests try every exponent.
 - Every digit of all 36 constants matches a power series.
 - `steps.additions` is the number of additions and subtractions that were done, even if there's a flag. The compiler checks that each goes through a method that counts it, but that the total reaches the caller is only tested.
-- The factors or rotations in `steps.uses` make up the argument, and a power's steps are as described above.
+- The factors or rotations in `steps.uses` make up the argument, and the steps of powers, sines, cosines and their inverses are as described above.
 - `:overflow` and `:underflow` are flagged just when the true value rounds to something out of range, within the same tolerance. Every key is tried with both signs, all sizes and both angle units.
 - The written form.
