@@ -51,7 +51,7 @@ A power is *short* if x is whole, neither operand is 0, and |x| times the number
 - Any other is worked out as e^(x ln |y|), unless an operand is 0, and its `uses` are the logarithm's and the exponential's together.
 
 ## Sines, cosines and their inverses
-These four keys use the tangent's or the arctangent's rotations, and a square root. Their `uses` count just the rotations, which make up the angle to the nearest axis, or the angle itself for a sine or cosine of less than 1 radian when the unit is radians. Their `additions` count all of the work:
+These four keys use the tangent's or the arctangent's rotations, and a square root. Their `uses` count just the rotations, which make up the angle to the nearest axis. In radians, an x under 1 isn't reduced, so its sine's or cosine's rotations make up x itself. Their `additions` count all of the work:
 - `:sin` and `:cos` reduce the angle as `:tan` does, find its tangent or cotangent t, and work out 1 / √(1 + t²). Their `uses` are the same as the tangent's. On an axis, as for the sine of 90 degrees, there's only the reduction.
 - `:asin` and `:acos` work out √((1 - x)(1 + x)), divide it into x or x into it, and take the arctangent of that. At -1, 0 and 1 they skip all three, and a domain error takes no steps.
 

@@ -11,9 +11,8 @@ import ./number { Number, unit_digits, whole_in_units }
 import ./outcome { Flag, Outcome, Steps }
 import ./registers { Factor, Registers, one, tenth }
 import ./plain { is_decimal }
-import ./pseudo
 import ./tangent
-import ./word { value }
+import ./word
 
 // The table's π, with its point where a register has it.
 const pi = word.shift_left(constants.pi.fraction, 1)

@@ -328,7 +328,8 @@ fn Registers.root_stage(edit self, stage: Int) {
 // The value of 10^-stage in a register.
 spec fn unit_at(stage: Int) -> Int { word.over_ten_to(value(one), stage) }
 
-// Whether the root's next digit is decimal, and can't take it up to 1. It never has a last digit.
+// Whether the root's next digit is decimal, and can't take it up to 1. B's last place is kept for
+// the half unit.
 spec fn Registers.can_find_root_digit(self, stage: Int) -> Bool {
   is_decimal(@a)
     and is_decimal(@b)

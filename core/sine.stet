@@ -10,7 +10,7 @@ import ./outcome { Flag, Outcome, Steps }
 import ./registers { Factor, Registers, one, tenth }
 import ./plain { is_decimal }
 import ./tangent
-import ./word { value }
+import ./word
 
 pub fn sin_or_cos(edit r: Registers, wave: Wave, x: Number, unit: AngleUnit) -> Number fails Flag {
   proved require r.steps == Steps {}
