@@ -27,7 +27,7 @@ test "an error leaves both operands as they were, ready for another key" {
   expect calculator.apply(:atan) == before.evaluate(:atan)
 }
 
-test "an inverse refuses an x beyond 1 in either unit, and leaves both operands" {
+test "an inverse refuses an x beyond 1 in every unit, and leaves both operands" {
   (function, x) = each((Function.asin, "1.000000001"), (Function.acos, "-2"))
   before = Calculator { x: number(x), y: number("7"), angle_unit: each(AngleUnit.all) }
   var calculator = copy before
@@ -39,6 +39,21 @@ test "a sine replaces x, and leaves y" {
   var calculator = Calculator { x: number("30"), y: number("7") }
   expect calculator.apply(:sin).flag is none
   expect calculator == Calculator { x: number("0.5"), y: number("7") }
+}
+
+test "choosing a unit leaves both operands, and it stays until another is chosen" {
+  var calculator = Calculator {}
+  expect calculator.angle_unit is :degrees
+  calculator.enter(number("7"))
+  calculator.enter(number("50"))
+  calculator.angle_unit = :grads
+  expect calculator == Calculator { x: number("50"), y: number("7"), angle_unit: :grads }
+  expect calculator.apply(:sin).flag is none
+  expect calculator == Calculator { x: number("0.7071067812"), y: number("7"), angle_unit: :grads }
+
+  calculator.angle_unit = :degrees
+  expect calculator.apply(:asin).flag is none
+  expect calculator.x == number("45")
 }
 
 test "an underflow stores zero" {

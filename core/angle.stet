@@ -1,5 +1,8 @@
 // Reduces an angle to a small one with the same tangent, apart from a sign and a reciprocal. Its
 // sine and cosine are the same too, apart from their signs and which is which.
+//
+// An angle in grads is first turned into degrees, exactly. So the two units share one reduction,
+// and an angle gets the same answer in both, even very near halfway.
 
 must not panic
 
@@ -12,7 +15,7 @@ import ./registers { Registers }
 import ./plain { is_decimal }
 import ./word { Word, times_ten_to, value }
 
-pub type AngleUnit = degrees | radians
+pub type AngleUnit = degrees | radians | grads
 
 // How to get the tangent of an angle's size from the tangent of the reduced angle.
 pub data Fold { is_negated: Bool = false, is_reciprocal: Bool = false }
@@ -51,21 +54,23 @@ pub fn reduce(edit r: Registers, x: Number, unit: AngleUnit) -> Fold fails Flag 
     if r.a == 0 { not result.is_reciprocal } else { r.is_below_one() }
   }
 
-  claim fails == (unit is :degrees and is_odd_quarter_turn(x))
+  claim fails == is_odd_quarter_turn(x, unit)
   claim if fails { fails :domain }
   claim if succeeds and unit is :degrees {
     past = past_half_turns(x)
     result == fold_for(past) and holds_radians_of(r, 1_000_000 * folded(past))
   }
 
-  if x.exponent < 0 {
+  power = power_of(x, unit)
+  if power < 0 {
     load_small(edit r, x, unit)
     return Fold {}
   }
 
   match unit {
-    :degrees => {
-      _ = remove_half_turns(edit r, x, min(x.exponent, settled_exponent))
+    :degrees | :grads => {
+      load_degrees(edit r, x, unit)
+      _ = remove_half_turns(edit r, min(power, settled_exponent))
       proof remainder_settles(value(x.digits), max(x.exponent, settled_exponent))
       if r.a == quarter_turn { fail Flag.domain }
       fold = fold_degrees(edit r)
@@ -96,14 +101,16 @@ pub fn reduce_for(edit r: Registers, wave: Wave, x: Number, unit: AngleUnit) -> 
       and (height == 0 or result.is_negated == (height < 0))
   }
 
-  if x.exponent < 0 {
+  power = power_of(x, unit)
+  if power < 0 {
     load_small(edit r, x, unit)
     return Reduced { wave, is_negated: false }
   }
 
   match unit {
-    :degrees => {
-      is_odd = remove_half_turns(edit r, x, min(x.exponent, settled_exponent + 1))
+    :degrees | :grads => {
+      load_degrees(edit r, x, unit)
+      is_odd = remove_half_turns(edit r, min(power, settled_exponent + 1))
       proof is_past_full_turns(x)
       spec past = value(r.a) * billionth()
       fold = fold_degrees(edit r)
@@ -133,13 +140,32 @@ fn Fold.reduced(self, wave: Wave, is_odd: Bool) -> Reduced {
   }
 }
 
-// Loads an angle that's under 1 in its own unit, and so needs no reducing.
-inline fn load_small(edit r: Registers, x: Number, unit: AngleUnit) {
-  proved require x.exponent < 0 and r.has_room_for(144)
+// The power of ten that turns an angle's digits into billionths of a degree or of a radian. A grad
+// is nine tenths of a degree. The tenth comes off here, and `load_degrees` supplies the nine.
+inline fn power_of(x: Number, unit: AngleUnit) -> Int {
+  if unit is :grads { x.exponent - 1 } else { x.exponent }
+}
 
-  r.load(x)
-  proof is_under_a_degree(x)
-  if unit is :degrees { multiply_to_radians(edit r) }
+// Loads the size of an angle in degrees or grads, as degrees. Its digits go at the low end of A,
+// where there's room for an eleventh.
+inline fn load_degrees(edit r: Registers, x: Number, unit: AngleUnit) {
+  proved require unit is not :radians and r.has_room_for(1)
+
+  r.a = x.digits
+  if unit is :grads { r.a = r.difference(word.shift_left(r.a, 1), r.a) }
+  r.exponent = power_of(x, unit) + word.width - precision
+}
+
+// Loads an angle that's under 1 radian, 1 degree or 10 grads, and so needs no reducing.
+inline fn load_small(edit r: Registers, x: Number, unit: AngleUnit) {
+  proved require r.has_room_for(145)
+
+  if unit is :radians {
+    r.load(x)
+  } else {
+    load_degrees(edit r, x, unit)
+    multiply_to_radians(edit r)
+  }
 }
 
 // Takes a fraction of a half turn in A and C, and loads the reduced angle.
@@ -173,23 +199,34 @@ inline fn multiply_to_radians(edit r: Registers) {
   r.multiply(constants.radians_per_degree)
 }
 
-// Takes x's digits times 10^power as billionths of a degree, and leaves that modulo 180 degrees in
-// A, exactly. It returns whether it removed an odd number of half turns.
-fn remove_half_turns(edit r: Registers, x: Number, power: Int) -> Bool {
-  proved require 0 <= power <= settled_exponent + 1 and r.has_room_for(120)
+// Turns an angle in radians into the caller's unit.
+pub inline fn convert_radians_to(edit r: Registers, unit: AngleUnit) {
+  proved require r.has_value() and r.has_room_for(144)
 
-  spec billionths = times_ten_to(value(x.digits), power)
+  match unit {
+    :degrees => r.multiply(constants.degrees_per_radian)
+    :radians => {}
+    :grads => r.multiply(constants.grads_per_radian)
+  }
+}
+
+// Takes A times 10^power as billionths of a degree, and leaves that modulo 180 degrees in A,
+// exactly. It returns whether it removed an odd number of half turns.
+fn remove_half_turns(edit r: Registers, power: Int) -> Bool {
+  proved require 0 <= power <= settled_exponent + 1 and r.has_room_for(120)
+  proved require is_decimal(r.a) and r.a < half_turn
+
+  spec billionths = times_ten_to(value(old r.a), power)
 
   claim r.a < half_turn and r.has_counted(old r, 120)
   claim is_decimal(r.a) and value(r.a) == billionths % 180_000_000_000
   claim result == (billionths % 360_000_000_000 >= 180_000_000_000)
 
-  r.a = x.digits
   r.b = half_turn
   var is_odd = false
   for shifts in 0..power {
     // Only the last stage's count matters, since a shift multiplies the earlier ones by ten.
-    invariant times_ten_to(value(x.digits), shifts) % 360_000_000_000
+    invariant times_ten_to(value(old r.a), shifts) % 360_000_000_000
       == value(r.a) + if is_odd { 180_000_000_000 } else { 0 }
     invariant r.has_counted(old r, 10 * shifts)
 
@@ -316,9 +353,13 @@ fn fold_fraction(edit r: Registers) -> Fold {
   Fold { is_negated, is_reciprocal }
 }
 
-// Whether x is 90, 270, 450 and so on, with either sign.
-pub spec fn is_odd_quarter_turn(x: Number) -> Bool {
-  x.exponent >= 0 and x.billionths() % 180_000_000_000 == 90_000_000_000
+// Whether x is 90, 270, 450 degrees and so on, or 100, 300, 500 grads, with either sign.
+pub spec fn is_odd_quarter_turn(x: Number, unit: AngleUnit) -> Bool {
+  x.exponent >= 0 and match unit {
+    :degrees => x.billionths() % 180_000_000_000 == 90_000_000_000
+    :radians => false
+    :grads => x.billionths() % 200_000_000_000 == 100_000_000_000
+  }
 }
 
 spec fn billionth() -> Int { whole_in_units(1) / 1_000_000_000 }

@@ -68,7 +68,7 @@ fn rounded_angle(edit r: Registers, unit: AngleUnit, is_negative: Bool) -> Numbe
   proof word.values_compare_alike(r.a, constants.half_pi)
   prove is_decimal(plain.shift_left(r.a, plain.leading_zeros(r.a))) by bits
   prove if r.a != 0 { plain.shift_left(r.a, plain.leading_zeros(r.a)) >= one } by bits
-  if unit is :degrees { r.multiply(constants.degrees_per_radian) }
+  angle.convert_radians_to(edit r, unit)
   prove if tenth <= r.a < one { plain.leading_zeros(r.a) == 1 } by bits
   proof if tenth <= r.a < one { word.shift_left_multiplies(r.a, 1) }
   r.rounded(is_negative)
@@ -117,15 +117,22 @@ fn load_other_side(edit r: Registers, x: Number) {
   r.square_root()
 }
 
-// Whether an angle's size is at most 90 degrees, or 1.570796327 radians.
+// Whether an angle's size is at most 90 degrees, 1.570796327 radians or 100 grads.
 pub spec fn is_within_quarter_turn(x: Number, unit: AngleUnit) -> Bool {
-  x.size_in_units() <= if unit is :degrees { whole_in_units(90) } else { billionths(1_570_796_327) }
+  x.size_in_units() <= match unit {
+    :degrees => whole_in_units(90)
+    :radians => billionths(1_570_796_327)
+    :grads => whole_in_units(100)
+  }
 }
 
-// Whether an angle's size is at most 180 degrees, or 3.141592654 radians.
+// Whether an angle's size is at most 180 degrees, 3.141592654 radians or 200 grads.
 pub spec fn is_within_half_turn(x: Number, unit: AngleUnit) -> Bool {
-  x.size_in_units()
-    <= if unit is :degrees { whole_in_units(180) } else { billionths(3_141_592_654) }
+  x.size_in_units() <= match unit {
+    :degrees => whole_in_units(180)
+    :radians => billionths(3_141_592_654)
+    :grads => whole_in_units(200)
+  }
 }
 
 spec fn billionths(n: Int) -> Int { whole_in_units(n) / 1_000_000_000 }

@@ -52,3 +52,4 @@ pub const half_pi: Word = 0x1570_7963_2679_4897
 pub const pi = Factor { fraction: 0x0314_1592_6535_8979, exponent: 1 }
 pub const radians_per_degree = Factor { fraction: 0x0174_5329_2519_9433, exponent: -1 }
 pub const degrees_per_radian = Factor { fraction: 0x0572_9577_9513_0823, exponent: 2 }
+pub const grads_per_radian = Factor { fraction: 0x0636_6197_7236_7581, exponent: 2 }

@@ -24,7 +24,7 @@ pub fn tan(edit r: Registers, x: Number, unit: AngleUnit) -> Number fails Flag {
   proved require r.steps == Steps {}
 
   claim r.has_counted(old r, 660)
-  claim (fails :domain) == (unit is :degrees and angle.is_odd_quarter_turn(x))
+  claim (fails :domain) == angle.is_odd_quarter_turn(x, unit)
 
   fold = angle.reduce(edit r, x, unit)
   if r.a == 0 and not fold.is_reciprocal { return Number.zero() }
@@ -126,7 +126,7 @@ pub fn atan(edit r: Registers, x: Number, unit: AngleUnit) -> Number fails Flag 
 
   if x.is_zero() { return Number.zero() }
   load_arctangent(edit r, Factor.of(x))
-  if unit is :degrees { r.multiply(constants.degrees_per_radian) }
+  angle.convert_radians_to(edit r, unit)
   r.rounded(x.is_negative)
 }
 

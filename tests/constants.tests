@@ -38,6 +38,7 @@ test "each factor is its constant, with fifteen significant digits" {
     (constants.pi, pi),
     (constants.radians_per_degree, reference.to_radians(whole(1))),
     (constants.degrees_per_radian, reference.to_degrees(whole(1))),
+    (constants.grads_per_radian, reference.to_grads(whole(1))),
   )
 
   expect digits(factor.fraction) == register_digits(truth, -factor.exponent)

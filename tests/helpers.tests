@@ -18,6 +18,10 @@ pub fn in_radians(function: Function, x: Number) -> Outcome {
   Calculator { x, angle_unit: :radians }.evaluate(function)
 }
 
+pub fn in_grads(function: Function, x: Number) -> Outcome {
+  Calculator { x, angle_unit: :grads }.evaluate(function)
+}
+
 // The answer, or the flag's name if there is one.
 pub fn display(outcome: Outcome) -> Text {
   if outcome.flag is some(flag) { return flag.name }

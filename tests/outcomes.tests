@@ -1,6 +1,6 @@
 // Whole outcomes, value and flag, for any key on any calculator. The other files choose arguments
 // that suit their function. This one gives each key either sign and any size of both operands, in
-// both angle units, and works out from the series what should happen.
+// every angle unit, and works out from the series what should happen.
 
 import bcdmath { AngleUnit, Calculator, Function, Number }
 import random
@@ -11,6 +11,7 @@ import ./reference { Real, error, ln_10, modulo, real, times, whole }
 fn true_value(calculator: Calculator, function: Function) -> Real? {
   x = real(calculator.x)
   is_in_degrees = calculator.angle_unit is :degrees
+  is_in_grads = calculator.angle_unit is :grads
   match function {
     :ln | :log10 if x.sign() <= 0 => none
     :ln => reference.ln(x)
@@ -19,17 +20,23 @@ fn true_value(calculator: Calculator, function: Function) -> Real? {
     :exp10 => exp(times(x, ln_10))
     :power => power(real(calculator.y), x)
     :tan if is_in_degrees => tan_of_degrees(x)
+    :tan if is_in_grads => tan_of_grads(x)
     :tan => reference.tan(x)
     :atan if is_in_degrees => reference.to_degrees(reference.atan(x))
+    :atan if is_in_grads => reference.to_grads(reference.atan(x))
     :atan => reference.atan(x)
     :sin if is_in_degrees => reference.sin_of_degrees(x)
+    :sin if is_in_grads => reference.sin_of_grads(x)
     :sin => reference.sin(x)
     :cos if is_in_degrees => reference.cos_of_degrees(x)
+    :cos if is_in_grads => reference.cos_of_grads(x)
     :cos => reference.cos(x)
     :asin | :acos if x.abs().compare(whole(1)) > 0 => none
     :asin if is_in_degrees => reference.to_degrees(reference.asin(x))
+    :asin if is_in_grads => reference.to_grads(reference.asin(x))
     :asin => reference.asin(x)
     :acos if is_in_degrees => reference.to_degrees(reference.acos(x))
+    :acos if is_in_grads => reference.to_grads(reference.acos(x))
     :acos => reference.acos(x)
   }
 }
@@ -53,6 +60,11 @@ fn power(y: Real, x: Real) -> Real? {
 fn tan_of_degrees(x: Real) -> Real? {
   angle = modulo(x, whole(180))
   if angle == whole(90) { none } else { reference.tan(reference.to_radians(angle)) }
+}
+
+fn tan_of_grads(x: Real) -> Real? {
+  angle = modulo(x, whole(200))
+  if angle == whole(100) { none } else { reference.tan(reference.from_grads(angle)) }
 }
 
 const largest = number("9.999999999e99")
@@ -80,8 +92,8 @@ fn is_right(calculator: Calculator, function: Function) -> Bool {
 // Zero, the ends of the range, and numbers at or beside a place where some function changes method.
 const landmarks: List<Number> = [
   "1e-99", "9e-12", "5e-11", "1e-8", "1e-7", "0.1", "0.5", "0.9999999999", "1", "1.000000001", "2",
-  "3", "10", "45", "90", "99", "100", "180", "999.9999999", "1000", "9999999999", "1e13", "1e99",
-  "9.999999999e99",
+  "3", "9.999999999", "10", "45", "50", "90", "99", "100", "180", "200", "999.9999999", "1000",
+  "9999999999", "1e13", "1e99", "9.999999999e99",
 ].flat_map(text => [number(text), negated(number(text))]) + [Number.zero()]
 
 test "each function of x is right at every landmark" {

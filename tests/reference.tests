@@ -89,6 +89,11 @@ pub fn to_radians(degrees: Real) -> Real { part(times(degrees, pi), 180) }
 
 pub fn to_degrees(radians: Real) -> Real { over(radians.mul_int(180), pi) }
 
+// There are 100 grads to a right angle. These don't go by way of degrees, as the package does.
+pub fn from_grads(grads: Real) -> Real { part(times(grads, pi), 200) }
+
+pub fn to_grads(radians: Real) -> Real { over(radians.mul_int(200), pi) }
+
 pub fn atan(x: Real) -> Real {
   // Halving the angle twice brings it within reach of the series.
   var slope = x
@@ -127,6 +132,14 @@ pub fn sin_of_degrees(x: Real) -> Real {
 
 pub fn cos_of_degrees(x: Real) -> Real {
   if modulo(x, whole(180)) == whole(90) { whole(0) } else { cos(to_radians(x)) }
+}
+
+pub fn sin_of_grads(x: Real) -> Real {
+  if modulo(x, whole(200)).is_zero() { whole(0) } else { sin(from_grads(x)) }
+}
+
+pub fn cos_of_grads(x: Real) -> Real {
+  if modulo(x, whole(200)) == whole(100) { whole(0) } else { cos(from_grads(x)) }
 }
 
 fn without_turns(x: Real) -> Real {

@@ -177,7 +177,7 @@ proof fn is_in_billionths(x: Number, a: Word) {
 }
 
 proof fn odd_quarter_turns_in_units(x: Number) {
-  claim is_odd_quarter_turn(x) == (past_half_turns(x) == whole_in_units(90))
+  claim is_odd_quarter_turn(x, :degrees) == (past_half_turns(x) == whole_in_units(90))
 
   if x.exponent < 0 { is_under_a_degree(x) } else { is_in_billionths(x, 0) }
 }
@@ -189,7 +189,7 @@ pub proof fn folds_alike(x: Number, z: Number) {
   spec (x_past, z_past) = (past_half_turns(x), past_half_turns(z))
   spec (x_fold, z_fold) = (fold_for(x_past), fold_for(z_past))
 
-  claim is_odd_quarter_turn(x) == is_odd_quarter_turn(z)
+  claim is_odd_quarter_turn(x, :degrees) == is_odd_quarter_turn(z, :degrees)
   claim folded(x_past) == folded(z_past) and x_fold.is_reciprocal == z_fold.is_reciprocal
   claim if folded(x_past) != 0 {
     (x.is_negative != x_fold.is_negated) == (z.is_negative != z_fold.is_negated)
