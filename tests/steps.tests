@@ -3,7 +3,7 @@
 
 import bcdmath { Calculator, Function, Outcome, Steps }
 import random
-import ./helpers { draw, in_radians, negated, number, outcome }
+import ./helpers { draw, in_grads, in_radians, negated, number, outcome }
 import ./reference { Real, ln_10, modulo, over, pi, real, ten_to_minus, times, whole }
 
 const factor_logarithms: List<Real> =
@@ -68,6 +68,7 @@ test "a tangent's rotations make up the angle to the nearest axis" (seed: u64) {
   for (result, angle) in [
     (in_radians(:tan, x), real(x)),
     (outcome(:tan, x), reference.to_radians(real(x))),
+    (in_grads(:tan, x), reference.from_grads(real(x))),
   ] {
     past = modulo(angle, quarter_turn)
     expect make_up(uses(result), rotation_angles, smaller(past, quarter_turn.sub(past)), 5)
@@ -83,6 +84,7 @@ test "a sine's or a cosine's rotations are the tangent's" (seed: u64) {
     for function in [Function.sin, Function.cos] {
       expect uses(outcome(function, x)) == uses(outcome(:tan, x))
       expect uses(in_radians(function, x)) == uses(in_radians(:tan, x))
+      expect uses(in_grads(function, x)) == uses(in_grads(:tan, x))
     }
   }
 }
@@ -148,6 +150,19 @@ test "an arcsine's additions are those of each part of its method" {
 
   // The angle for 1 is 0, which takes no work. That's taken from π, and then rounded up.
   expect summary(in_radians(:acos, number("-1")).steps) == (2, "")
+}
+
+test "an angle in grads takes one more subtraction than the same angle in degrees" {
+  (grads, degrees) = each(("0.5", "0.45"), ("50", "45"), ("500", "450"), ("3e20", "2.7e20"))
+  function = each(Function.sin, Function.cos, Function.tan)
+  (additions, rotations) = summary(outcome(function, number(degrees)).steps)
+  expect summary(in_grads(function, number(grads)).steps) == (additions + 1, rotations)
+}
+
+test "an inverse in grads counts the multiplication that converts it" {
+  // The angle takes 2 + 5 subtractions, as in radians, and as many additions to multiply. Another
+  // rounds 1.591549430|9 up.
+  expect summary(in_grads(:atan, number("2.5e-20")).steps) == (7 + 7 + 1, "")
 }
 
 fn power_steps(y: Str, x: Str) -> (Int, Text) {

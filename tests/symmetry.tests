@@ -3,7 +3,7 @@
 import bcdmath { AngleUnit, Calculator, Function, Number }
 import big { Integer }
 import random
-import ./helpers { display, draw, negated, number, outcome }
+import ./helpers { display, draw, negated, number }
 import ./reference
 
 fn opposite(shown: Str) -> Text {
@@ -11,13 +11,18 @@ fn opposite(shown: Str) -> Text {
   shown.strip_prefix("-") else "-{shown}"
 }
 
-fn degrees(function: Function, x: Str) -> Text { display(outcome(function, number(x))) }
+fn shown(function: Function, x: Number, angle_unit: AngleUnit) -> Text {
+  display(Calculator { x, angle_unit }.evaluate(function))
+}
+
+// The units in which a right angle is a whole number, and that number.
+const exact_units = [(AngleUnit.degrees, 90), (AngleUnit.grads, 100)]
 
 // Tries every sine and cosine within two turns that has the same size as the sine of a ×
 // 10^-places.
-fn expect_symmetry(a: Int, places: Size) {
-  quarter = 90 * 10.pow(places)
-  sine = degrees(:sin, "{a}e-{places}")
+fn expect_symmetry(a: Int, places: Size, unit: AngleUnit, right_angle: Int) {
+  quarter = right_angle * 10.pow(places)
+  sine = shown(:sin, number("{a}e-{places}"), unit)
   for turns in -2..=1 {
     for (function, angle, expected) in [
       (Function.sin, a, sine),
@@ -29,38 +34,47 @@ fn expect_symmetry(a: Int, places: Size) {
       (Function.sin, 2 * quarter + a, opposite(sine)),
       (Function.cos, 3 * quarter - a, opposite(sine)),
     ] {
-      expect degrees(function, "{angle + 4 * quarter * turns}e-{places}") == expected
+      expect shown(function, number("{angle + 4 * quarter * turns}e-{places}"), unit) == expected
     }
   }
 }
 
-test "the symmetries hold at every whole degree" {
-  for a in 0..=90 { expect_symmetry(a, 0) }
+test "the symmetries hold at every whole degree or grad" {
+  (unit, right_angle) = each(exact_units)
+  for a in 0..=right_angle { expect_symmetry(a, 0, unit, right_angle) }
 }
 
 test "the symmetries hold for angles of any size" (seed: u64) {
   var rng = random.new(seed)
-  expect_symmetry(rng.below(min(900_000_000, 10.pow(1 + rng.below(9)))), 7)
+  for (unit, right_angle) in exact_units {
+    a = rng.below(min(right_angle * 10_000_000, 10.pow(1 + rng.below(9))))
+    expect_symmetry(a, 7, unit, right_angle)
+  }
 }
 
 // A search found these, whose sines are within a millionth of a last digit's unit from halfway.
 test "the symmetries hold where a sine is very near halfway" {
   a = each(3631596, 6844429, 30303402, 35364542, 192646562, 390432304, 626217406, 864729498)
-  expect_symmetry(a, 7)
+  expect_symmetry(a, 7, :degrees, 90)
 }
 
-test "a huge angle has the sine and cosine of what's left after its full turns" (seed: u64) {
+test "the symmetries hold where a sine of grads is very near halfway" {
+  expect_symmetry(each(216649729, 283509589, 555510932, 935148338), 7, :grads, 100)
+}
+
+test "a huge angle has the answers of what's left after its full turns" (seed: u64) {
   var rng = random.new(seed)
   for zeros in [0, 1, 2, 3, 4, rng.below(91)] {
     angle = reference.ten_to(zeros).mul_int(rng.below(10_000_000_000))
-    division = angle.div_rem_floor(Integer.from_int(360)) else panic("360 isn't zero")
-    expect degrees(:sin, "{angle}") == degrees(:sin, "{division.remainder}")
-    expect degrees(:cos, "{angle}") == degrees(:cos, "{division.remainder}")
+    for (unit, right_angle) in exact_units {
+      turn = Integer.from_int(4 * right_angle)
+      division = angle.div_rem_floor(turn) else panic("a turn isn't zero")
+      (huge, left) = (number("{angle}"), number("{division.remainder}"))
+      for function in [Function.sin, Function.cos, Function.tan] {
+        expect shown(function, huge, unit) == shown(function, left, unit)
+      }
+    }
   }
-}
-
-fn shown(function: Function, x: Number, angle_unit: AngleUnit) -> Text {
-  display(Calculator { x, angle_unit }.evaluate(function))
 }
 
 test "a minus sign negates a sine, and leaves a cosine alone" (seed: u64, unit: AngleUnit) {
