@@ -6,7 +6,7 @@ fn main() -> u8 {
   keys = Env.args()
   if keys.is_empty() {
     names = Function.all.map(function => function.name).join(" ")
-    Log.line("give some keys: numbers, degrees, radians or any of {names}")
+    Log.line("give some keys: numbers, degrees, radians, grads or any of {names}")
     return 2
   }
 

@@ -1,5 +1,5 @@
 #!/bin/sh
-# Builds the demo, and presses the keys for sines, cosines and their inverses.
+# Builds the demo, and presses the keys for sines, cosines and their inverses, in each unit.
 set -eu
 
 mkdir -p tmp
@@ -18,6 +18,10 @@ shows -0.5 120 cos
 shows 30 30 sin asin
 shows 3.141592654 radians -1 acos
 shows -0.9612081681 radians 9.999999999e99 sin
+shows 0.7071067812 grads 50 sin
+shows 0.7660444431 grads 50 sin degrees 50 sin
+shows 45 7 50 grads sin degrees asin
+tmp/test-demo 2>&1 | grep -q grads
 
 # The error leaves both operands, so the power is of 7 and 2.
 shows 49 7 2 asin power
