@@ -98,27 +98,28 @@ pub fn Calculator.evaluate(self, function: Function) -> Outcome {
 }
 
 // Two angles that are whole turns apart have the same tangent and the same flag, whatever their
-// signs and sizes.
+// signs and sizes. Each may be in degrees or in grads.
 pub proof fn full_turns_change_nothing(first: Calculator, second: Calculator) {
-  require first.angle_unit is :degrees and second.angle_unit is :degrees
-  require angle.are_whole_turns_apart(first.x, second.x)
+  require first.angle_unit is not :radians and second.angle_unit is not :radians
+  require angle.are_whole_turns_apart(first.in_ticks(), second.in_ticks())
 
   claim first.evaluate(:tan).value == second.evaluate(:tan).value
   claim first.evaluate(:tan).flag == second.evaluate(:tan).flag
 
   passes_on_tangent(first)
   passes_on_tangent(second)
-  tangent.fold_decides(first.x, second.x)
+  tangent.fold_decides(first.x, first.angle_unit, second.x, second.angle_unit)
 }
 
-// In degrees, any two sines or cosines that geometry makes equal, or opposite, are so to the last
-// digit, whatever the angles' signs and sizes. A cosine counts as the sine of 90 degrees less its
-// angle.
+// In degrees and grads, any two sines or cosines that geometry makes equal, or opposite, are so to
+// the last digit, whatever the angles' signs and sizes. A cosine counts as the sine of 90 degrees
+// less its angle.
 pub proof fn waves_are_symmetric(first: Calculator, f: Function, second: Calculator, g: Function) {
-  require first.angle_unit is :degrees and second.angle_unit is :degrees
+  require first.angle_unit is not :radians and second.angle_unit is not :radians
   require f is :sin | :cos and g is :sin | :cos
 
-  spec (a, b) = (angle.as_sine(f.wave(), first.x), angle.as_sine(g.wave(), second.x))
+  spec (a, b) =
+    (angle.as_sine(f.wave(), first.in_ticks()), angle.as_sine(g.wave(), second.in_ticks()))
 
   claim if angle.have_same_sine(a, b) { first.evaluate(f).is_same_as(second.evaluate(g)) }
   claim if angle.have_same_sine(a, -b) { first.evaluate(f).is_opposite_of(second.evaluate(g)) }
@@ -128,37 +129,35 @@ pub proof fn waves_are_symmetric(first: Calculator, f: Function, second: Calcula
   angle.elevations_agree(a, b)
   angle.elevations_agree(a, -b)
   angle.elevation_is_odd(b)
-  sine.elevation_decides(f.wave(), first.x, g.wave(), second.x)
+  sine.elevation_decides(f.wave(), first.x, first.angle_unit, g.wave(), second.x, second.angle_unit)
 }
 
 // That says nothing of angles that its terms leave out. They have to cover the rules that people
 // know: full turns change nothing, sin a = cos(90 - a) = sin(180 - a), and cos(180 - a) = -cos a.
 pub proof fn familiar_identities_hold(first: Calculator, second: Calculator) {
-  require first.angle_unit is :degrees and second.angle_unit is :degrees
+  require first.angle_unit is not :radians and second.angle_unit is not :radians
 
-  spec total = first.x.in_units() + second.x.in_units()
+  spec total = first.in_ticks() + second.in_ticks()
 
-  claim if angle.are_whole_turns_apart(first.x, second.x) {
+  claim if angle.are_whole_turns_apart(first.in_ticks(), second.in_ticks()) {
     first.evaluate(:sin).is_same_as(second.evaluate(:sin))
       and first.evaluate(:cos).is_same_as(second.evaluate(:cos))
   }
 
-  claim if total == number.whole_in_units(90) {
-    first.evaluate(:sin).is_same_as(second.evaluate(:cos))
-  }
+  claim if total == angle.degrees(90) { first.evaluate(:sin).is_same_as(second.evaluate(:cos)) }
 
-  claim if total == number.whole_in_units(180) {
+  claim if total == angle.degrees(180) {
     first.evaluate(:sin).is_same_as(second.evaluate(:sin))
       and first.evaluate(:cos).is_opposite_of(second.evaluate(:cos))
   }
 
-  angle.familiar_angles_have_same_sine(first.x, second.x)
+  angle.familiar_angles_have_same_sine(first.in_ticks(), second.in_ticks())
   waves_are_symmetric(first, :sin, second, :sin)
   waves_are_symmetric(first, :sin, second, :cos)
   waves_are_symmetric(first, :cos, second, :cos)
 }
 
-// In either unit, a minus sign negates a sine or an arcsine, and leaves a cosine alone.
+// In every unit, a minus sign negates a sine or an arcsine, and leaves a cosine alone.
 pub proof fn signs_are_symmetric(first: Calculator, second: Calculator) {
   require first.angle_unit == second.angle_unit and first.x.is_opposite_of(second.x)
 
@@ -176,15 +175,15 @@ pub proof fn signs_are_symmetric(first: Calculator, second: Calculator) {
   arcsine.sign_comes_last(first.x, second.x, first.angle_unit)
 }
 
-// In degrees, a sine or a cosine that's truly zero is 0, and isn't an underflow.
+// In degrees and grads, a sine or a cosine that's truly zero is 0, and isn't an underflow.
 pub proof fn true_zeros_have_no_flag(calculator: Calculator, f: Function) {
-  require calculator.angle_unit is :degrees and f is :sin | :cos
-  require angle.as_sine(f.wave(), calculator.x) % number.whole_in_units(180) == 0
+  require calculator.angle_unit is not :radians and f is :sin | :cos
+  require angle.as_sine(f.wave(), calculator.in_ticks()) % angle.degrees(180) == 0
 
   claim calculator.evaluate(f).value == Number.zero() and calculator.evaluate(f).flag is none
 
   passes_on_wave(calculator, f)
-  sine.zero_is_exact(f.wave(), calculator.x)
+  sine.zero_is_exact(f.wave(), calculator.x, calculator.angle_unit)
 }
 
 // A whole power that's short enough to multiply out is its true value, correctly rounded.
@@ -237,6 +236,9 @@ pub spec fn Calculator.is_outside_domain(self, function: Function) -> Bool {
   }
 }
 
+// x as an angle, in a measure that's exact for both degrees and grads.
+pub spec fn Calculator.in_ticks(self) -> Int { angle.in_ticks(@x, @angle_unit) }
+
 fn Calculator.compute(self, edit r: Registers, function: Function) -> Number fails Flag {
   proved require r.steps == Steps {}
 
@@ -260,8 +262,8 @@ spec fn Function.wave(self) -> angle.Wave {
 }
 
 proof fn passes_on_tangent(calculator: Calculator) {
-  require calculator.angle_unit is :degrees
-  claim calculator.evaluate(:tan).is_same_as(tangent.outcome_of(calculator.x))
+  claim calculator.evaluate(:tan)
+    .is_same_as(tangent.outcome_of(calculator.x, calculator.angle_unit))
 }
 
 proof fn passes_on_wave(calculator: Calculator, f: Function) {

@@ -56,11 +56,12 @@ pub fn reduce(edit r: Registers, x: Number, unit: AngleUnit) -> Fold fails Flag 
 
   claim fails == is_odd_quarter_turn(x, unit)
   claim if fails { fails :domain }
-  claim if succeeds and unit is :degrees {
-    past = past_half_turns(x)
+  claim if succeeds and unit is not :radians {
+    past = past_half_turns(x, unit)
     result == fold_for(past) and holds_radians_of(r, 1_000_000 * folded(past))
   }
 
+  proof if unit is not :radians { odd_quarter_turns_in_ticks(x, unit) }
   power = power_of(x, unit)
   if power < 0 {
     load_small(edit r, x, unit)
@@ -71,10 +72,10 @@ pub fn reduce(edit r: Registers, x: Number, unit: AngleUnit) -> Fold fails Flag 
     :degrees | :grads => {
       load_degrees(edit r, x, unit)
       _ = remove_half_turns(edit r, min(power, settled_exponent))
-      proof remainder_settles(value(x.digits), max(x.exponent, settled_exponent))
+      proof remainder_settles(degree_digits(x, unit), max(power, settled_exponent))
       if r.a == quarter_turn { fail Flag.domain }
       fold = fold_degrees(edit r)
-      proof is_in_billionths(x, r.a)
+      proof is_in_billionths(x, unit, r.a)
       multiply_to_radians(edit r)
       fold
     }
@@ -90,14 +91,14 @@ pub fn reduce(edit r: Registers, x: Number, unit: AngleUnit) -> Fold fails Flag 
 pub fn reduce_for(edit r: Registers, wave: Wave, x: Number, unit: AngleUnit) -> Reduced {
   proved require not x.is_negative and r.has_room_for(329)
 
-  spec height = elevation(as_sine(wave, x))
+  spec height = elevation(as_sine(wave, in_ticks(x, unit)))
 
   claim r.has_counted(old r, 329)
   claim is_decimal(r.a) and -120 <= r.exponent <= 6 and (r.a == 0 or r.is_below_one())
   claim if x.digits == 0 { r.a == 0 and result.wave == wave }
-  claim if unit is :degrees {
-    holds_radians_of(r, 1_000_000 * min(height.abs(), whole_in_units(90) - height.abs()))
-      and (result.wave is :cosine) == (height.abs() > whole_in_units(45))
+  claim if unit is not :radians {
+    holds_radians_of(r, 1_000_000 * min(height.abs(), degrees(90) - height.abs()))
+      and (result.wave is :cosine) == (height.abs() > degrees(45))
       and (height == 0 or result.is_negated == (height < 0))
   }
 
@@ -111,16 +112,16 @@ pub fn reduce_for(edit r: Registers, wave: Wave, x: Number, unit: AngleUnit) -> 
     :degrees | :grads => {
       load_degrees(edit r, x, unit)
       is_odd = remove_half_turns(edit r, min(power, settled_exponent + 1))
-      proof is_past_full_turns(x)
+      proof is_past_full_turns(x, unit)
       spec past = value(r.a) * billionth()
       fold = fold_degrees(edit r)
       proof word.values_compare_alike(r.a, eighth_turn)
-      proof folds_to_elevation(x.size_in_units(), past, is_odd)
+      proof folds_to_elevation(size_in_ticks(x, unit), past, is_odd)
 
       // At 45 degrees the two waves are equal, so one of them has to stand for both.
       reduced = fold.reduced(wave, is_odd)
       is_diagonal = r.a == eighth_turn
-      proof is_in_billionths(x, r.a)
+      proof is_in_billionths(x, unit, r.a)
       multiply_to_radians(edit r)
       if is_diagonal { Reduced { ..reduced, wave: :sine } } else { reduced }
     }
@@ -151,6 +152,16 @@ inline fn power_of(x: Number, unit: AngleUnit) -> Int {
 inline fn load_degrees(edit r: Registers, x: Number, unit: AngleUnit) {
   proved require unit is not :radians and r.has_room_for(1)
 
+  claim is_decimal(r.a) and value(r.a) == degree_digits(x, unit) and r.has_counted(old r, 1)
+  claim r.a < quarter_turn and (r.a == 0 or r.a >= number.unit_digits) by {
+    word.values_compare_alike(x.digits, number.unit_digits)
+    word.values_compare_alike(x.digits, 0x99_9999_9999)
+    word.values_compare_alike(r.a, number.unit_digits)
+    word.values_compare_alike(r.a, quarter_turn)
+  }
+
+  claim r.exponent == degree_power(x, unit) + word.width - precision
+
   r.a = x.digits
   if unit is :grads { r.a = r.difference(word.shift_left(r.a, 1), r.a) }
   r.exponent = power_of(x, unit) + word.width - precision
@@ -158,12 +169,13 @@ inline fn load_degrees(edit r: Registers, x: Number, unit: AngleUnit) {
 
 // Loads an angle that's under 1 radian, 1 degree or 10 grads, and so needs no reducing.
 inline fn load_small(edit r: Registers, x: Number, unit: AngleUnit) {
-  proved require r.has_room_for(145)
+  proved require degree_power(x, unit) < 0 and r.has_room_for(145)
 
   if unit is :radians {
     r.load(x)
   } else {
     load_degrees(edit r, x, unit)
+    proof is_small(x, unit)
     multiply_to_radians(edit r)
   }
 }
@@ -182,12 +194,14 @@ inline fn multiply_to_radians(edit r: Registers) {
   spec shifts = plain.leading_zeros(old r.a)
 
   proved require r.has_value() and r.has_room_for(144)
-  proved require r.is_below_one() or r.exponent == word.width - precision and r.a <= eighth_turn
-  proved require r.exponent - plain.leading_zeros(r.a) >= -max_exponent
+  proved require r.exponent <= word.width - precision
+  proved require r.a
+    <= if r.exponent == word.width - precision { eighth_turn } else { quarter_turn }
+  proved require r.exponent - plain.leading_zeros(r.a) >= -tick_power()
 
   claim if old r.a == 0 { r.a == 0 } else { r.a != 0 and r.is_below_one() }
-  claim holds_radians_of(r, times_ten_to(value(old r.a), old r.exponent + max_exponent)) by {
-    if old r.a != 0 { finds_leading_digits(old r.a, old r.exponent + max_exponent) }
+  claim holds_radians_of(r, times_ten_to(value(old r.a), old r.exponent + tick_power())) by {
+    if old r.a != 0 { finds_leading_digits(old r.a, old r.exponent + tick_power()) }
     word.of_value_reads_back(r.a)
   }
 
@@ -362,66 +376,96 @@ pub spec fn is_odd_quarter_turn(x: Number, unit: AngleUnit) -> Bool {
   }
 }
 
-spec fn billionth() -> Int { whole_in_units(1) / 1_000_000_000 }
+// Claims measure angles in ticks. A tick is 10^-109 degrees, a tenth of a Number's unit, so that
+// every angle in degrees or in grads is a whole number of them.
+pub spec fn degrees(n: Int) -> Int { 10 * whole_in_units(n) }
 
-pub spec fn are_whole_turns_apart(x: Number, z: Number) -> Bool {
+spec fn billionth() -> Int { degrees(1) / 1_000_000_000 }
+
+// There are 10^tick_power ticks in a billionth of a degree.
+spec fn tick_power() -> Int { max_exponent + 1 }
+
+// These two are for degrees and grads, and mean nothing in radians.
+pub spec fn size_in_ticks(x: Number, unit: AngleUnit) -> Int {
+  if unit is :grads { 9 * x.size_in_units() } else { 10 * x.size_in_units() }
+}
+
+pub spec fn in_ticks(x: Number, unit: AngleUnit) -> Int {
+  if x.is_negative { -size_in_ticks(x, unit) } else { size_in_ticks(x, unit) }
+}
+
+// A right angle is 90 degrees, and 100 grads.
+claim Number.from_parts(false, 0x90_0000_0000, 1) is some(x)
+  and in_ticks(x, :degrees) == degrees(90)
+
+claim Number.from_parts(false, 0x10_0000_0000, 2) is some(x) and in_ticks(x, :grads) == degrees(90)
+
+// An angle's size is these digits times ten to this power, in billionths of a degree.
+spec fn degree_digits(x: Number, unit: AngleUnit) -> Int {
+  if unit is :grads { 9 * value(x.digits) } else { value(x.digits) }
+}
+
+spec fn degree_power(x: Number, unit: AngleUnit) -> Int {
+  if unit is :grads { x.exponent - 1 } else { x.exponent }
+}
+
+pub spec fn are_whole_turns_apart(a: Int, b: Int) -> Bool {
   opaque
 
-  (z.in_units() - x.in_units()) % whole_in_units(360) == 0
+  (b - a) % degrees(360) == 0
 }
 
 // The rule about full turns says nothing of angles that this leaves out. It has to cover -0.5 and
-// 359.5, which are just one turn apart.
+// 359.5 degrees, which are just one turn apart, and so are -0.5 and 399.5 grads.
 claim Number.from_parts(true, 0x50_0000_0000, -1) is some(x)
   and Number.from_parts(false, 0x35_9500_0000, 2) is some(z)
-  and are_whole_turns_apart(x, z)
+  and Number.from_parts(false, 0x39_9500_0000, 2) is some(w)
+  and are_whole_turns_apart(in_ticks(x, :degrees), in_ticks(z, :degrees))
+  and are_whole_turns_apart(in_ticks(x, :grads), in_ticks(w, :grads))
 
-// The angle whose sine is this wave of x degrees, in a Number's units.
-pub spec fn as_sine(wave: Wave, x: Number) -> Int {
-  if wave is :sine { x.in_units() } else { whole_in_units(90) - x.in_units() }
+// The angle whose sine is this wave of another.
+pub spec fn as_sine(wave: Wave, angle: Int) -> Int {
+  if wave is :sine { angle } else { degrees(90) - angle }
 }
 
 // Whether one angle is the other, or 180 degrees less the other, apart from full turns.
 pub spec fn have_same_sine(a: Int, b: Int) -> Bool {
   opaque
 
-  (a - b) % whole_in_units(360) == 0 or (a + b - whole_in_units(180)) % whole_in_units(360) == 0
+  (a - b) % degrees(360) == 0 or (a + b - degrees(180)) % degrees(360) == 0
 }
 
 // The angle from -90 to 90 degrees that has the same sine.
 pub spec fn elevation(angle: Int) -> Int {
   opaque
 
-  past_lowest = (angle + whole_in_units(90)).floor_mod(whole_in_units(360))
-  min(past_lowest, whole_in_units(360) - past_lowest) - whole_in_units(90)
+  past_lowest = (angle + degrees(90)).floor_mod(degrees(360))
+  min(past_lowest, degrees(360) - past_lowest) - degrees(90)
 }
 
-// How far an angle's size is past a multiple of 180 degrees, in a Number's units.
-spec fn past_half_turns(x: Number) -> Int { x.size_in_units() % whole_in_units(180) }
+// How far an angle's size is past a multiple of 180 degrees.
+spec fn past_half_turns(x: Number, unit: AngleUnit) -> Int { size_in_ticks(x, unit) % degrees(180) }
 
-spec fn from_horizontal(past: Int) -> Int { min(past, whole_in_units(180) - past) }
+spec fn from_horizontal(past: Int) -> Int { min(past, degrees(180) - past) }
 
 spec fn folded(past: Int) -> Int {
-  min(from_horizontal(past), whole_in_units(90) - from_horizontal(past))
+  min(from_horizontal(past), degrees(90) - from_horizontal(past))
 }
 
 spec fn fold_for(past: Int) -> Fold {
-  Fold {
-    is_negated: past > whole_in_units(90),
-    is_reciprocal: from_horizontal(past) > whole_in_units(45),
-  }
+  Fold { is_negated: past > degrees(90), is_reciprocal: from_horizontal(past) > degrees(45) }
 }
 
 // Whether A and the exponent are just what converting an angle gives, whichever digits it was
-// written with. The angle is in millionths of a Number's units, since a register has six more
+// written with. The angle is in millionths of a tick, since a register has six more
 // digits.
-spec fn holds_radians_of(r: Registers, degrees: Int) -> Bool {
-  if degrees == 0 { return r.a == 0 }
-  (digits, more) = word.leading_digits(degrees)
+spec fn holds_radians_of(r: Registers, angle: Int) -> Bool {
+  if angle == 0 { return r.a == 0 }
+  (digits, more) = word.leading_digits(angle)
   factor = constants.radians_per_degree
   r.a != 0
     and r.a == word.of_value(digits * value(factor.fraction) / value(registers.one))
-    and r.exponent == more - max_exponent + factor.exponent
+    and r.exponent == more - tick_power() + factor.exponent
 }
 
 // A part holds fourteen places of a fraction of a half turn, and two parts are joined to make it.

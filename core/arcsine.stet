@@ -57,11 +57,13 @@ fn rounded_angle(edit r: Registers, unit: AngleUnit, is_negative: Bool) -> Numbe
   } by {
     number.compares_with(result, 1_800_000_000, 2)
     number.compares_with(result, 3_141_592_654, 0)
+    number.compares_with(result, 2_000_000_000, 2)
   }
 
   claim if succeeds and tangent.is_acute(old r) { is_within_quarter_turn(result, unit) } by {
     number.compares_with(result, 9_000_000_000, 1)
     number.compares_with(result, 1_570_796_327, 0)
+    number.compares_with(result, 1_000_000_000, 2)
   }
 
   proof word.values_compare_alike(r.a, pi)

@@ -153,83 +153,129 @@ proof fn finds_leading_digits(a: Word, power: Int) {
   word.zeros_are_not_leading(value(plain.shift_left(a, shifts)), power - shifts)
 }
 
-proof fn is_under_a_degree(x: Number) {
-  require x.exponent < 0
+proof fn size_from_digits(x: Number, unit: AngleUnit) {
+  claim size_in_ticks(x, unit)
+    == times_ten_to(degree_digits(x, unit), degree_power(x, unit) + tick_power())
 
-  spec loaded = plain.shift_left(x.digits, 6)
+  word.power_is_a_factor(value(x.digits), x.exponent + max_exponent)
+  word.power_is_a_factor(9 * value(x.digits), x.exponent + max_exponent)
+}
 
-  claim 0 <= x.size_in_units() < whole_in_units(1)
-  claim times_ten_to(value(loaded), x.exponent + max_exponent) == 1_000_000 * x.size_in_units()
+proof fn is_small(x: Number, unit: AngleUnit) {
+  spec (digits, power) = (degree_digits(x, unit), degree_power(x, unit))
 
+  require power < 0
+
+  claim 0 <= size_in_ticks(x, unit) < degrees(9)
+  claim times_ten_to(digits, power + 6 + tick_power()) == 1_000_000 * size_in_ticks(x, unit)
+
+  size_from_digits(x, unit)
   word.values_compare_alike(x.digits, 0x99_9999_9999)
-  word.product_grows(value(x.digits), x.exponent + max_exponent, max_exponent - 1)
-  word.power_is_a_factor(value(x.digits), max_exponent - 1)
-  word.powers_add(value(x.digits), 6, x.exponent + max_exponent)
+  word.product_grows(digits, power + tick_power(), tick_power() - 1)
+  word.power_is_a_factor(digits, tick_power() - 1)
+  word.powers_add(digits, power + tick_power(), 6)
 }
 
-proof fn is_in_billionths(x: Number, a: Word) {
-  require x.exponent >= 0
-  claim past_half_turns(x) == x.billionths() % 180_000_000_000 * billionth()
-  claim times_ten_to(value(a), 6 + max_exponent) == 1_000_000 * value(a) * billionth()
+proof fn is_whole_billionths(x: Number, unit: AngleUnit) {
+  spec (digits, power) = (degree_digits(x, unit), degree_power(x, unit))
 
-  word.powers_add(value(x.digits), x.exponent, max_exponent)
-  word.power_is_a_factor(x.billionths(), max_exponent)
+  require power >= 0
+
+  claim size_in_ticks(x, unit) == times_ten_to(digits, power) * billionth()
+
+  size_from_digits(x, unit)
+  word.powers_add(digits, power, tick_power())
+  word.power_is_a_factor(times_ten_to(digits, power), tick_power())
 }
 
-proof fn odd_quarter_turns_in_units(x: Number) {
-  claim is_odd_quarter_turn(x, :degrees) == (past_half_turns(x) == whole_in_units(90))
+proof fn is_in_billionths(x: Number, unit: AngleUnit, a: Word) {
+  require degree_power(x, unit) >= 0
 
-  if x.exponent < 0 { is_under_a_degree(x) } else { is_in_billionths(x, 0) }
+  spec billionths = times_ten_to(degree_digits(x, unit), degree_power(x, unit))
+
+  claim past_half_turns(x, unit) == billionths % 180_000_000_000 * billionth()
+  claim times_ten_to(value(a), 6 + tick_power()) == 1_000_000 * value(a) * billionth()
+
+  is_whole_billionths(x, unit)
+  word.power_is_a_factor(value(a), 6 + tick_power())
+}
+
+proof fn odd_quarter_turns_in_ticks(x: Number, unit: AngleUnit) {
+  require unit is not :radians
+
+  claim is_odd_quarter_turn(x, unit) == (past_half_turns(x, unit) == degrees(90))
+
+  if degree_power(x, unit) < 0 {
+    is_small(x, unit)
+    word.values_compare_alike(x.digits, 0x99_9999_9999)
+  } else {
+    is_in_billionths(x, unit, 0)
+    if unit is :grads {
+      spec tenths = times_ten_to(value(x.digits), x.exponent - 1)
+      word.power_is_a_factor(value(x.digits), x.exponent - 1)
+      word.power_is_a_factor(9 * value(x.digits), x.exponent - 1)
+      prove x.billionths() == 10 * tenths
+      prove times_ten_to(degree_digits(x, unit), degree_power(x, unit)) == 9 * tenths
+      prove 9 * tenths % 180_000_000_000 == 9 * (tenths % 20_000_000_000)
+    }
+  }
 }
 
 // Angles that are whole turns apart fold to the same angle, and their tangents get the same sign.
-pub proof fn folds_alike(x: Number, z: Number) {
-  require are_whole_turns_apart(x, z)
+pub proof fn folds_alike(x: Number, x_unit: AngleUnit, z: Number, z_unit: AngleUnit) {
+  require x_unit is not :radians and z_unit is not :radians
+  require are_whole_turns_apart(in_ticks(x, x_unit), in_ticks(z, z_unit))
 
-  spec (x_past, z_past) = (past_half_turns(x), past_half_turns(z))
+  spec (x_past, z_past) = (past_half_turns(x, x_unit), past_half_turns(z, z_unit))
   spec (x_fold, z_fold) = (fold_for(x_past), fold_for(z_past))
 
-  claim is_odd_quarter_turn(x, :degrees) == is_odd_quarter_turn(z, :degrees)
+  claim is_odd_quarter_turn(x, x_unit) == is_odd_quarter_turn(z, z_unit)
   claim folded(x_past) == folded(z_past) and x_fold.is_reciprocal == z_fold.is_reciprocal
   claim if folded(x_past) != 0 {
     (x.is_negative != x_fold.is_negated) == (z.is_negative != z_fold.is_negated)
   }
 
-  odd_quarter_turns_in_units(x)
-  odd_quarter_turns_in_units(z)  // Either angle may be under a degree.
-  unfold are_whole_turns_apart(x, z)
-  prove z_past
-    == if x.is_negative == z.is_negative or x_past == 0 {
-      x_past
-    } else {
-      whole_in_units(180) - x_past
-    }
+  odd_quarter_turns_in_ticks(x, x_unit)
+  odd_quarter_turns_in_ticks(z, z_unit)  // Either angle may be under a degree.
+  pasts_match(in_ticks(x, x_unit), in_ticks(z, z_unit))
 }
 
-proof fn is_past_full_turns(x: Number) {
-  require x.exponent >= 0
+proof fn pasts_match(a: Int, b: Int) {
+  require are_whole_turns_apart(a, b)
 
-  spec billionths = times_ten_to(value(x.digits), min(x.exponent, settled_exponent + 1))
+  spec past = a.abs() % degrees(180)
 
-  claim x.size_in_units() % whole_in_units(360) == billionths % 360_000_000_000 * billionth()
+  claim b.abs() % degrees(180)
+    == if (a < 0) == (b < 0) or past == 0 { past } else { degrees(180) - past }
 
-  full_remainder_settles(value(x.digits), max(x.exponent, settled_exponent + 1))
-  prove x.billionths() % 360_000_000_000 == billionths % 360_000_000_000
-  word.powers_add(value(x.digits), x.exponent, max_exponent)
-  word.power_is_a_factor(x.billionths(), max_exponent)
+  unfold are_whole_turns_apart(a, b)
+}
+
+proof fn is_past_full_turns(x: Number, unit: AngleUnit) {
+  spec (digits, power) = (degree_digits(x, unit), degree_power(x, unit))
+
+  require power >= 0
+
+  spec billionths = times_ten_to(digits, min(power, settled_exponent + 1))
+
+  claim size_in_ticks(x, unit) % degrees(360) == billionths % 360_000_000_000 * billionth()
+
+  full_remainder_settles(digits, max(power, settled_exponent + 1))
+  prove times_ten_to(digits, power) % 360_000_000_000 == billionths % 360_000_000_000
+  is_whole_billionths(x, unit)
 }
 
 proof fn folds_to_elevation(size: Int, past: Int, is_odd: Bool) {
-  require size >= 0 and 0 <= past < whole_in_units(180)
-  require size % whole_in_units(360) == past + if is_odd { whole_in_units(180) } else { 0 }
+  require size >= 0 and 0 <= past < degrees(180)
+  require size % degrees(360) == past + if is_odd { degrees(180) } else { 0 }
 
   spec sign = if is_odd { -1 } else { 1 }
 
   claim elevation(size) == sign * from_horizontal(past)
-  claim elevation(whole_in_units(90) - size) == sign * (whole_in_units(90) - past)
+  claim elevation(degrees(90) - size) == sign * (degrees(90) - past)
 
   unfold elevation(size)
-  unfold elevation(whole_in_units(90) - size)
+  unfold elevation(degrees(90) - size)
 }
 
 pub proof fn elevations_agree(a: Int, b: Int) {
@@ -247,26 +293,21 @@ pub proof fn elevation_is_odd(a: Int) {
 }
 
 // An angle's sign negates its sine, and leaves its cosine alone.
-pub proof fn elevation_of_size(wave: Wave, x: Number) {
-  spec of_size = elevation(as_sine(wave, x.size()))
+pub proof fn elevation_of_size(wave: Wave, x: Number, unit: AngleUnit) {
+  spec (angle, size) = (in_ticks(x, unit), in_ticks(x.size(), unit))
+  spec of_size = elevation(as_sine(wave, size))
 
-  claim elevation(as_sine(wave, x))
+  claim elevation(as_sine(wave, angle))
     == if wave is :sine and x.is_negative { -of_size } else { of_size }
 
-  elevation_is_odd(x.size_in_units())
-  elevations_agree(as_sine(wave, x), as_sine(wave, x.size()))
+  elevation_is_odd(size)
+  elevations_agree(as_sine(wave, angle), as_sine(wave, size))
 }
 
-pub proof fn familiar_angles_have_same_sine(x: Number, z: Number) {
-  spec (sin_x, sin_z) = (as_sine(:sine, x), as_sine(:sine, z))
-  spec (cos_x, cos_z) = (as_sine(:cosine, x), as_sine(:cosine, z))
+pub proof fn familiar_angles_have_same_sine(a: Int, b: Int) {
+  spec (cos_a, cos_b) = (as_sine(:cosine, a), as_sine(:cosine, b))
 
-  claim if are_whole_turns_apart(x, z) {
-    have_same_sine(sin_x, sin_z) and have_same_sine(cos_x, cos_z)
-  }
-
-  claim if sin_x + sin_z == whole_in_units(90) { have_same_sine(sin_x, cos_z) }
-  claim if sin_x + sin_z == whole_in_units(180) {
-    have_same_sine(sin_x, sin_z) and have_same_sine(cos_x, -cos_z)
-  }
+  claim if are_whole_turns_apart(a, b) { have_same_sine(a, b) and have_same_sine(cos_a, cos_b) }
+  claim if a + b == degrees(90) { have_same_sine(a, cos_b) }
+  claim if a + b == degrees(180) { have_same_sine(a, b) and have_same_sine(cos_a, -cos_b) }
 }

@@ -21,25 +21,36 @@ pub proof fn sign_comes_last(x: Number, z: Number, unit: AngleUnit) {
   prove x.size() == z.size()
 }
 
-pub proof fn elevation_decides(first: Wave, x: Number, second: Wave, z: Number) {
-  spec (a, b) =
-    (angle.elevation(angle.as_sine(first, x)), angle.elevation(angle.as_sine(second, z)))
-  spec (of_x, of_z) = (outcome_of(first, x, :degrees), outcome_of(second, z, :degrees))
+pub proof fn elevation_decides(
+  first: Wave,
+  x: Number,
+  x_unit: AngleUnit,
+  second: Wave,
+  z: Number,
+  z_unit: AngleUnit,
+) {
+  require x_unit is not :radians and z_unit is not :radians
+
+  spec a = angle.elevation(angle.as_sine(first, angle.in_ticks(x, x_unit)))
+  spec b = angle.elevation(angle.as_sine(second, angle.in_ticks(z, z_unit)))
+  spec (of_x, of_z) = (outcome_of(first, x, x_unit), outcome_of(second, z, z_unit))
 
   claim if a == b { of_x.is_same_as(of_z) }
   claim if a == -b { of_x.is_opposite_of(of_z) }
 
-  angle.elevation_of_size(first, x)
-  angle.elevation_of_size(second, z)
+  angle.elevation_of_size(first, x, x_unit)
+  angle.elevation_of_size(second, z, z_unit)
 }
 
-pub proof fn zero_is_exact(wave: Wave, x: Number) {
-  require angle.as_sine(wave, x) % number.whole_in_units(180) == 0
+pub proof fn zero_is_exact(wave: Wave, x: Number, unit: AngleUnit) {
+  spec as_sine = angle.as_sine(wave, angle.in_ticks(x, unit))
 
-  spec shown = outcome_of(wave, x, :degrees)
+  require unit is not :radians and as_sine % angle.degrees(180) == 0
+
+  spec shown = outcome_of(wave, x, unit)
 
   claim shown.value == Number.zero() and shown.flag is none
 
-  prove angle.elevation(angle.as_sine(wave, x)) == 0
-  angle.elevation_of_size(wave, x)
+  prove angle.elevation(as_sine) == 0
+  angle.elevation_of_size(wave, x, unit)
 }
