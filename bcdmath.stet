@@ -186,6 +186,14 @@ pub proof fn true_zeros_have_no_flag(calculator: Calculator, f: Function) {
   sine.zero_is_exact(f.wave(), calculator.x, calculator.angle_unit)
 }
 
+// A key that has nothing to do with angles gives the same value, flag and steps in every unit.
+pub proof fn other_keys_ignore_the_unit(first: Calculator, second: Calculator, f: Function) {
+  require first.x == second.x and first.y == second.y
+  require f is :ln | :log10 | :exp | :exp10 | :power
+
+  claim first.evaluate(f) == second.evaluate(f)
+}
+
 // A whole power that's short enough to multiply out is its true value, correctly rounded.
 pub proof fn short_powers_round_correctly(calculator: Calculator, n: Int, exponent: Int) {
   require calculator.x.equals_whole(n) and whole_power.is_short(calculator.y, n)
