@@ -153,13 +153,7 @@ inline fn load_degrees(edit r: Registers, x: Number, unit: AngleUnit) {
   proved require unit is not :radians and r.has_room_for(1)
 
   claim is_decimal(r.a) and value(r.a) == degree_digits(x, unit) and r.has_counted(old r, 1)
-  claim r.a < quarter_turn and (r.a == 0 or r.a >= number.unit_digits) by {
-    word.values_compare_alike(x.digits, number.unit_digits)
-    word.values_compare_alike(x.digits, 0x99_9999_9999)
-    word.values_compare_alike(r.a, number.unit_digits)
-    word.values_compare_alike(r.a, quarter_turn)
-  }
-
+  claim r.a < quarter_turn and (r.a == 0 or r.a >= number.unit_digits)
   claim r.exponent == degree_power(x, unit) + word.width - precision
 
   r.a = x.digits

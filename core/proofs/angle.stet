@@ -142,7 +142,6 @@ proof fn finds_leading_digits(a: Word, power: Int) {
   claim word.leading_digits(times_ten_to(value(a), power))
     == (value(plain.shift_left(a, shifts)), power - shifts)
 
-  prove plain.shift_left(a, shifts) >= registers.one by bits
   prove is_decimal(plain.shift_left(a, shifts)) by bits
   word.shift_left_multiplies(a, shifts)
 
@@ -158,7 +157,6 @@ proof fn size_from_digits(x: Number, unit: AngleUnit) {
     == times_ten_to(degree_digits(x, unit), degree_power(x, unit) + tick_power())
 
   word.power_is_a_factor(value(x.digits), x.exponent + max_exponent)
-  word.power_is_a_factor(9 * value(x.digits), x.exponent + max_exponent)
 }
 
 proof fn is_small(x: Number, unit: AngleUnit) {
@@ -173,7 +171,6 @@ proof fn is_small(x: Number, unit: AngleUnit) {
   word.values_compare_alike(x.digits, 0x99_9999_9999)
   word.product_grows(digits, power + tick_power(), tick_power() - 1)
   word.power_is_a_factor(digits, tick_power() - 1)
-  word.powers_add(digits, power + tick_power(), 6)
 }
 
 proof fn is_whole_billionths(x: Number, unit: AngleUnit) {
@@ -183,7 +180,7 @@ proof fn is_whole_billionths(x: Number, unit: AngleUnit) {
 
   claim size_in_ticks(x, unit) == times_ten_to(digits, power) * billionth()
 
-  size_from_digits(x, unit)
+  size_from_digits(x, unit)  // The rest splits that power of ten in two.
   word.powers_add(digits, power, tick_power())
   word.power_is_a_factor(times_ten_to(digits, power), tick_power())
 }
@@ -213,7 +210,6 @@ proof fn odd_quarter_turns_in_ticks(x: Number, unit: AngleUnit) {
     if unit is :grads {
       spec tenths = times_ten_to(value(x.digits), x.exponent - 1)
       word.power_is_a_factor(value(x.digits), x.exponent - 1)
-      word.power_is_a_factor(9 * value(x.digits), x.exponent - 1)
       prove x.billionths() == 10 * tenths
       prove times_ten_to(degree_digits(x, unit), degree_power(x, unit)) == 9 * tenths
       prove 9 * tenths % 180_000_000_000 == 9 * (tenths % 20_000_000_000)
@@ -247,8 +243,6 @@ proof fn pasts_match(a: Int, b: Int) {
 
   claim b.abs() % degrees(180)
     == if (a < 0) == (b < 0) or past == 0 { past } else { degrees(180) - past }
-
-  unfold are_whole_turns_apart(a, b)
 }
 
 proof fn is_past_full_turns(x: Number, unit: AngleUnit) {
