@@ -1,5 +1,5 @@
 import random
-import ./helpers { display, draw, in_radians, is_close, negated, number, outcome }
+import ./helpers { display, draw, in_grads, in_radians, is_close, negated, number, outcome }
 import ./reference { real }
 
 fn atan(x: Str) -> (Text, Text) {
@@ -13,6 +13,18 @@ test atan {
   "1.732050808"     => ("60.00000001", "1.047197551")
   "1e-99"           => ("5.729577951e-98", "1e-99")
   "-9.999999999e99" => ("-90", "-1.570796327")
+}
+
+test "an arctangent is never more than a right angle" (seed: u64) {
+  var rng = random.new(seed)
+  x = draw(edit rng, 7, 20)
+  for (result, right_angle) in [
+    (outcome(:atan, x), "90"),
+    (in_radians(:atan, x), "1.570796327"),
+    (in_grads(:atan, x), "100"),
+  ] {
+    expect result.value is some(angle) and real(angle).compare(real(number(right_angle))) <= 0
+  }
 }
 
 test "arctangents agree with the series" (seed: u64) {

@@ -1,4 +1,4 @@
-import bcdmath { AngleUnit, Calculator, Function, Number }
+import bcdmath { AngleUnit, Calculator, Function, Number, Steps }
 import random
 import ./helpers { display, draw, in_grads, is_close, negated, number, outcome }
 import ./reference { real }
@@ -95,11 +95,13 @@ test "sines, cosines and tangents agree with the series, also just off an axis" 
   for x in [near_axis, draw(edit rng, -8, 2), negated(draw(edit rng, 0, 14))] { expect is_right(x) }
 }
 
-// Tries n × 10^exponent grads, which is nine tenths as many degrees.
+// Tries n × 10^exponent grads, which is nine tenths as many degrees. It takes one more subtraction.
 fn expect_same_as_degrees(n: Int, exponent: Int) {
   (x, degrees) = (number("{n}e{exponent}"), number("{9 * n}e{exponent - 1}"))
   for function in [Function.sin, Function.cos, Function.tan] {
-    expect display(in_grads(function, x)) == display(outcome(function, degrees))
+    (of_grads, of_degrees) = (in_grads(function, x), outcome(function, degrees))
+    expect display(of_grads) == display(of_degrees)
+    expect of_grads.steps == Steps { ..of_degrees.steps, additions: of_degrees.steps.additions + 1 }
   }
 }
 
