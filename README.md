@@ -1,6 +1,6 @@
 # bcdmath
 
-Logarithms, powers and trigonometry for a pocket calculator, computed on packed decimal digits by pseudo-division. A number's digits are never converted to binary. Every function runs on the same four sixteen-digit registers and a table of 36 constants, by shifts, additions and subtractions.
+Logarithms, powers and trigonometry for a pocket calculator, computed on packed decimal digits by pseudo-division. A number's digits are never converted to binary. Every function runs on the same four sixteen-digit registers and a table of 37 constants, by shifts, additions and subtractions.
 
 Add it with `stet add DIR local/bcdmath`, where DIR is this folder.
 
@@ -25,18 +25,18 @@ fn main() {
 ## Using it
 A `Number` has ten digits and an exponent from -99 to 99. `Number.parse` and `"{number}"` read and write it as text. `Number.from_packed` and `packed()` use fourteen packed digits: a sign, the ten digits, the exponent's sign and its two digits. A sign is 0 or 9, so -1.25e-7 is `0x9_1250000000_9_07`.
 
-A `Calculator` stores `x`, `y` and an `angle_unit`, which is `:degrees` or `:radians`. `enter(number)` moves x to y and stores a new x. `apply(function)` replaces x with the answer, and `evaluate(function)` stores nothing.
+A `Calculator` stores `x`, `y` and an `angle_unit`, which is `:degrees`, `:radians` or `:grads`. `enter(number)` moves x to y and stores a new x. `apply(function)` replaces x with the answer, and `evaluate(function)` stores nothing.
 
 | Function | Answer | Outside its domain |
 |-|-|-|
 | `:ln`, `:log10` | the logarithm of x | x ≤ 0 |
 | `:exp`, `:exp10` | e^x, 10^x | |
 | `:power` | y^x | y = 0 and x ≤ 0, or y < 0 and x isn't whole |
-| `:tan` | the tangent of x | odd multiples of 90 degrees |
+| `:tan` | the tangent of x | odd multiples of 90 degrees, or of 100 grads |
 | `:atan` | the angle whose tangent is x | |
 | `:sin`, `:cos` | the sine or cosine of x | |
-| `:asin` | the angle from -90 to 90 degrees whose sine is x | x < -1 or x > 1 |
-| `:acos` | the angle from 0 to 180 degrees whose cosine is x | x < -1 or x > 1 |
+| `:asin` | the angle from -90 to 90 degrees (-100 to 100 grads) whose sine is x | x < -1 or x > 1 |
+| `:acos` | the angle from 0 to 180 degrees (200 grads) whose cosine is x | x < -1 or x > 1 |
 
 Both calls return an `Outcome`:
 - `flag` is none, `:domain`, `:overflow` or `:underflow`.
@@ -57,8 +57,11 @@ These four keys use the tangent's or the arctangent's rotations, and a square ro
 
 A square root takes 33 additions, and twice as many more as its fourteen digits add up to.
 
+## Grads
+There are 100 grads to a right angle. `:sin`, `:cos` and `:tan` turn grads into degrees exactly, with an eleventh digit if that takes one, and go on as for degrees. So they have the steps of the same angle in degrees, and one more addition. `:asin`, `:acos` and `:atan` find the angle in radians, and multiply it by 200/π before it's rounded.
+
 ## The demo
-demo/main.stet is a calculator whose keys are its arguments.
+demo/main.stet is a calculator whose keys are its arguments. The keys `degrees`, `radians` and `grads` choose the unit.
 
     $ stet build demo/main.stet -o tmp/demo
     $ tmp/demo 2.4442 ln 36000045 tan -1 log10
@@ -80,10 +83,11 @@ These hold for every argument. bcdmath.stet and core/number.stet have the claims
 - `enter` moves x to y, stores the new x and keeps the angle unit.
 - An error leaves x, y and the angle unit as they were. Otherwise only x changes, to the value that's returned.
 - `:domain` is flagged for just the arguments in the table above.
-- Two angles in degrees that are any number of full turns apart get the same tangent and the same flag, whatever their signs and sizes. Their steps may differ. The reduction to between 0 and 45 degrees is exact.
-- Sines and cosines that geometry makes equal or opposite have the same digits and the same flag, whatever the angles' signs and sizes. In either unit, sin(-a) = -sin a, cos(-a) = cos a, and asin(-x) = -asin x. In degrees, full turns change neither, sin a = cos(90 - a) = sin(180 - a), and cos(180 - a) = -cos a, and any chain of these rules holds too. Their steps may differ.
-- A sine or cosine is never an error, and never more than 1 in size. In degrees, one that's truly zero is 0, with no flag.
-- An arcsine or arccosine is an error just when x is more than 1 in size. An arcsine is at most 90 degrees or 1.570796327 radians in size, and an arccosine is from 0 to 180 degrees or 3.141592654 radians.
+- `:ln`, `:log10`, `:exp`, `:exp10` and `:power` give the same value, flag and steps in all three units.
+- Two angles that are equal, or any number of full turns apart, get the same tangent and the same flag, whatever their signs and sizes. Each may be in degrees or in grads. Their steps may differ. The reduction to between 0 and 45 degrees is exact.
+- Sines and cosines that geometry makes equal or opposite have the same digits and the same flag, whatever the angles' signs and sizes. In every unit, sin(-a) = -sin a, cos(-a) = cos a, and asin(-x) = -asin x. In degrees, full turns change neither, sin a = cos(90 - a) = sin(180 - a), and cos(180 - a) = -cos a, and any chain of these rules holds too. So it is in grads, with 100 and 200, and when one angle is in grads and the other in degrees. Their steps may differ.
+- A sine or cosine is never an error, and never more than 1 in size. In degrees or grads, one that's truly zero is 0, with no flag.
+- An arcsine or arccosine is an error just when x is more than 1 in size. An arcsine is at most 90 degrees, 1.570796327 radians or 100 grads in size, and an arccosine is from 0 to 180 degrees, 3.141592654 radians or 200 grads.
 - A power that isn't zero is negative just when y is negative and x is odd.
 - A power with a whole x that's exactly halfway rounds away from zero, and is flagged just when that's out of range.
 - Every short power is its true value correctly rounded, and is flagged just when that's out of range.
@@ -97,10 +101,11 @@ Apart from short powers, the proofs don't cover an answer's digits. They don't s
 
 ## What's only tested
 - The common logarithm of a power of ten is exact. The test tries all 199 of them.
-- An answer is within 0.51 of a unit in its last digit, or 0.53 for `:power`, where perfect rounding would be 0.5. So an answer that fits in ten digits is exact. The tests compare each function with a power series to 160 places, near zero and one and out to the ends of the range. In 32 million cases of each function, checked once against 113-bit floats, the worst errors were under 0.505, and 0.52 for `:power`. For sines and cosines that check had 28 million cases, and another 346,000 with huge angles were checked to 140 digits.
+- An answer is within 0.51 of a unit in its last digit, or 0.53 for `:power`, where perfect rounding would be 0.5. So an answer that fits in ten digits is exact. The tests compare each function with a power series to 160 places, near zero and one and out to the ends of the range. In 32 million cases of each function, checked once against 113-bit floats, the worst errors were under 0.505, and 0.52 for `:power`. For sines and cosines that check had 28 million cases, and another 346,000 with huge angles were checked to 140 digits. In grads, 5 million cases of each of the six keys had a worst error of 0.502.
 - A sine or cosine in radians has the right sign, which depends on counting its half turns. The tests try every exponent.
-- Every digit of all 36 constants matches a power series.
+- Every digit of all 37 constants matches a power series.
 - `steps.additions` is the number of additions and subtractions that were done, even if there's a flag. The compiler checks that each goes through a method that counts it, but that the total reaches the caller is only tested.
 - The factors or rotations in `steps.uses` make up the argument, and the steps of powers, sines, cosines and their inverses are as described above.
-- `:overflow` and `:underflow` are flagged just when the true value rounds to something out of range, within the same tolerance. Every key is tried with both signs, all sizes and both angle units.
+- `:overflow` and `:underflow` are flagged just when the true value rounds to something out of range, within the same tolerance. Every key is tried with both signs, all sizes and all three angle units.
+- An arctangent is at most a right angle in size.
 - The written form.

@@ -25,7 +25,7 @@ pub type Wave = sine | cosine
 // Which of the reduced angle's waves gives the one that was asked for, and with which sign.
 pub data Reduced { wave: Wave, is_negated: Bool }
 
-// These are in billionths of a degree. An angle of a degree or more is a whole number of those.
+// These are in billionths of a degree. Any angle that needs reducing is a whole number of those.
 const half_turn: Word = 0x180_000_000_000
 const quarter_turn: Word = 0x90_000_000_000
 const eighth_turn: Word = 0x45_000_000_000
