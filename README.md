@@ -78,34 +78,47 @@ bench/main.stet times each function. On one Xeon core a call took from 0.4 µs f
 
 ## What's proved
 These hold for every argument. bcdmath.stet and core/number.stet have the claims about what a caller gets.
-- Nothing in the package panics, including reading and writing numbers. Every register holds decimal digits when it's added or rounded, no sum or shift overflows, and no tangent divides by zero.
-- No function loops forever or allocates memory. `:sin`, `:cos`, `:asin` and `:acos` take at most 1,500 additions, and the other seven at most 700.
+
+The proofs don't say that an answer is near its true value, except for short powers and the zeros named below. Nor do they say that it has the right sign, except for powers and arccosines. Those are only tested.
+
+Safety:
+- Nothing in the package panics, including reading and writing numbers. No register overflows or is added with a digit above 9, and nothing divides by zero.
+- No key loops forever or allocates memory.
+- `steps.additions` is at most 1,500 for `:sin`, `:cos`, `:asin` and `:acos`, and at most 700 for the other seven. That it counts all of a key's additions is only tested.
+
+Operands and errors:
 - `enter` moves x to y, stores the new x and keeps the angle unit.
-- An error leaves x, y and the angle unit as they were. Otherwise only x changes, to the value that's returned.
+- An error leaves x, y and the angle unit as they were. Otherwise `apply` changes only x, to the value that it returns.
 - `:domain` is flagged for just the arguments in the table above.
-- `:ln`, `:log10`, `:exp`, `:exp10` and `:power` give the same value, flag and steps in all three units.
-- Two angles that are equal, or any number of full turns apart, get the same tangent and the same flag, whatever their signs and sizes. Each may be in degrees or in grads. Their steps may differ. The reduction to between 0 and 45 degrees is exact.
-- Sines and cosines that geometry makes equal or opposite have the same digits and the same flag, whatever the angles' signs and sizes. In every unit, sin(-a) = -sin a, cos(-a) = cos a, and asin(-x) = -asin x. In degrees, full turns change neither, sin a = cos(90 - a) = sin(180 - a), and cos(180 - a) = -cos a, and any chain of these rules holds too. So it is in grads, with 100 and 200, and when one angle is in grads and the other in degrees. Their steps may differ.
+- `packed()` has the layout above. `from_packed` gives back the number that was packed, and refuses every other word.
+
+Angles. Where two answers are called the same or opposite, they have the same digits and the same flag, whatever the angles' signs and sizes. Their steps may differ.
+- In degrees and grads, an angle is reduced to between 0 and 45 degrees exactly. Adding full turns, or giving the same angle in the other of those two units, leaves its sine, cosine and tangent the same.
+- In degrees, sin a = cos(90 - a) = sin(180 - a), and cos(180 - a) = -cos a. So it is in grads, with 100 and 200.
+- In every unit, sin(-a) = -sin a, cos(-a) = cos a, and asin(-x) = -asin x.
+- Any chain of those three rules holds too, even with one angle in degrees and the other in grads.
 - A sine or cosine is never an error, and never more than 1 in size. In degrees or grads, one that's truly zero is 0, with no flag.
 - An arcsine or arccosine is an error just when x is more than 1 in size. An arcsine is at most 90 degrees, 1.570796327 radians or 100 grads in size, and an arccosine is from 0 to 180 degrees, 3.141592654 radians or 200 grads.
+- `:ln`, `:log10`, `:exp`, `:exp10` and `:power` ignore the unit: even their steps are the same in all three.
+
+Powers:
 - A power that isn't zero is negative just when y is negative and x is odd.
-- A power with a whole x that's exactly halfway rounds away from zero, and is flagged just when that's out of range.
 - Every short power is its true value correctly rounded, and is flagged just when that's out of range.
-- `packed()` has the layout above. `from_packed` gives back the number that was packed, and refuses every other word.
-- Adding or subtracting two words of packed digits gives the exact decimal result, and a register's product or quotient is the exact one, cut off to fit. The square root of a register's first fourteen or fifteen digits falls short of the exact one by less than a unit in its fourteenth digit.
-- The last step rounds the register to the nearest ten digits, with a half going away from zero. It flags `:overflow` or `:underflow` just when that's out of range. Except in a short power, the register may not be exact, so a true value at or very near halfway may still go either way.
+- That covers every power with a whole x that's exactly halfway, which rounds away from zero.
 
-Apart from short powers, the proofs don't cover an answer's digits. They don't say that a logarithm, a sine, cosine or tangent, one of their inverses or any other power is near its true value, or that the constants are right.
+The arithmetic that the keys are built from:
+- A sum or difference of packed digits is exact, and a product or quotient is the exact one, cut off to fit its register. A square root, which is taken of a register's first fourteen or fifteen digits, falls short by less than a unit in its fourteenth digit.
+- Rounding a register gives the nearest ten digits, with a half going away from zero, and flags `:overflow` or `:underflow` just when that's out of range. But the register may not hold the true value exactly, so except in a short power, a true value at or very near halfway may go either way.
 
-`stet add` proves again that nothing panics, which takes about 40 seconds. Your own program can then say `must not panic`. slow/importer.sh tries that, and isn't run by `stet test`.
+`stet add` proves again that nothing panics, which can take a minute. Your own program can then say `must not panic`. slow/importer.sh tries that, and isn't run by `stet test`.
 
 ## What's only tested
 - The common logarithm of a power of ten is exact. The test tries all 199 of them.
 - An answer is within 0.51 of a unit in its last digit, or 0.53 for `:power`, where perfect rounding would be 0.5. So an answer that fits in ten digits is exact. The tests compare each function with a power series to 160 places, near zero and one and out to the ends of the range. In 32 million cases of each function, checked once against 113-bit floats, the worst errors were under 0.505, and 0.52 for `:power`. For sines and cosines that check had 28 million cases, and another 346,000 with huge angles were checked to 140 digits. In grads, 5 million cases of each of the six keys had a worst error of 0.502.
-- A sine or cosine in radians has the right sign, which depends on counting its half turns. The tests try every exponent.
+- A logarithm, exponential, sine, cosine, tangent, arcsine or arctangent has the right sign. For a sine or cosine in radians that depends on counting its half turns, so the tests try every exponent.
 - Every digit of all 37 constants matches a power series.
 - `steps.additions` is the number of additions and subtractions that were done, even if there's a flag. The compiler checks that each goes through a method that counts it, but that the total reaches the caller is only tested.
 - The factors or rotations in `steps.uses` make up the argument, and the steps of powers, sines, cosines and their inverses are as described above.
 - `:overflow` and `:underflow` are flagged just when the true value rounds to something out of range, within the same tolerance. Every key is tried with both signs, all sizes and all three angle units.
 - An arctangent is at most a right angle in size.
-- The written form.
+- `Number.parse` gives the number that the text says, or refuses it, and `"{number}"` writes text that reads back as the same number.
