@@ -27,6 +27,13 @@ test "an error leaves both operands as they were, ready for another key" {
   expect calculator.apply(:atan) == before.evaluate(:atan)
 }
 
+test "a huge angle that has no tangent is left in x" {
+  before = Calculator { x: number("1.234567891e11"), angle_unit: :grads }
+  var calculator = copy before
+  expect calculator.apply(:tan).flag == :domain
+  expect calculator == before
+}
+
 test "an inverse refuses an x beyond 1 in every unit, and leaves both operands" {
   (function, x) = each((Function.asin, "1.000000001"), (Function.acos, "-2"))
   before = Calculator { x: number(x), y: number("7"), angle_unit: each(AngleUnit.all) }
@@ -60,6 +67,22 @@ test "an underflow stores zero" {
   var calculator = Calculator { x: number("-100") }
   expect calculator.apply(:exp10).flag == :underflow
   expect calculator.x.is_zero()
+}
+
+test "the zero from an underflow is the next key's argument" {
+  var calculator = Calculator {}
+  calculator.enter(number("7"))
+  calculator.enter(number("-100"))
+  expect calculator.apply(:exp10).flag == :underflow and calculator.x.is_zero()
+  expect calculator.apply(:ln).flag == :domain
+  expect calculator.apply(:power).flag is none
+  expect calculator == Calculator { x: Number.one(), y: number("7") }
+}
+
+test "an angle is rounded before the next key, even if that takes it past a right angle" {
+  var calculator = Calculator { x: number("1e10"), angle_unit: :radians }
+  expect calculator.apply(:atan).value == number("1.570796327")
+  expect calculator.apply(:tan).value == number("-4875590038")
 }
 
 test "every key ends within its limit of additions, whatever the operands" (seed: u64) {

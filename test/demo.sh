@@ -1,5 +1,5 @@
 #!/bin/sh
-# Builds the demo, and presses the keys for sines, cosines and their inverses, in each unit.
+# Builds the demo, and tries it in each unit, after an error, and with keys that it can't read.
 set -eu
 
 mkdir -p tmp
@@ -26,3 +26,13 @@ tmp/test-demo 2>&1 | grep -q grads
 # The error leaves both operands, so the power is of 7 and 2.
 shows 49 7 2 asin power
 tmp/test-demo 2 asin | grep -q "outside the function's domain"
+
+# Takes keys that start with 2, and then one that's neither a number nor a name.
+stops_after_2() {
+  status=0
+  printed=$(tmp/test-demo "$@" 2> /dev/null) || status=$?
+  [ "$status $printed" = "2 2          2" ] || { echo "$*: got $status and $printed"; exit 1; }
+}
+
+stops_after_2 2 1.2345678901 ln
+stops_after_2 2 sqrt

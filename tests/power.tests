@@ -16,6 +16,9 @@ test power {
   "9.999999999e99", "1e-99" => "1"
   "-2", "3"                 => "-8"
   "-2", "-2"                => "0.25"
+  "-1.1", "21"              => "-7.400249944"
+  "-7", "0"                 => "1"
+  "0", "3"                  => "0"
   "-2", "0"                 => "1"
   "-1", "100001"            => "-1"
   "-1", "9999999999"        => "-1"

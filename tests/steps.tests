@@ -1,9 +1,9 @@
 // The step counts. A count of uses is checked by what it stands for: the factors or rotations that
 // it names have to make up the argument.
 
-import bcdmath { Calculator, Function, Outcome, Steps }
+import bcdmath { AngleUnit, Calculator, Function, Outcome, Steps }
 import random
-import ./helpers { draw, in_grads, in_radians, negated, number, outcome }
+import ./helpers { display, draw, in_grads, in_radians, negated, number, outcome }
 import ./reference { Real, ln_10, modulo, over, pi, real, ten_to_minus, times, whole }
 
 const factor_logarithms: List<Real> =
@@ -165,6 +165,33 @@ test "an inverse in grads counts the multiplication that converts it" {
   expect summary(in_grads(:atan, number("2.5e-20")).steps) == (7 + 7 + 1, "")
 }
 
+fn answer_and_steps(function: Function, x: Str, angle_unit: AngleUnit) -> (Text, (Int, Text)) {
+  result = Calculator { x: number(x), angle_unit }.evaluate(function)
+  (display(result), summary(result.steps))
+}
+
+test answer_and_steps {
+  // A tangent repeats every half turn, so a huge angle's reduction stops a stage before a sine's.
+  :tan, "1e12", :degrees         => ("-5.67128182", (198, "017486"))
+  :sin, "1e12", :degrees         => ("-0.984807753", (470, "017486"))
+  :cos, "1e12", :degrees         => ("0.1736481777", (519, "017486"))
+  :tan, "-1234567891", :grads    => ("-7.026366229", (143, "01417"))
+  :sin, "-1234567891", :grads    => ("0.9900236577", (377, "01417"))
+  :tan, "1.234567891e11", :grads => ("domain", (46, ""))
+  :tan, "100", :radians          => ("-0.5872139152", (183, "053262"))
+  :cos, "100", :radians          => ("0.8623188723", (478, "053262"))
+}
+
+test "a tangent can use its first rotation ten times" {
+  uses = in_radians(:tan, number("0.09999999999")).steps.uses
+  expect uses == [0, 0, 10, 0, 0, 0, 0, 0, 0, 0, 0, 0, 0, 0]
+}
+
+test "ten to a whole power only uses factors if the power is negative" {
+  expect summary(outcome(:exp10, number("16")).steps) == (8, "")
+  expect summary(outcome(:exp10, number("-16")).steps) == (67, "32326732")
+}
+
 fn power_steps(y: Str, x: Str) -> (Int, Text) {
   summary(Calculator { x: number(x), y: number(y) }.evaluate(:power).steps)
 }
@@ -187,6 +214,15 @@ test "a whole power that isn't short has the steps of its logarithm and exponent
   expect power_steps("23456789", "2") == (276, "3497481284")
   expect power_steps("1.05", "7").0 == 315
   expect power_steps("1.5", "-11").0 == 259
+}
+
+test "a negative base's power has the steps of the positive base's" {
+  expect power_steps("-1.1", "21").0 == 146
+  expect power_steps("-1.1", "21") == power_steps("1.1", "21")
+}
+
+test "a power takes no steps if either operand is 0" {
+  expect power_steps("0", "3") == (0, "") and power_steps("-7", "0") == (0, "")
 }
 
 test "an outcome with a flag has the steps that were taken before it was found" {
