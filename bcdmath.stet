@@ -11,6 +11,7 @@ import ./core/exponential
 import ./core/logarithm
 import ./core/number
 import ./core/outcome
+import ./core/power
 import ./core/registers { Registers }
 import ./core/sine
 import ./core/tangent
@@ -255,7 +256,7 @@ fn Calculator.compute(self, edit r: Registers, function: Function) -> Number fai
     :log10 => logarithm.log10(edit r, @x)
     :exp => exponential.exp(edit r, @x)
     :exp10 => exponential.exp10(edit r, @x)
-    :power => exponential.power(edit r, @y, @x)
+    :power => power.raise(edit r, @y, @x)
     :tan => tangent.tan(edit r, @x, @angle_unit)
     :atan => tangent.atan(edit r, @x, @angle_unit)
     :sin => sine.sin_or_cos(edit r, :sine, @x, @angle_unit)

@@ -1,21 +1,19 @@
-// Powers.
+// The exponentials, e^x and 10^x.
 
 must not panic
 
 import ./constants
-import ./logarithm
-import ./number { Number, precision }
+import ./number { Number }
 import ./outcome { Flag, Steps }
 import ./pseudo
-import ./registers { Factor, Registers, tenth }
+import ./registers { Registers, tenth }
 import ./plain { is_decimal }
-import ./whole_power
 import ./word { value }
 
 // After this stage, the remainder t is under 10^-7, and e^t is 1 + t to fourteen places.
 const last_stage = 7
 
-type Base = e | ten
+pub type Base = e | ten
 
 pub fn exp(edit r: Registers, x: Number) -> Number fails Flag {
   proved require r.steps == Steps {}
@@ -37,50 +35,8 @@ pub fn exp10(edit r: Registers, x: Number) -> Number fails Flag {
   r.rounded(false)
 }
 
-pub fn power(edit r: Registers, base: Number, x: Number) -> Number fails Flag {
-  proved require r.steps == Steps {}
-
-  claim r.has_counted(old r, 675)
-  claim if succeeds and result.digits != 0 {
-    result.is_negative == (base.is_negative and x.is_odd())
-  }
-
-  if base.is_zero() {
-    if x.is_negative or x.is_zero() { fail Flag.domain }
-    return Number.zero()
-  }
-
-  if x.is_zero() { return Number.one() }
-  if base.is_negative and not is_whole(x) { fail Flag.domain }
-
-  if is_whole(x) and whole_power.short_count(base, x) is some(n) {
-    whole_power.load(edit r, base, n)
-  } else {
-    logarithm.load_ln(edit r, base)
-    r.multiply(Factor.of(x))
-    exponentiate(edit r, :e, (base.exponent < 0) != x.is_negative)
-  }
-
-  r.rounded(base.is_negative and is_odd(x))
-}
-
-// How many of x's ten digits come after the point. It's negative if zeros follow the ten.
-fn decimal_places(x: Number) -> Int { precision - 1 - x.exponent }
-
-fn is_whole(x: Number) -> Bool {
-  claim result == not x.has_fraction()
-
-  x.is_zero() or word.trailing_zeros(x.digits) >= decimal_places(x)
-}
-
-fn is_odd(x: Number) -> Bool {
-  claim if not x.has_fraction() { result == x.is_odd() } by { units_digit_decides(x) }
-
-  0 <= decimal_places(x) < precision and word.digit(x.digits, decimal_places(x)) % 2 == 1
-}
-
 // Replaces the value t with base^t, or with base^-t.
-fn exponentiate(edit r: Registers, base: Base, is_negative: Bool) fails Flag {
+pub fn exponentiate(edit r: Registers, base: Base, is_negative: Bool) fails Flag {
   proved require r.has_value() and pseudo.uses_are_at_most(r, 9)
 
   spec most = if base is :ten { 340 } else { 196 }
@@ -211,23 +167,4 @@ fn remove_decades(edit r: Registers, base: Base, is_negative: Bool) -> Int {
   if not is_negative { return decades }
   r.a = r.difference(word.shift_left(r.b, 1), r.a)
   -decades - 1
-}
-
-proof fn units_digit_decides(x: Number) {
-  spec places = precision - 1 - x.exponent
-
-  claim if not x.has_fraction() {
-    x.is_odd() == (0 <= places < precision and plain.digit(x.digits, places) % 2 == 1)
-  }
-
-  if places < 0 {
-    // Zeros follow the ten digits, so x is a multiple of ten.
-    word.powers_add(value(x.digits), -places, 9)
-  } else if places < precision and not x.has_fraction() {
-    spec whole = plain.shift_right(x.digits, places)
-    prove plain.leading_zeros(whole) >= places and plain.shift_left(whole, places) == x.digits
-
-    word.powers_add(value(whole), places, x.exponent)
-    prove value(whole) % 2 == plain.digit(x.digits, places) % 2
-  }
 }

@@ -2,6 +2,8 @@
 
 must not panic
 
+part proofs/number
+
 import ./plain
 import ./word { Word }
 
@@ -45,6 +47,22 @@ pub fn Number.is_zero(self) -> Bool { @digits == 0 }
 
 // The number without its sign.
 internal fn Number.size(self) -> Number { Number { ..self, is_negative: false } }
+
+internal fn Number.is_whole(self) -> Bool {
+  claim result == not @has_fraction()
+
+  @is_zero() or word.trailing_zeros(@digits) >= @decimal_places()
+}
+
+// For a whole number, this says whether it's odd.
+internal fn Number.has_odd_units_digit(self) -> Bool {
+  claim if not @has_fraction() { result == @is_odd() } by { units_digit_decides(self) }
+
+  0 <= @decimal_places() < precision and word.digit(@digits, @decimal_places()) % 2 == 1
+}
+
+// How many of the ten digits come after the point. It's negative if zeros follow the ten.
+fn Number.decimal_places(self) -> Int { precision - 1 - @exponent }
 
 // Whether any digit after the point isn't 0.
 pub spec fn Number.has_fraction(self) -> Bool {
