@@ -89,31 +89,6 @@ claim Number.one().in_units() == whole_in_units(1)
 
 pub spec fn Number.is_more_than_one_in_size(self) -> Bool { @size_in_units() > whole_in_units(1) }
 
-// Sizes go by their exponents first, and then by their digits.
-pub proof fn compares_with(x: Number, digits: Int, exponent: Int) {
-  require 1_000_000_000 <= digits < 10_000_000_000 and exponent >= 0
-
-  claim (x.size_in_units() <= word.times_ten_to(digits, exponent + max_exponent))
-    == (x.digits == 0
-      or x.exponent < exponent
-      or x.exponent == exponent and word.value(x.digits) <= digits)
-
-  spec (own, other) = (x.exponent + max_exponent, exponent + max_exponent)
-  word.values_compare_alike(x.digits, unit_digits)
-  word.values_compare_alike(x.digits, 0x99_9999_9999)
-  word.power_is_a_factor(word.value(x.digits), own)
-  if own < other { word.product_grows(1, own + 1, other) }
-  if other < own { word.product_grows(1, other + 1, own) }
-}
-
-pub proof fn compares_with_one(x: Number) {
-  claim x.is_more_than_one_in_size()
-    == (x.exponent > 0 or x.exponent == 0 and x.digits > unit_digits)
-
-  compares_with(x, 1_000_000_000, 0)
-  word.values_compare_alike(x.digits, unit_digits)
-}
-
 pub spec fn Number.is_opposite_of(self, other: Number) -> Bool {
   @digits == other.digits
     and @exponent == other.exponent
@@ -174,11 +149,6 @@ pub fn Number.from_packed(packed: u64) -> Number? {
   )
 
   if number.packed() == packed { number } else { none }
-}
-
-// Every number's packed form is accepted, and gives that number back.
-pub proof fn packed_form_reads_back(number: Number) {
-  claim Number.from_packed(number.packed()) == number
 }
 
 pub type ParseError = malformed | too_many_digits | out_of_range

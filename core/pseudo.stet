@@ -5,6 +5,8 @@
 
 must not panic
 
+part proofs/pseudo
+
 import ./constants
 import ./outcome { factor_count }
 import ./registers { Registers, one }
@@ -221,20 +223,4 @@ pub inline fn decompose(edit r: Registers, kind: Kind, first: Int, last: Int) {
       plain.digit(r.q, stage - j) == plain.digit(earlier, stage - 1 - j)
     }
   }
-}
-
-proof fn entries_grow(kind: Kind, stage: Int) {
-  require kind.has_stage(stage) and kind.has_stage(stage - 1)
-  claim value(kind.plain_entry(stage - 1)) <= value(kind.plain_entry(stage))
-
-  word.values_compare_alike(kind.plain_entry(stage - 1), kind.plain_entry(stage))
-}
-
-proof fn growth_is_small(a: Int, b: Int, stage: Int) {
-  require a >= 0 and b >= 0
-  claim if stage >= 1 and a <= 10 * b { over_ten_to(a, 2 * stage) <= over_ten_to(b, stage) }
-
-  decreases stage
-
-  if stage > 1 { growth_is_small(a, b, stage - 1) }
 }

@@ -4,6 +4,8 @@
 
 must not panic
 
+part proofs/registers
+
 import ./number { Number, max_exponent, precision }
 import ./outcome { Flag, Steps, max_additions }
 import ./plain { is_decimal }
@@ -382,14 +384,4 @@ pub fn Registers.rounded(edit self, is_negative: Bool) -> Number fails Flag {
   if @exponent > max_exponent { fail Flag.overflow }
   if @exponent < -max_exponent { fail Flag.underflow }
   Number.from_parts(is_negative, @a, @exponent) else panic("the registers hold decimal digits")
-}
-
-proof fn one_digit_decides(a: Word) {
-  require is_decimal(a)
-
-  claim (value(a) + 500_000) / 1_000_000
-    == value(plain.shift_right(a, 6)) + if plain.digit(a, 5) >= 5 { 1 } else { 0 }
-
-  word.shift_right_divides(a, 5)
-  word.split_digit(a, 5)
 }

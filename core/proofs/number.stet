@@ -2,6 +2,31 @@
 
 part of number
 
+// Sizes go by their exponents first, and then by their digits.
+pub proof fn compares_with(x: Number, digits: Int, exponent: Int) {
+  require 1_000_000_000 <= digits < 10_000_000_000 and exponent >= 0
+
+  claim (x.size_in_units() <= word.times_ten_to(digits, exponent + max_exponent))
+    == (x.digits == 0
+      or x.exponent < exponent
+      or x.exponent == exponent and word.value(x.digits) <= digits)
+
+  spec (own, other) = (x.exponent + max_exponent, exponent + max_exponent)
+  word.values_compare_alike(x.digits, unit_digits)
+  word.values_compare_alike(x.digits, 0x99_9999_9999)
+  word.power_is_a_factor(word.value(x.digits), own)
+  if own < other { word.product_grows(1, own + 1, other) }
+  if other < own { word.product_grows(1, other + 1, own) }
+}
+
+pub proof fn compares_with_one(x: Number) {
+  claim x.is_more_than_one_in_size()
+    == (x.exponent > 0 or x.exponent == 0 and x.digits > unit_digits)
+
+  compares_with(x, 1_000_000_000, 0)
+  word.values_compare_alike(x.digits, unit_digits)
+}
+
 proof fn units_digit_decides(x: Number) {
   spec places = precision - 1 - x.exponent
 

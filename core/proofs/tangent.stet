@@ -1,4 +1,4 @@
-// A lemma that compares two tangents.
+// Lemmas about tangents.
 
 part of tangent
 
@@ -19,4 +19,20 @@ pub proof fn fold_decides(x: Number, x_unit: AngleUnit, z: Number, z_unit: Angle
   claim outcome_of(x, x_unit).is_same_as(outcome_of(z, z_unit))
 
   angle.folds_alike(x, x_unit, z, z_unit)
+}
+
+proof fn run_stays_positive(a: word.Word, b: word.Word, stage: Int, uses: Int) {
+  require 1 <= stage <= finest_stage and 0 <= uses < 10
+  require is_decimal(a) and 10 * value(a) <= (12 + 10 * uses) * value(tenth)
+  require is_decimal(b) and least_run(stage, uses) <= value(b)
+
+  spec taken = plain.shift_right(a, 2 * stage)
+
+  claim taken < b and 0 < least_run(stage, uses + 1) <= value(b) - value(taken)
+
+  word.shift_right_divides(a, 2 * stage)
+  prove is_decimal(taken) by bits
+  if stage >= 2 { word.quotient_shrinks(value(a), 4, 2 * stage) }
+
+  word.values_compare_alike(taken, b)
 }
