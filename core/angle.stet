@@ -75,7 +75,7 @@ pub fn reduce(edit r: Registers, x: Number, unit: AngleUnit) -> Fold fails Flag 
       proof remainder_settles(degree_digits(x, unit), max(power, settled_exponent))
       if r.a == quarter_turn { fail Flag.domain }
       fold = fold_degrees(edit r)
-      proof is_in_billionths(x, unit, r.a)
+      proof half_turns_in_ticks(x, unit, r.a)
       multiply_to_radians(edit r)
       fold
     }
@@ -112,7 +112,7 @@ pub fn reduce_for(edit r: Registers, wave: Wave, x: Number, unit: AngleUnit) -> 
     :degrees | :grads => {
       load_degrees(edit r, x, unit)
       is_odd = remove_half_turns(edit r, min(power, settled_exponent + 1))
-      proof is_past_full_turns(x, unit)
+      proof full_turns_in_ticks(x, unit)
       spec past = value(r.a) * billionth()
       fold = fold_degrees(edit r)
       proof word.values_compare_alike(r.a, eighth_turn)
@@ -121,7 +121,7 @@ pub fn reduce_for(edit r: Registers, wave: Wave, x: Number, unit: AngleUnit) -> 
       // At 45 degrees the two waves are equal, so one of them has to stand for both.
       reduced = fold.reduced(wave, is_odd)
       is_diagonal = r.a == eighth_turn
-      proof is_in_billionths(x, unit, r.a)
+      proof half_turns_in_ticks(x, unit, r.a)
       multiply_to_radians(edit r)
       if is_diagonal { Reduced { ..reduced, wave: :sine } } else { reduced }
     }
@@ -169,7 +169,7 @@ inline fn load_small(edit r: Registers, x: Number, unit: AngleUnit) {
     r.load(x)
   } else {
     load_degrees(edit r, x, unit)
-    proof is_small(x, unit)
+    proof small_angle_in_ticks(x, unit)
     multiply_to_radians(edit r)
   }
 }

@@ -76,7 +76,7 @@ fn load_ln_of_ratio(edit r: Registers, x: Number) {
   // Near 1, start at the first factor that fits, so that the answer has no leading zeros.
   var first = word.leading_zeros(r.a) - 1
   if word.shift_left(r.a, first) < r.b { first += 1 }
-  proof word.shifts_cancel_out(value(r.a), first)
+  proof word.dividing_undoes_multiplying(value(r.a), first)
   proof if first > 0 {
     word.values_compare_alike(plain.shift_left(r.a, first - 1), r.b)
   }

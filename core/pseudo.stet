@@ -102,7 +102,7 @@ pub inline fn invert(edit r: Registers, kind: Kind, first: Int, last: Int) {
     }
 
     count = inversion_stage(edit r, kind, stage)
-    proof word.shifts_cancel(value(r.a), stage)
+    proof word.one_ten_cancels(value(r.a), stage)
     finish_stage(edit r, stage, count)
   }
 

@@ -44,7 +44,7 @@ pub fn short_count(base: Number, x: Number) -> Int? {
   claim if result is some(n) { x.equals_whole(n) and is_short(base, n) }
 
   if x.exponent > 1 { return none }
-  proof is_its_first_digits(x)
+  proof first_digits_give_the_count(x)
   var count = word.digit(x.digits, precision - 1)
   if x.exponent == 1 { count = 10 * count + word.digit(x.digits, precision - 2) }
 
@@ -61,14 +61,14 @@ pub fn load(edit r: Registers, base: Number, n: Int) {
   proved require is_short(base, n) and r.steps == Steps {}
 
   claim r.has_value() and r.has_counted(old r, 420)
-  claim 10_000_000_000 <= first_eleven(r.a) < 100_000_000_000 by { has_eleven_digits(r.a) }
+  claim 10_000_000_000 <= first_eleven(r.a) < 100_000_000_000 by { first_eleven_are_in_range(r.a) }
   claim r.a != 0
     and first_eleven(r.a) == base.power_digits(n, r.exponent - plain.leading_zeros(r.a) - 10)
 
   zeros = word.trailing_zeros(base.digits)
   r.c = word.shift_right(base.digits, zeros)
   r.a = r.c
-  proof has_significand(base)
+  proof significand_gives_the_digits(base)
   proof product_fits(base, n)
   prove n.abs() * size_of(base) <= 30 and n.abs() <= 30
   for done in 1..n.abs() {
@@ -107,7 +107,7 @@ fn multiply_by_c(edit r: Registers, size: Int) {
 
   claim is_decimal(r.a) and value(r.a) == product and r.has_counted(old r, 9 * size)
 
-  proof has_room_to_shift(r.a, r.c, size)
+  proof shifted_factor_fits(r.a, r.c, size)
   (r.a, r.b, r.q) = (0, word.shift_left(r.a, size - 1), r.c)
   proof word.power_is_a_factor(value(old r.a), size - 1)
   proof word.power_is_a_factor(product, size)

@@ -159,7 +159,7 @@ proof fn size_from_digits(x: Number, unit: AngleUnit) {
   word.power_is_a_factor(value(x.digits), x.exponent + max_exponent)
 }
 
-proof fn is_small(x: Number, unit: AngleUnit) {
+proof fn small_angle_in_ticks(x: Number, unit: AngleUnit) {
   spec (digits, power) = (degree_digits(x, unit), degree_power(x, unit))
 
   require power < 0
@@ -173,7 +173,7 @@ proof fn is_small(x: Number, unit: AngleUnit) {
   word.power_is_a_factor(digits, tick_power() - 1)
 }
 
-proof fn is_whole_billionths(x: Number, unit: AngleUnit) {
+proof fn large_angle_in_ticks(x: Number, unit: AngleUnit) {
   spec (digits, power) = (degree_digits(x, unit), degree_power(x, unit))
 
   require power >= 0
@@ -185,7 +185,7 @@ proof fn is_whole_billionths(x: Number, unit: AngleUnit) {
   word.power_is_a_factor(times_ten_to(digits, power), tick_power())
 }
 
-proof fn is_in_billionths(x: Number, unit: AngleUnit, a: Word) {
+proof fn half_turns_in_ticks(x: Number, unit: AngleUnit, a: Word) {
   require degree_power(x, unit) >= 0
 
   spec billionths = times_ten_to(degree_digits(x, unit), degree_power(x, unit))
@@ -193,7 +193,7 @@ proof fn is_in_billionths(x: Number, unit: AngleUnit, a: Word) {
   claim past_half_turns(x, unit) == billionths % 180_000_000_000 * billionth()
   claim times_ten_to(value(a), 6 + tick_power()) == 1_000_000 * value(a) * billionth()
 
-  is_whole_billionths(x, unit)
+  large_angle_in_ticks(x, unit)
   word.power_is_a_factor(value(a), 6 + tick_power())
 }
 
@@ -203,10 +203,10 @@ proof fn odd_quarter_turns_in_ticks(x: Number, unit: AngleUnit) {
   claim is_odd_quarter_turn(x, unit) == (past_half_turns(x, unit) == degrees(90))
 
   if degree_power(x, unit) < 0 {
-    is_small(x, unit)
+    small_angle_in_ticks(x, unit)
     word.values_compare_alike(x.digits, 0x99_9999_9999)
   } else {
-    is_in_billionths(x, unit, 0)
+    half_turns_in_ticks(x, unit, 0)
     if unit is :grads {
       spec tenths = times_ten_to(value(x.digits), x.exponent - 1)
       word.power_is_a_factor(value(x.digits), x.exponent - 1)
@@ -245,7 +245,7 @@ proof fn pasts_match(a: Int, b: Int) {
     == if (a < 0) == (b < 0) or past == 0 { past } else { degrees(180) - past }
 }
 
-proof fn is_past_full_turns(x: Number, unit: AngleUnit) {
+proof fn full_turns_in_ticks(x: Number, unit: AngleUnit) {
   spec (digits, power) = (degree_digits(x, unit), degree_power(x, unit))
 
   require power >= 0
@@ -256,7 +256,7 @@ proof fn is_past_full_turns(x: Number, unit: AngleUnit) {
 
   full_remainder_settles(digits, max(power, settled_exponent + 1))
   prove times_ten_to(digits, power) % 360_000_000_000 == billionths % 360_000_000_000
-  is_whole_billionths(x, unit)
+  large_angle_in_ticks(x, unit)
 }
 
 proof fn folds_to_elevation(size: Int, past: Int, is_odd: Bool) {

@@ -10,7 +10,7 @@ proof fn raised_grows(low: Int, few: Int, high: Int, many: Int) {
 }
 
 // A word's leading zeros say which powers of ten it lies between.
-proof fn has_size(digits: Word, size: Int) {
+proof fn zeros_give_the_size(digits: Word, size: Int) {
   require is_decimal(digits) and 0 <= size <= word.width
   claim (plain.leading_zeros(digits) >= word.width - size)
     == (value(digits) < times_ten_to(1, size))
@@ -18,10 +18,10 @@ proof fn has_size(digits: Word, size: Int) {
 
   prove digits % 16 <= 9 and is_decimal(digits / 16) by bits
 
-  if size > 0 { has_size(digits / 16, size - 1) }
+  if size > 0 { zeros_give_the_size(digits / 16, size - 1) }
 }
 
-proof fn has_significand(base: Number) {
+proof fn significand_gives_the_digits(base: Number) {
   require base.digits != 0
 
   spec size = size_of(base)
@@ -39,8 +39,8 @@ proof fn has_significand(base: Number) {
   prove 1 <= digits % 16 <= 9 by bits
   prove plain.shift_left(digits, precision - size) == base.digits by bits
   word.shift_left_multiplies(digits, precision - size)
-  has_size(digits, size)
-  has_size(digits, size - 1)
+  zeros_give_the_size(digits, size)
+  zeros_give_the_size(digits, size - 1)
   word.values_compare_alike(base.digits, 0x20_0000_0000)
   prove (value(base.digits) < 2_000_000_000) == (significand(base) < 2 * least)
 }
@@ -61,7 +61,7 @@ proof fn product_fits(base: Number, n: Int) {
   require is_short(base, n)
   claim raised(significand(base), n.abs()) < value(registers.one)
 
-  has_significand(base)
+  significand_gives_the_digits(base)
   spec zeros = size_of(base) - 1
   spec least = times_ten_to(1, zeros)
   word.powers_add(1, zeros, zeros)
@@ -72,13 +72,13 @@ proof fn product_fits(base: Number, n: Int) {
   word.product_grows(1, n.abs() * half_digits(base), 30)
 }
 
-proof fn has_room_to_shift(a: Word, c: Word, size: Int) {
+proof fn shifted_factor_fits(a: Word, c: Word, size: Int) {
   require is_decimal(a) and is_decimal(c) and value(a) * value(c) < value(registers.one)
   require 1 <= size <= precision and plain.leading_zeros(c) == word.width - size
   claim plain.leading_zeros(a) >= size
 
-  has_size(c, size - 1)
-  has_size(a, word.width - size)
+  zeros_give_the_size(c, size - 1)
+  zeros_give_the_size(a, word.width - size)
   prove value(a) < times_ten_to(1, word.width - size) by { cases size }
 }
 
@@ -147,7 +147,7 @@ proof fn trailing_zeros_only_scale(base: Number, n: Int, place: Int) {
     and base.power_digits(n, place)
       == scaled(raised(digits, n), raised(digits, -n), n * (base.exponent - 9 + zeros) - place)
 
-  has_significand(base)
+  significand_gives_the_digits(base)
   spec shift = n * (base.exponent - 9) - place
   spec (up, down) = (max(n, 0) * zeros + max(shift, 0), max(-n, 0) * zeros + max(-shift, 0))
   moves_zeros_out(digits, zeros, n, shift)
@@ -184,7 +184,7 @@ proof fn places_are_ordered(base: Number, n: Int, first: Int, second: Int) {
   }
 }
 
-proof fn has_eleven_digits(digits: Word) {
+proof fn first_eleven_are_in_range(digits: Word) {
   require is_decimal(digits) and digits != 0
   claim 10_000_000_000 <= first_eleven(digits) < 100_000_000_000
 
@@ -192,7 +192,7 @@ proof fn has_eleven_digits(digits: Word) {
   prove is_decimal(normal) and normal >= registers.one by bits
 }
 
-proof fn is_its_first_digits(x: Number) {
+proof fn first_digits_give_the_count(x: Number) {
   require x.digits != 0 and not x.has_fraction() and x.exponent <= 1
 
   spec (first, second) = (plain.digit(x.digits, 9), plain.digit(x.digits, 8))
@@ -210,7 +210,7 @@ pub proof fn reads_as_count(base: Number, x: Number, n: Int) {
 
   claim x.digits != 0 and not x.has_fraction() and short_count(base, x) == n
 
-  has_significand(base)
+  significand_gives_the_digits(base)
   prove n.abs() <= 30
   word.values_compare_alike(x.digits, number.unit_digits)
   if x.exponent >= 2 { word.product_grows(value(x.digits), 2, x.exponent) }
@@ -219,7 +219,7 @@ pub proof fn reads_as_count(base: Number, x: Number, n: Int) {
   spec rest = plain.low_digits(x.digits, places)
   word.splits_at(x.digits, places)
   prove is_decimal(rest) and plain.leading_zeros(rest) >= word.width - places by bits
-  has_size(rest, places)
+  zeros_give_the_size(rest, places)
   prove value(rest) == 0 and value(plain.shift_right(x.digits, places)) == n.abs() by {
     cases x.exponent == 0
   }
@@ -304,7 +304,7 @@ proof fn small_power_is_short(base: Number, n: Int) {
 
   claim is_short(base, n)
 
-  has_significand(base)
+  significand_gives_the_digits(base)
   if digits == 1 { one_stays_one(count) }
 
   // Each is the least base of its kind, with a count that would give it too many digits.
@@ -337,7 +337,7 @@ pub proof fn halves_are_short(base: Number, n: Int, half: Int, place: Int) {
     half,
   )
 
-  has_significand(base)
+  significand_gives_the_digits(base)
   spec (digits, zeros) = (significand(base), precision - size_of(base))
   spec (up, down) = (max(n, 0) * zeros + max(shift, 0), max(-n, 0) * zeros + max(-shift, 0))
   moves_zeros_out(digits, zeros, n, shift)

@@ -140,19 +140,19 @@ pub proof fn quotients_add(m: Int, n: Int, power: Int) {
   claim over_ten_to(m, power) + over_ten_to(n, power) <= over_ten_to(m + n, power)
 }
 
-pub proof fn shifts_cancel(n: Int, power: Int) {
+pub proof fn one_ten_cancels(n: Int, power: Int) {
   require n >= 0 and power >= 0
   claim over_ten_to(10 * n, power + 1) == over_ten_to(n, power)
 }
 
-pub proof fn shifts_cancel_out(n: Int, power: Int) {
+pub proof fn dividing_undoes_multiplying(n: Int, power: Int) {
   require n >= 0 and power >= 0
   claim over_ten_to(times_ten_to(n, power), power) == n
   decreases power
 
   if power > 0 {
-    shifts_cancel_out(n, power - 1)
-    shifts_cancel(times_ten_to(n, power - 1), power - 1)
+    dividing_undoes_multiplying(n, power - 1)
+    one_ten_cancels(times_ten_to(n, power - 1), power - 1)
   }
 }
 
