@@ -17,22 +17,40 @@ import ./word { Word, times_ten_to, value }
 
 pub type AngleUnit = degrees | radians | grads
 
-// How to get the tangent of an angle's size from the tangent of the reduced angle.
-pub data Fold { is_negated: Bool = false, is_reciprocal: Bool = false }
-
 pub type Wave = sine | cosine
+pub type Ratio = wave(Wave) | tangent
 
-// Which of the reduced angle's waves gives the one that was asked for, and with which sign.
-pub data Reduced { wave: Wave, is_negated: Bool }
+// The steps that took an angle to the reduced one, in the order that they were taken.
+pub data Fold {
+  // An odd number of half turns were removed. A tangent can't tell, so it's never set for one.
+  is_half_turned: Bool = false,
+
+  // The angle was taken from a half turn.
+  is_mirrored: Bool = false,
+
+  // The angle was taken from a quarter turn, which swaps its sine and cosine, and inverts its
+  // tangent.
+  is_swapped: Bool = false,
+}
+
+// Whether a ratio of the angle and that of the reduced angle have opposite signs.
+pub inline fn Fold.negates(self, ratio: Ratio) -> Bool {
+  match ratio {
+    :wave(:sine) => @is_half_turned
+    :wave(:cosine) => @is_half_turned != @is_mirrored
+    :tangent => @is_mirrored
+  }
+}
 
 // These are in billionths of a degree. Any angle that needs reducing is a whole number of those.
 const half_turn: Word = 0x180_000_000_000
 const quarter_turn: Word = 0x90_000_000_000
 const eighth_turn: Word = 0x45_000_000_000
 
-// Every power of ten from this one up leaves the same remainder when it's divided by `half_turn`.
-// For a full turn, that starts one power later.
-const settled_exponent = 11
+// From these powers of ten up, every multiple of a number leaves the same remainder when it's
+// divided by a half turn, or by a full turn.
+const settled_for_half_turns = 11
+const settled_for_full_turns = 12
 
 // Radians are reduced to a fraction of a half turn, with this many digits in A and as many again in
 // C. No ten-digit angle is within 10^-13 of a multiple of a quarter turn, so at least fifteen of
@@ -44,21 +62,22 @@ const half: Word = 0x50_0000_0000_0000
 const just_under_half: Word = 0x49_9999_9999_9999
 const quarter: Word = 0x25_0000_0000_0000
 
-// Loads the reduced angle, which is in radians and less than 1. It fails where there's no tangent.
-pub fn reduce(edit r: Registers, x: Number, unit: AngleUnit) -> Fold fails Flag {
-  proved require r.has_room_for(329)
+// Loads the reduced angle, in radians, for a ratio of an x that isn't negative. It fails if that's
+// a tangent, and x has none.
+pub inline fn reduce(edit r: Registers, ratio: Ratio, x: Number, unit: AngleUnit) -> Fold
+    fails Flag {
+  proved require not x.is_negative and r.has_room_for(329)
+
+  spec size = size_in_ticks(x, unit)
 
   claim r.has_counted(old r, 329)
-  claim if succeeds { is_decimal(r.a) and -120 <= r.exponent <= 6 }
-  claim if succeeds {
-    if r.a == 0 { not result.is_reciprocal } else { r.is_below_one() }
-  }
-
-  claim fails == is_odd_quarter_turn(x, unit)
+  claim fails == (ratio is :tangent and is_odd_quarter_turn(x, unit))
   claim if fails { fails :domain }
+  claim if succeeds { is_reduced(r) }
+  claim if succeeds and ratio is :tangent and r.a == 0 { not result.is_swapped }
+  claim if succeeds and x.digits == 0 { r.a == 0 and not result.is_swapped }
   claim if succeeds and unit is not :radians {
-    past = past_half_turns(x, unit)
-    result == fold_for(past) and holds_radians_of(r, 1_000_000 * folded(past))
+    result == fold_for(ratio, size) and holds_radians_of(r, 1_000_000 * folded(size))
   }
 
   proof if unit is not :radians { odd_quarter_turns_in_ticks(x, unit) }
@@ -70,75 +89,35 @@ pub fn reduce(edit r: Registers, x: Number, unit: AngleUnit) -> Fold fails Flag 
 
   match unit {
     :degrees | :grads => {
+      // A tangent repeats every half turn, so it saves the additions of the last stage.
+      settled = if ratio is :tangent { settled_for_half_turns } else { settled_for_full_turns }
       load_degrees(edit r, x, unit)
-      _ = remove_half_turns(edit r, min(power, settled_exponent))
-      proof remainder_settles(degree_digits(x, unit), max(power, settled_exponent))
-      if r.a == quarter_turn { fail Flag.domain }
-      fold = fold_degrees(edit r)
-      proof half_turns_in_ticks(x, unit, r.a)
+      is_odd = remove_half_turns(edit r, min(power, settled))
+      proof turns_in_ticks(x, unit, settled)
+      if ratio is :tangent and r.a == quarter_turn { fail Flag.domain }
+
+      var fold = fold_degrees(edit r)
+      fold.is_half_turned = ratio is not :tangent and is_odd
+
+      // At 45 degrees the sine and the cosine are equal, so the sine has to stand for both.
+      if ratio is :wave(:cosine) and r.a == eighth_turn { fold.is_swapped = true }
+      proof word.values_compare_alike(r.a, eighth_turn)
+      proof word.power_is_a_factor(value(r.a), 6 + tick_power())
       multiply_to_radians(edit r)
       fold
     }
     :radians => {
-      _ = divide_by_pi(edit r, x)
+      is_odd = divide_by_pi(edit r, x)
       proof if x.digits != 0 { misses_quarter_turns(x) }
-      fold_radians(edit r)
+      is_half_turned = ratio is not :tangent and is_odd != skips_odd_half_turns(x)
+      Fold { ..fold_radians(edit r), is_half_turned }
     }
   }
 }
 
-// Loads the reduced angle for the sine or the cosine of an x that isn't negative.
-pub fn reduce_for(edit r: Registers, wave: Wave, x: Number, unit: AngleUnit) -> Reduced {
-  proved require not x.is_negative and r.has_room_for(329)
-
-  spec height = elevation(as_sine(wave, in_ticks(x, unit)))
-
-  claim r.has_counted(old r, 329)
-  claim is_decimal(r.a) and -120 <= r.exponent <= 6 and (r.a == 0 or r.is_below_one())
-  claim if x.digits == 0 { r.a == 0 and result.wave == wave }
-  claim if unit is not :radians {
-    holds_radians_of(r, 1_000_000 * min(height.abs(), degrees(90) - height.abs()))
-      and (result.wave is :cosine) == (height.abs() > degrees(45))
-      and (height == 0 or result.is_negated == (height < 0))
-  }
-
-  power = power_of(x, unit)
-  if power < 0 {
-    load_small(edit r, x, unit)
-    return Reduced { wave, is_negated: false }
-  }
-
-  match unit {
-    :degrees | :grads => {
-      load_degrees(edit r, x, unit)
-      is_odd = remove_half_turns(edit r, min(power, settled_exponent + 1))
-      proof full_turns_in_ticks(x, unit)
-      spec past = value(r.a) * billionth()
-      fold = fold_degrees(edit r)
-      proof word.values_compare_alike(r.a, eighth_turn)
-      proof folds_to_elevation(size_in_ticks(x, unit), past, is_odd)
-
-      // At 45 degrees the two waves are equal, so one of them has to stand for both.
-      reduced = fold.reduced(wave, is_odd)
-      is_diagonal = r.a == eighth_turn
-      proof half_turns_in_ticks(x, unit, r.a)
-      multiply_to_radians(edit r)
-      if is_diagonal { Reduced { ..reduced, wave: :sine } } else { reduced }
-    }
-    :radians => {
-      is_odd = divide_by_pi(edit r, x) != skips_odd_half_turns(x)
-      fold_radians(edit r).reduced(wave, is_odd)
-    }
-  }
-}
-
-// `is_odd` says whether an odd number of half turns were removed before the fold. Each one negates
-// both waves.
-fn Fold.reduced(self, wave: Wave, is_odd: Bool) -> Reduced {
-  Reduced {
-    wave: if (wave is :sine) != @is_reciprocal { :sine } else { :cosine },
-    is_negated: is_odd != (wave is :cosine and @is_negated),
-  }
+// Whether the value is 0, or else an angle that's less than a radian.
+pub spec fn is_reduced(r: Registers) -> Bool {
+  is_decimal(r.a) and -120 <= r.exponent <= 6 and (r.a == 0 or r.is_below_one())
 }
 
 // The power of ten that turns an angle's digits into billionths of a degree or of a radian. A grad
@@ -221,7 +200,7 @@ pub inline fn convert_radians_to(edit r: Registers, unit: AngleUnit) {
 // Takes A times 10^power as billionths of a degree, and leaves that modulo 180 degrees in A,
 // exactly. It returns whether it removed an odd number of half turns.
 fn remove_half_turns(edit r: Registers, power: Int) -> Bool {
-  proved require 0 <= power <= settled_exponent + 1 and r.has_room_for(120)
+  proved require 0 <= power <= settled_for_full_turns and r.has_room_for(120)
   proved require is_decimal(r.a) and r.a < half_turn
 
   spec billionths = times_ten_to(value(old r.a), power)
@@ -252,18 +231,18 @@ fn fold_degrees(edit r: Registers) -> Fold {
   proved require is_decimal(r.a) and r.a < half_turn and r.has_room_for(2)
 
   claim is_decimal(r.a) and r.a <= eighth_turn by bits
-  claim if result.is_reciprocal and old r.a != quarter_turn { r.a != 0 } by bits
+  claim if result.is_swapped and old r.a != quarter_turn { r.a != 0 } by bits
   claim r.exponent == word.width - precision and r.has_counted(old r, 2)
-  claim result == fold_for(value(old r.a) * billionth())
+  claim result == fold_for(:tangent, value(old r.a) * billionth())
   claim value(r.a) * billionth() == folded(value(old r.a) * billionth())
 
-  is_negated = r.a > quarter_turn
-  if is_negated { r.a = r.difference(half_turn, r.a) }
+  is_mirrored = r.a > quarter_turn
+  if is_mirrored { r.a = r.difference(half_turn, r.a) }
   proof word.values_compare_alike(r.a, eighth_turn)
-  is_reciprocal = r.a > eighth_turn
-  if is_reciprocal { r.a = r.difference(quarter_turn, r.a) }
+  is_swapped = r.a > eighth_turn
+  if is_swapped { r.a = r.difference(quarter_turn, r.a) }
   r.exponent = word.width - precision
-  Fold { is_negated, is_reciprocal }
+  Fold { is_mirrored, is_swapped }
 }
 
 // Leaves the fractional part of |x| / π in A and C. Each digit of x is multiplied by just the
@@ -341,16 +320,16 @@ fn fold_fraction(edit r: Registers) -> Fold {
 
   claim is_decimal(r.a) and -13 <= r.exponent <= -1 and r.has_counted(old r, 4)
   claim if r.exponent == -1 { registers.one <= r.a < plain.shift_left(quarter, 2) }
-  claim if old r.a == 0 and old r.c == 0 { not result.is_reciprocal }
+  claim if old r.a == 0 and old r.c == 0 { not result.is_swapped }
   claim if is_off_axis(joined(old r.a, old r.c)) { r.a != 0 }
 
-  is_negated = r.a >= half
-  if is_negated {
+  is_mirrored = r.a >= half
+  if is_mirrored {
     (r.a, r.c) = (r.difference(nines, r.a), r.difference(nines, r.c))
   }
 
-  is_reciprocal = r.a >= quarter
-  if is_reciprocal {
+  is_swapped = r.a >= quarter
+  if is_swapped {
     (r.a, r.c) = (r.difference(just_under_half, r.a), r.difference(nines, r.c))
   }
 
@@ -358,7 +337,7 @@ fn fold_fraction(edit r: Registers) -> Fold {
   moved = min(word.leading_zeros(r.a), part_size)
   r.a = word.shift_left(r.a, moved) | word.shift_right(r.c, part_size - moved)
   r.exponent = 1 - moved
-  Fold { is_negated, is_reciprocal }
+  Fold { is_mirrored, is_swapped }
 }
 
 // Whether x is 90, 270, 450 degrees and so on, or 100, 300, 500 grads, with either sign.
@@ -437,17 +416,24 @@ pub spec fn elevation(angle: Int) -> Int {
   min(past_lowest, degrees(360) - past_lowest) - degrees(90)
 }
 
-// How far an angle's size is past a multiple of 180 degrees.
-spec fn past_half_turns(x: Number, unit: AngleUnit) -> Int { size_in_ticks(x, unit) % degrees(180) }
-
-spec fn from_horizontal(past: Int) -> Int { min(past, degrees(180) - past) }
-
-spec fn folded(past: Int) -> Int {
-  min(from_horizontal(past), degrees(90) - from_horizontal(past))
+// How far an angle that isn't negative is from the nearest multiple of 180 degrees.
+spec fn from_horizontal(size: Int) -> Int {
+  min(size % degrees(180), degrees(180) - size % degrees(180))
 }
 
-spec fn fold_for(past: Int) -> Fold {
-  Fold { is_negated: past > degrees(90), is_reciprocal: from_horizontal(past) > degrees(45) }
+// How far it is from the nearest axis.
+spec fn folded(size: Int) -> Int {
+  min(from_horizontal(size), degrees(90) - from_horizontal(size))
+}
+
+// The steps that take it there.
+spec fn fold_for(ratio: Ratio, size: Int) -> Fold {
+  Fold {
+    is_half_turned: ratio is not :tangent and size % degrees(360) >= degrees(180),
+    is_mirrored: size % degrees(180) > degrees(90),
+    is_swapped: from_horizontal(size) > degrees(45)
+      or from_horizontal(size) == degrees(45) and ratio is :wave(:cosine),
+  }
 }
 
 // Whether A and the exponent are just what converting an angle gives, whichever digits it was

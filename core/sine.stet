@@ -21,15 +21,16 @@ pub fn sin_or_cos(edit r: Registers, wave: Wave, x: Number, unit: AngleUnit) -> 
     number.compares_with_one(result)
   }
 
-  reduced = angle.reduce_for(edit r, wave, x.size(), unit)
-  if r.a == 0 and reduced.wave is :sine { return Number.zero() }
+  fold = angle.reduce(edit r, :wave(wave), x.size(), unit)
+  reduced_wave: Wave = if (wave is :sine) != fold.is_swapped { :sine } else { :cosine }
+  if r.a == 0 and reduced_wave is :sine { return Number.zero() }
 
   // Clear all but the reduced angle, so that the way to it can't affect the answer.
   reducing = r.steps.additions
   r = Registers { a: r.a, exponent: r.exponent }
-  load_wave(edit r, reduced.wave)
+  load_wave(edit r, reduced_wave)
   r.steps.additions += reducing
-  r.rounded(reduced.is_negated != (wave is :sine and x.is_negative))
+  r.rounded(fold.negates(:wave(wave)) != (wave is :sine and x.is_negative))
 }
 
 // Replaces a reduced angle with its cosine, which is 1 / √(1 + tan²), or with its sine, which is

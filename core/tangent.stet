@@ -26,15 +26,15 @@ pub fn tan(edit r: Registers, x: Number, unit: AngleUnit) -> Number fails Flag {
   claim r.has_counted(old r, 660)
   claim (fails :domain) == angle.is_odd_quarter_turn(x, unit)
 
-  fold = angle.reduce(edit r, x, unit)
-  if r.a == 0 and not fold.is_reciprocal { return Number.zero() }
+  fold = angle.reduce(edit r, :tangent, x.size(), unit)
+  if r.a == 0 and not fold.is_swapped { return Number.zero() }
 
   // Clear all but the reduced angle, so that the turns that were removed can't affect the answer.
   reducing = r.steps.additions
   r = Registers { a: r.a, exponent: r.exponent }
-  load_tangent(edit r, fold.is_reciprocal)
+  load_tangent(edit r, fold.is_swapped)
   r.steps.additions += reducing
-  r.rounded(x.is_negative != fold.is_negated)
+  r.rounded(x.is_negative != fold.negates(:tangent))
 }
 
 // Replaces a reduced angle with its tangent, or with the reciprocal of that.

@@ -2,20 +2,17 @@
 
 part of angle
 
-proof fn remainder_settles(n: Int, power: Int) {
-  require power >= settled_exponent
-  claim (times_ten_to(n, power) - times_ten_to(n, settled_exponent)) % 180_000_000_000 == 0
+proof fn remainder_settles(n: Int, settled: Int, power: Int) {
+  require settled_for_half_turns <= settled <= settled_for_full_turns and power >= settled
+
+  spec skipped = times_ten_to(n, power) - times_ten_to(n, settled)
+
+  claim skipped % 180_000_000_000 == 0
+  claim if settled == settled_for_full_turns { skipped % 360_000_000_000 == 0 }
+
   decreases power
 
-  if power > settled_exponent { remainder_settles(n, power - 1) }
-}
-
-proof fn full_remainder_settles(n: Int, power: Int) {
-  require power > settled_exponent
-  claim (times_ten_to(n, power) - times_ten_to(n, settled_exponent + 1)) % 360_000_000_000 == 0
-  decreases power
-
-  if power > settled_exponent + 1 { full_remainder_settles(n, power - 1) }
+  if power > settled { remainder_settles(n, settled, power - 1) }
 }
 
 // No angle in radians is reduced to nothing, so a tangent never divides by zero. Take an even
@@ -185,28 +182,39 @@ proof fn large_angle_in_ticks(x: Number, unit: AngleUnit) {
   word.power_is_a_factor(times_ten_to(digits, power), tick_power())
 }
 
-proof fn half_turns_in_ticks(x: Number, unit: AngleUnit, a: Word) {
-  require degree_power(x, unit) >= 0
+proof fn turns_in_ticks(x: Number, unit: AngleUnit, settled: Int) {
+  spec (digits, power) = (degree_digits(x, unit), degree_power(x, unit))
 
-  spec billionths = times_ten_to(degree_digits(x, unit), degree_power(x, unit))
+  require power >= 0 and settled_for_half_turns <= settled <= settled_for_full_turns
 
-  claim past_half_turns(x, unit) == billionths % 180_000_000_000 * billionth()
-  claim times_ten_to(value(a), 6 + tick_power()) == 1_000_000 * value(a) * billionth()
+  spec billionths = times_ten_to(digits, min(power, settled))
+
+  claim size_in_ticks(x, unit) % degrees(180) == billionths % 180_000_000_000 * billionth()
+  claim if settled == settled_for_full_turns {
+    size_in_ticks(x, unit) % degrees(360) == billionths % 360_000_000_000 * billionth()
+  }
+
+  remainder_settles(digits, settled, max(power, settled))
+  prove times_ten_to(digits, power) % 180_000_000_000 == billionths % 180_000_000_000
+  prove if settled == settled_for_full_turns {
+    times_ten_to(digits, power) % 360_000_000_000 == billionths % 360_000_000_000
+  }
 
   large_angle_in_ticks(x, unit)
-  word.power_is_a_factor(value(a), 6 + tick_power())
 }
 
 proof fn odd_quarter_turns_in_ticks(x: Number, unit: AngleUnit) {
   require unit is not :radians
 
-  claim is_odd_quarter_turn(x, unit) == (past_half_turns(x, unit) == degrees(90))
+  claim is_odd_quarter_turn(x, unit) == (size_in_ticks(x, unit) % degrees(180) == degrees(90))
 
   if degree_power(x, unit) < 0 {
     small_angle_in_ticks(x, unit)
     word.values_compare_alike(x.digits, 0x99_9999_9999)
   } else {
-    half_turns_in_ticks(x, unit, 0)
+    large_angle_in_ticks(x, unit)
+    prove size_in_ticks(x, unit) % degrees(180)
+      == times_ten_to(degree_digits(x, unit), degree_power(x, unit)) % 180_000_000_000 * billionth()
     if unit is :grads {
       spec tenths = times_ten_to(value(x.digits), x.exponent - 1)
       word.power_is_a_factor(value(x.digits), x.exponent - 1)
@@ -222,13 +230,13 @@ pub proof fn folds_alike(x: Number, x_unit: AngleUnit, z: Number, z_unit: AngleU
   require x_unit is not :radians and z_unit is not :radians
   require are_whole_turns_apart(in_ticks(x, x_unit), in_ticks(z, z_unit))
 
-  spec (x_past, z_past) = (past_half_turns(x, x_unit), past_half_turns(z, z_unit))
-  spec (x_fold, z_fold) = (fold_for(x_past), fold_for(z_past))
+  spec (x_size, z_size) = (size_in_ticks(x, x_unit), size_in_ticks(z, z_unit))
+  spec (x_fold, z_fold) = (fold_for(:tangent, x_size), fold_for(:tangent, z_size))
 
   claim is_odd_quarter_turn(x, x_unit) == is_odd_quarter_turn(z, z_unit)
-  claim folded(x_past) == folded(z_past) and x_fold.is_reciprocal == z_fold.is_reciprocal
-  claim if folded(x_past) != 0 {
-    (x.is_negative != x_fold.is_negated) == (z.is_negative != z_fold.is_negated)
+  claim folded(x_size) == folded(z_size) and x_fold.is_swapped == z_fold.is_swapped
+  claim if folded(x_size) != 0 {
+    (x.is_negative != x_fold.is_mirrored) == (z.is_negative != z_fold.is_mirrored)
   }
 
   odd_quarter_turns_in_ticks(x, x_unit)
@@ -245,31 +253,18 @@ proof fn pasts_match(a: Int, b: Int) {
     == if (a < 0) == (b < 0) or past == 0 { past } else { degrees(180) - past }
 }
 
-proof fn full_turns_in_ticks(x: Number, unit: AngleUnit) {
-  spec (digits, power) = (degree_digits(x, unit), degree_power(x, unit))
+// A sine's or a cosine's reduced angle, wave and sign depend on nothing but its elevation.
+pub proof fn folds_to_elevation(wave: Wave, size: Int) {
+  require size >= 0
 
-  require power >= 0
+  spec (fold, height) = (fold_for(:wave(wave), size), elevation(as_sine(wave, size)))
 
-  spec billionths = times_ten_to(digits, min(power, settled_exponent + 1))
+  claim folded(size) == min(height.abs(), degrees(90) - height.abs())
+  claim ((wave is :cosine) != fold.is_swapped) == (height.abs() > degrees(45))
+  claim height == 0
+    or (height < 0) == (fold.is_half_turned != (wave is :cosine and fold.is_mirrored))
 
-  claim size_in_ticks(x, unit) % degrees(360) == billionths % 360_000_000_000 * billionth()
-
-  full_remainder_settles(digits, max(power, settled_exponent + 1))
-  prove times_ten_to(digits, power) % 360_000_000_000 == billionths % 360_000_000_000
-  large_angle_in_ticks(x, unit)
-}
-
-proof fn folds_to_elevation(size: Int, past: Int, is_odd: Bool) {
-  require size >= 0 and 0 <= past < degrees(180)
-  require size % degrees(360) == past + if is_odd { degrees(180) } else { 0 }
-
-  spec sign = if is_odd { -1 } else { 1 }
-
-  claim elevation(size) == sign * from_horizontal(past)
-  claim elevation(degrees(90) - size) == sign * (degrees(90) - past)
-
-  unfold elevation(size)
-  unfold elevation(degrees(90) - size)
+  unfold elevation(as_sine(wave, size))
 }
 
 pub proof fn elevations_agree(a: Int, b: Int) {

@@ -38,6 +38,8 @@ pub proof fn elevation_decides(
   claim if a == b { of_x.is_same_as(of_z) }
   claim if a == -b { of_x.is_opposite_of(of_z) }
 
+  angle.folds_to_elevation(first, angle.size_in_ticks(x, x_unit))
+  angle.folds_to_elevation(second, angle.size_in_ticks(z, z_unit))
   angle.elevation_of_size(first, x, x_unit)
   angle.elevation_of_size(second, z, z_unit)
 }
@@ -52,5 +54,6 @@ pub proof fn zero_is_exact(wave: Wave, x: Number, unit: AngleUnit) {
   claim shown.value == Number.zero() and shown.flag is none
 
   prove angle.elevation(as_sine) == 0
+  angle.folds_to_elevation(wave, angle.size_in_ticks(x, unit))
   angle.elevation_of_size(wave, x, unit)
 }
