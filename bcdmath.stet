@@ -15,8 +15,8 @@ import ./core/number
 import ./core/outcome
 import ./core/power
 import ./core/registers { Registers }
-import ./core/sine
 import ./core/tangent
+import ./core/trigonometry
 import ./core/whole_power
 import ./core/word
 
@@ -109,10 +109,10 @@ fn Calculator.compute(self, edit r: Registers, function: Function) -> Number fai
     :exp => exponential.exp(edit r, @x)
     :exp10 => exponential.exp10(edit r, @x)
     :power => power.raise(edit r, @y, @x)
-    :tan => tangent.tan(edit r, @x, @angle_unit)
+    :tan => trigonometry.tan(edit r, @x, @angle_unit)
     :atan => tangent.atan(edit r, @x, @angle_unit)
-    :sin => sine.sin_or_cos(edit r, :sine, @x, @angle_unit)
-    :cos => sine.sin_or_cos(edit r, :cosine, @x, @angle_unit)
+    :sin => trigonometry.sin_or_cos(edit r, :sine, @x, @angle_unit)
+    :cos => trigonometry.sin_or_cos(edit r, :cosine, @x, @angle_unit)
     :asin => arcsine.asin(edit r, @x, @angle_unit)
     :acos => arcsine.acos(edit r, @x, @angle_unit)
   }

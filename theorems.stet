@@ -17,9 +17,9 @@ pub proof fn full_turns_change_nothing(first: Calculator, second: Calculator) {
   claim first.evaluate(:tan).value == second.evaluate(:tan).value
   claim first.evaluate(:tan).flag == second.evaluate(:tan).flag
 
-  passes_on_tangent(first)
-  passes_on_tangent(second)
-  tangent.fold_decides(first.x, first.angle_unit, second.x, second.angle_unit)
+  passes_on_ratio(first, :tan)
+  passes_on_ratio(second, :tan)
+  trigonometry.fold_decides(first.x, first.angle_unit, second.x, second.angle_unit)
 }
 
 // In degrees and grads, any two sines or cosines that geometry makes equal, or opposite, are so to
@@ -35,12 +35,19 @@ pub proof fn waves_are_symmetric(first: Calculator, f: Function, second: Calcula
   claim if angle.have_same_sine(a, b) { first.evaluate(f).is_same_as(second.evaluate(g)) }
   claim if angle.have_same_sine(a, -b) { first.evaluate(f).is_opposite_of(second.evaluate(g)) }
 
-  passes_on_wave(first, f)
-  passes_on_wave(second, g)
+  passes_on_ratio(first, f)
+  passes_on_ratio(second, g)
   angle.elevations_agree(a, b)
   angle.elevations_agree(a, -b)
   angle.elevation_is_odd(b)
-  sine.elevation_decides(f.wave(), first.x, first.angle_unit, g.wave(), second.x, second.angle_unit)
+  trigonometry.elevation_decides(
+    f.wave(),
+    first.x,
+    first.angle_unit,
+    g.wave(),
+    second.x,
+    second.angle_unit,
+  )
 }
 
 // That says nothing of angles that its terms leave out. They have to cover the rules that people
@@ -76,14 +83,12 @@ pub proof fn signs_are_symmetric(first: Calculator, second: Calculator) {
   claim first.evaluate(:cos).is_same_as(second.evaluate(:cos))
   claim first.evaluate(:asin).is_opposite_of(second.evaluate(:asin))
 
-  passes_on_wave(first, :sin)
-  passes_on_wave(second, :sin)
-  passes_on_wave(first, :cos)
-  passes_on_wave(second, :cos)
-  sine.sign_comes_last(first.x, second.x, first.angle_unit)
-  passes_on_arcsine(first)
-  passes_on_arcsine(second)
-  arcsine.sign_comes_last(first.x, second.x, first.angle_unit)
+  passes_on_ratio(first, :sin)
+  passes_on_ratio(second, :sin)
+  passes_on_ratio(first, :cos)
+  passes_on_ratio(second, :cos)
+  trigonometry.sign_comes_last(first.x, second.x, first.angle_unit)
+  number.opposites_have_one_size(first.x, second.x)
 }
 
 // In degrees and grads, a sine or a cosine that's truly zero is 0, and isn't an underflow.
@@ -93,8 +98,8 @@ pub proof fn true_zeros_have_no_flag(calculator: Calculator, f: Function) {
 
   claim calculator.evaluate(f).value == Number.zero() and calculator.evaluate(f).flag is none
 
-  passes_on_wave(calculator, f)
-  sine.zero_is_exact(f.wave(), calculator.x, calculator.angle_unit)
+  passes_on_ratio(calculator, f)
+  trigonometry.zero_is_exact(f.wave(), calculator.x, calculator.angle_unit)
 }
 
 // A key that has nothing to do with angles gives the same value, flag and steps in every unit.
@@ -151,18 +156,13 @@ spec fn Function.wave(self) -> angle.Wave {
   if self is :sin { :sine } else { :cosine }
 }
 
-proof fn passes_on_tangent(calculator: Calculator) {
-  claim calculator.evaluate(:tan)
-    .is_same_as(tangent.outcome_of(calculator.x, calculator.angle_unit))
+spec fn Function.ratio(self) -> angle.Ratio {
+  if self is :tan { :tangent } else { :wave(@wave()) }
 }
 
-proof fn passes_on_wave(calculator: Calculator, f: Function) {
-  require f is :sin | :cos
+proof fn passes_on_ratio(calculator: Calculator, f: Function) {
+  require f is :sin | :cos | :tan
+
   claim calculator.evaluate(f)
-    .is_same_as(sine.outcome_of(f.wave(), calculator.x, calculator.angle_unit))
-}
-
-proof fn passes_on_arcsine(calculator: Calculator) {
-  claim calculator.evaluate(:asin)
-    .is_same_as(arcsine.outcome_of(calculator.x, calculator.angle_unit))
+    .is_same_as(trigonometry.outcome_of(f.ratio(), calculator.x, calculator.angle_unit))
 }

@@ -3,12 +3,10 @@
 
 must not panic
 
-part proofs/arcsine
-
 import ./angle { AngleUnit, Wave }
 import ./constants
 import ./number { Number, unit_digits, whole_in_units }
-import ./outcome { Flag, Outcome, Steps }
+import ./outcome { Flag, Steps }
 import ./registers { Factor, Registers, one, tenth }
 import ./plain { is_decimal }
 import ./tangent

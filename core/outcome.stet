@@ -33,12 +33,6 @@ pub data Steps {
 // `value` is none after an error, which is :domain or :overflow. After :underflow it's zero.
 pub data Outcome { value: Number?, flag: Flag?, steps: Steps }
 
-// The outcome that goes with a flag, apart from its steps.
-pub fn of_flag(flag: Flag) -> Outcome {
-  value: Number? = if flag is :underflow { Number.zero() } else { none }
-  Outcome { value, flag, steps: Steps {} }
-}
-
 // Whether two outcomes have the same value and flag. Their steps may differ.
 pub spec fn Outcome.is_same_as(self, other: Outcome) -> Bool {
   @flag == other.flag and @value == other.value

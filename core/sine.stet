@@ -2,40 +2,17 @@
 
 must not panic
 
-part proofs/sine
-
-import ./angle { AngleUnit, Wave }
+import ./angle { Wave }
 import ./number { Number }
-import ./outcome { Flag, Outcome, Steps }
+import ./outcome { Steps }
 import ./registers { Factor, Registers, one, tenth }
 import ./plain { is_decimal }
 import ./tangent
 import ./word
 
-pub fn sin_or_cos(edit r: Registers, wave: Wave, x: Number, unit: AngleUnit) -> Number fails Flag {
-  proved require r.steps == Steps {}
-
-  claim r.has_counted(old r, 1244)
-  claim if fails { fails :underflow }
-  claim if succeeds { not result.is_more_than_one_in_size() } by {
-    number.compares_with_one(result)
-  }
-
-  fold = angle.reduce(edit r, :wave(wave), x.size(), unit)
-  reduced_wave: Wave = if (wave is :sine) != fold.is_swapped { :sine } else { :cosine }
-  if r.a == 0 and reduced_wave is :sine { return Number.zero() }
-
-  // Clear all but the reduced angle, so that the way to it can't affect the answer.
-  reducing = r.steps.additions
-  r = Registers { a: r.a, exponent: r.exponent }
-  load_wave(edit r, reduced_wave)
-  r.steps.additions += reducing
-  r.rounded(fold.negates(:wave(wave)) != (wave is :sine and x.is_negative))
-}
-
 // Replaces a reduced angle with its cosine, which is 1 / √(1 + tan²), or with its sine, which is
 // 1 / √(1 + cot²). Nothing cancels in those, and no rounding can take them above 1.
-fn load_wave(edit r: Registers, wave: Wave) {
+pub fn load_wave(edit r: Registers, wave: Wave) {
   proved require is_decimal(r.a) and -120 <= r.exponent and (r.a == 0 or r.is_below_one())
   proved require r.steps == Steps {}
 

@@ -8,7 +8,7 @@ part proofs/tangent
 import ./angle { AngleUnit }
 import ./constants
 import ./number { Number }
-import ./outcome { Flag, Outcome, Steps }
+import ./outcome { Flag, Steps }
 import ./pseudo
 import ./registers { Factor, Registers, tenth }
 import ./plain { is_decimal }
@@ -19,23 +19,6 @@ const finest_stage = 7
 
 // Treating the rest as a straight line is off by 10^-3·last, and the answer is about 10^-first.
 fn last_stage(first: Int) -> Int { 5 + first / 3 }
-
-pub fn tan(edit r: Registers, x: Number, unit: AngleUnit) -> Number fails Flag {
-  proved require r.steps == Steps {}
-
-  claim r.has_counted(old r, 660)
-  claim (fails :domain) == angle.is_odd_quarter_turn(x, unit)
-
-  fold = angle.reduce(edit r, :tangent, x.size(), unit)
-  if r.a == 0 and not fold.is_swapped { return Number.zero() }
-
-  // Clear all but the reduced angle, so that the turns that were removed can't affect the answer.
-  reducing = r.steps.additions
-  r = Registers { a: r.a, exponent: r.exponent }
-  load_tangent(edit r, fold.is_swapped)
-  r.steps.additions += reducing
-  r.rounded(x.is_negative != fold.negates(:tangent))
-}
 
 // Replaces a reduced angle with its tangent, or with the reciprocal of that.
 pub fn load_tangent(edit r: Registers, is_reciprocal: Bool) {

@@ -27,6 +27,11 @@ pub proof fn compares_with_one(x: Number) {
   word.values_compare_alike(x.digits, unit_digits)
 }
 
+pub proof fn opposites_have_one_size(x: Number, z: Number) {
+  require x.is_opposite_of(z)
+  claim x.size() == z.size()
+}
+
 proof fn units_digit_decides(x: Number) {
   spec places = precision - 1 - x.exponent
 

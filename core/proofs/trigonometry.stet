@@ -1,24 +1,41 @@
-// Lemmas about whole sines and cosines, and how two of them compare.
+// Lemmas about how two sines, cosines or tangents compare.
 
-part of sine
+part of trigonometry
 
-// What the real code gives, starting from clear registers. Only proofs call this.
-pub fn outcome_of(wave: Wave, x: Number, unit: AngleUnit) -> Outcome {
+// What a key gives, starting from clear registers. Only proofs call this, since a claim can't
+// make a call that edits its argument.
+pub fn outcome_of(ratio: Ratio, x: Number, unit: AngleUnit) -> Outcome {
   claim never panics
   claim terminates
 
   var r = Registers {}
-  answer = sin_or_cos(edit r, wave, x, unit) catch flag { return outcome.of_flag(flag) }
+  answer = match ratio {
+    :wave(wave) => sin_or_cos(edit r, wave, x, unit)
+    :tangent => tan(edit r, x, unit)
+  } catch flag {
+    value: Number? = if flag is :underflow { Number.zero() } else { none }
+    return Outcome { value, flag, steps: Steps {} }
+  }
+
   Outcome { value: answer, flag: none, steps: Steps {} }
 }
 
 pub proof fn sign_comes_last(x: Number, z: Number, unit: AngleUnit) {
   require x.is_opposite_of(z)
 
-  claim outcome_of(:sine, x, unit).is_opposite_of(outcome_of(:sine, z, unit))
-  claim outcome_of(:cosine, x, unit).is_same_as(outcome_of(:cosine, z, unit))
+  claim outcome_of(:wave(:sine), x, unit).is_opposite_of(outcome_of(:wave(:sine), z, unit))
+  claim outcome_of(:wave(:cosine), x, unit).is_same_as(outcome_of(:wave(:cosine), z, unit))
 
-  prove x.size() == z.size()
+  number.opposites_have_one_size(x, z)
+}
+
+pub proof fn fold_decides(x: Number, x_unit: AngleUnit, z: Number, z_unit: AngleUnit) {
+  require x_unit is not :radians and z_unit is not :radians
+  require angle.are_whole_turns_apart(angle.in_ticks(x, x_unit), angle.in_ticks(z, z_unit))
+
+  claim outcome_of(:tangent, x, x_unit).is_same_as(outcome_of(:tangent, z, z_unit))
+
+  angle.folds_alike(x, x_unit, z, z_unit)
 }
 
 pub proof fn elevation_decides(
@@ -33,7 +50,7 @@ pub proof fn elevation_decides(
 
   spec a = angle.elevation(angle.as_sine(first, angle.in_ticks(x, x_unit)))
   spec b = angle.elevation(angle.as_sine(second, angle.in_ticks(z, z_unit)))
-  spec (of_x, of_z) = (outcome_of(first, x, x_unit), outcome_of(second, z, z_unit))
+  spec (of_x, of_z) = (outcome_of(:wave(first), x, x_unit), outcome_of(:wave(second), z, z_unit))
 
   claim if a == b { of_x.is_same_as(of_z) }
   claim if a == -b { of_x.is_opposite_of(of_z) }
@@ -49,7 +66,7 @@ pub proof fn zero_is_exact(wave: Wave, x: Number, unit: AngleUnit) {
 
   require unit is not :radians and as_sine % angle.degrees(180) == 0
 
-  spec shown = outcome_of(wave, x, unit)
+  spec shown = outcome_of(:wave(wave), x, unit)
 
   claim shown.value == Number.zero() and shown.flag is none
 

@@ -1,0 +1,56 @@
+// The keys that take an angle. Each reduces it, finds a ratio of what's left, and signs that.
+
+must not panic
+
+part proofs/trigonometry
+
+import ./angle { AngleUnit, Ratio, Wave }
+import ./number { Number }
+import ./outcome { Flag, Outcome, Steps }
+import ./registers { Registers }
+import ./sine
+import ./tangent
+
+pub fn tan(edit r: Registers, x: Number, unit: AngleUnit) -> Number fails Flag {
+  proved require r.steps == Steps {}
+
+  claim r.has_counted(old r, 660)
+  claim (fails :domain) == angle.is_odd_quarter_turn(x, unit)
+
+  ratio_of(edit r, :tangent, x, unit)
+}
+
+pub fn sin_or_cos(edit r: Registers, wave: Wave, x: Number, unit: AngleUnit) -> Number fails Flag {
+  proved require r.steps == Steps {}
+
+  claim r.has_counted(old r, 1244)
+  claim if fails { fails :underflow }
+  claim if succeeds { not result.is_more_than_one_in_size() } by {
+    number.compares_with_one(result)
+  }
+
+  ratio_of(edit r, :wave(wave), x, unit)
+}
+
+inline fn ratio_of(edit r: Registers, ratio: Ratio, x: Number, unit: AngleUnit) -> Number
+    fails Flag {
+  proved require r.steps == Steps {}
+
+  fold = angle.reduce(edit r, ratio, x.size(), unit)
+
+  // The sine and the tangent of 0 are 0. The others are the cosine and the cotangent.
+  is_cofunction = (ratio is :wave(:cosine)) != fold.is_swapped
+  if r.a == 0 and not is_cofunction { return Number.zero() }
+
+  // The theorems about equal angles depend on this. They show that two angles are reduced to the
+  // same one, so the rest must start from nothing else, not even the count of additions.
+  reducing = r.steps.additions
+  r = Registers { a: r.a, exponent: r.exponent }
+  match ratio {
+    :wave(_) => sine.load_wave(edit r, if is_cofunction { :cosine } else { :sine })
+    :tangent => tangent.load_tangent(edit r, is_reciprocal: is_cofunction)
+  }
+
+  r.steps.additions += reducing
+  r.rounded(fold.negates(ratio) != (x.is_negative and ratio is not :wave(:cosine)))
+}
