@@ -11,6 +11,7 @@ part proofs/angle
 import ./constants
 import ./number { Number, max_exponent, precision, whole_in_units }
 import ./outcome { Flag }
+import ./radians
 import ./registers { Registers }
 import ./plain { is_decimal }
 import ./word { Word, times_ten_to, value }
@@ -52,16 +53,6 @@ const eighth_turn: Word = 0x45_000_000_000
 const settled_for_half_turns = 11
 const settled_for_full_turns = 12
 
-// Radians are reduced to a fraction of a half turn, with this many digits in A and as many again in
-// C. No ten-digit angle is within 10^-13 of a multiple of a quarter turn, so at least fifteen of
-// those digits are significant.
-const part_size = 14
-const part_limit = 100_000_000_000_000
-const nines: Word = 0x99_9999_9999_9999
-const half: Word = 0x50_0000_0000_0000
-const just_under_half: Word = 0x49_9999_9999_9999
-const quarter: Word = 0x25_0000_0000_0000
-
 // Loads the reduced angle, in radians, for a ratio of an x that isn't negative. It fails if that's
 // a tangent, and x has none.
 pub inline fn reduce(edit r: Registers, ratio: Ratio, x: Number, unit: AngleUnit) -> Fold
@@ -80,39 +71,34 @@ pub inline fn reduce(edit r: Registers, ratio: Ratio, x: Number, unit: AngleUnit
     result == fold_for(ratio, size) and holds_radians_of(r, 1_000_000 * folded(size))
   }
 
-  proof if unit is not :radians { odd_quarter_turns_in_ticks(x, unit) }
+  if unit is :radians { return radians.reduce(edit r, ratio, x) }
+
+  proof odd_quarter_turns_in_ticks(x, unit)
+  load_degrees(edit r, x, unit)
   power = power_of(x, unit)
+
+  // An angle that's under 1 degree, or 10 grads, needs no reducing.
   if power < 0 {
-    load_small(edit r, x, unit)
+    proof small_angle_in_ticks(x, unit)
+    multiply_to_radians(edit r)
     return Fold {}
   }
 
-  match unit {
-    :degrees | :grads => {
-      // A tangent repeats every half turn, so it saves the additions of the last stage.
-      settled = if ratio is :tangent { settled_for_half_turns } else { settled_for_full_turns }
-      load_degrees(edit r, x, unit)
-      is_odd = remove_half_turns(edit r, min(power, settled))
-      proof turns_in_ticks(x, unit, settled)
-      if ratio is :tangent and r.a == quarter_turn { fail Flag.domain }
+  // A tangent repeats every half turn, so it saves the additions of the last stage.
+  settled = if ratio is :tangent { settled_for_half_turns } else { settled_for_full_turns }
+  is_odd = remove_half_turns(edit r, min(power, settled))
+  proof turns_in_ticks(x, unit, settled)
+  if ratio is :tangent and r.a == quarter_turn { fail Flag.domain }
 
-      var fold = fold_degrees(edit r)
-      fold.is_half_turned = ratio is not :tangent and is_odd
+  var fold = fold_degrees(edit r)
+  fold.is_half_turned = ratio is not :tangent and is_odd
 
-      // At 45 degrees the sine and the cosine are equal, so the sine has to stand for both.
-      if ratio is :wave(:cosine) and r.a == eighth_turn { fold.is_swapped = true }
-      proof word.values_compare_alike(r.a, eighth_turn)
-      proof word.power_is_a_factor(value(r.a), 6 + tick_power())
-      multiply_to_radians(edit r)
-      fold
-    }
-    :radians => {
-      is_odd = divide_by_pi(edit r, x)
-      proof if x.digits != 0 { misses_quarter_turns(x) }
-      is_half_turned = ratio is not :tangent and is_odd != skips_odd_half_turns(x)
-      Fold { ..fold_radians(edit r), is_half_turned }
-    }
-  }
+  // At 45 degrees the sine and the cosine are equal, so the sine has to stand for both.
+  if ratio is :wave(:cosine) and r.a == eighth_turn { fold.is_swapped = true }
+  proof word.values_compare_alike(r.a, eighth_turn)
+  proof word.power_is_a_factor(value(r.a), 6 + tick_power())
+  multiply_to_radians(edit r)
+  fold
 }
 
 // Whether the value is 0, or else an angle that's less than a radian.
@@ -138,29 +124,6 @@ inline fn load_degrees(edit r: Registers, x: Number, unit: AngleUnit) {
   r.a = x.digits
   if unit is :grads { r.a = r.difference(word.shift_left(r.a, 1), r.a) }
   r.exponent = power_of(x, unit) + word.width - precision
-}
-
-// Loads an angle that's under 1 radian, 1 degree or 10 grads, and so needs no reducing.
-inline fn load_small(edit r: Registers, x: Number, unit: AngleUnit) {
-  proved require degree_power(x, unit) < 0 and r.has_room_for(145)
-
-  if unit is :radians {
-    r.load(x)
-  } else {
-    load_degrees(edit r, x, unit)
-    proof small_angle_in_ticks(x, unit)
-    multiply_to_radians(edit r)
-  }
-}
-
-// Takes a fraction of a half turn in A and C, and loads the reduced angle.
-inline fn fold_radians(edit r: Registers) -> Fold {
-  proved require is_part(r.a) and is_part(r.c) and r.has_room_for(148)
-
-  fold = fold_fraction(edit r)
-  proof word.values_compare_alike(r.a, plain.shift_left(quarter, 2))
-  r.multiply(constants.pi)
-  fold
 }
 
 inline fn multiply_to_radians(edit r: Registers) {
@@ -242,101 +205,6 @@ fn fold_degrees(edit r: Registers) -> Fold {
   is_swapped = r.a > eighth_turn
   if is_swapped { r.a = r.difference(quarter_turn, r.a) }
   r.exponent = word.width - precision
-  Fold { is_mirrored, is_swapped }
-}
-
-// Leaves the fractional part of |x| / π in A and C. Each digit of x is multiplied by just the
-// digits of 1/π that land after the point, as Payne and Hanek do in binary. It returns whether
-// those products carried an odd number of half turns past the point.
-fn divide_by_pi(edit r: Registers, x: Number) -> Bool {
-  require x.exponent >= 0
-  proved require r.has_room_for(181)
-
-  claim is_part(r.a) and is_part(r.c) and r.has_counted(old r, 181)
-  claim joined(r.a, r.c) == table_sum(x, precision) % units_per_half_turn()
-
-  (r.a, r.c) = (0, 0)
-  for place in 0..precision {
-    invariant joined(r.a, r.c) == table_sum(x, place)
-
-    power = x.exponent - (precision - 1) + place
-    r.b = places_of_reciprocal_pi(power)
-    r.q = places_of_reciprocal_pi(power + part_size)
-    prove plain.digit(x.digits, place) <= 9 by bits
-    for done in 0..word.digit(x.digits, place) {
-      invariant has_collected(r, 9 * place + done) and r.has_counted(old r, 18 * place + 2 * done)
-      invariant joined(r.a, r.c) == table_sum(x, place) + done * joined(r.b, r.q)
-
-      r.a = r.sum(r.a, r.b)
-      r.c = r.sum(r.c, r.q)
-    }
-  }
-
-  // The two spare digits of each register have collected its carries.
-  proof splits_at_part_size(r.c)
-  r.a = r.sum(r.a, word.shift_right(r.c, part_size))
-  proof splits_at_part_size(r.a)
-  is_odd = word.digit(r.a, part_size) % 2 == 1
-  r.a = word.low_digits(r.a, part_size)
-  r.c = word.low_digits(r.c, part_size)
-  is_odd
-}
-
-// Whether the products that `divide_by_pi` leaves out come to an odd number of half turns. One is
-// odd just when x's digit and the last digit before the point both are, so this takes no additions.
-fn skips_odd_half_turns(x: Number) -> Bool {
-  require x.exponent >= 0
-
-  var is_odd = false
-  for place in 0..precision {
-    power = x.exponent - (precision - 1) + place
-    units = word.digit(places_of_reciprocal_pi(power - 1), part_size - 1)
-    if units % 2 == 1 and word.digit(x.digits, place) % 2 == 1 { is_odd = not is_odd }
-  }
-
-  is_odd
-}
-
-// The first `part_size` decimal places of 10^power / π.
-fn places_of_reciprocal_pi(power: Int) -> Word {
-  require -word.width <= power <= max_exponent + part_size
-
-  claim is_part(result) and result == plain_places(power)
-
-  at = (power + word.width) / word.width
-  skipped = (power + word.width) % word.width
-  var digits = word.drop_leading(constants.reciprocal_pi[at], skipped)
-  if skipped + part_size > word.width {
-    digits |= word.shift_right(constants.reciprocal_pi[at + 1], word.width - skipped)
-  }
-
-  word.shift_right(digits, word.width - part_size)
-}
-
-// Takes a fraction of a half turn in A and C, and folds it into 0 to 1/4. Subtracting from 0.99…9
-// and 0.49…9, in place of 1 and 1/2, saves a borrow between the registers.
-fn fold_fraction(edit r: Registers) -> Fold {
-  proved require is_part(r.a) and is_part(r.c) and r.has_room_for(4)
-
-  claim is_decimal(r.a) and -13 <= r.exponent <= -1 and r.has_counted(old r, 4)
-  claim if r.exponent == -1 { registers.one <= r.a < plain.shift_left(quarter, 2) }
-  claim if old r.a == 0 and old r.c == 0 { not result.is_swapped }
-  claim if is_off_axis(joined(old r.a, old r.c)) { r.a != 0 }
-
-  is_mirrored = r.a >= half
-  if is_mirrored {
-    (r.a, r.c) = (r.difference(nines, r.a), r.difference(nines, r.c))
-  }
-
-  is_swapped = r.a >= quarter
-  if is_swapped {
-    (r.a, r.c) = (r.difference(just_under_half, r.a), r.difference(nines, r.c))
-  }
-
-  // Close to a multiple of a quarter turn, A starts with zeros, and C's digits move up into it.
-  moved = min(word.leading_zeros(r.a), part_size)
-  r.a = word.shift_left(r.a, moved) | word.shift_right(r.c, part_size - moved)
-  r.exponent = 1 - moved
   Fold { is_mirrored, is_swapped }
 }
 
@@ -446,53 +314,4 @@ spec fn holds_radians_of(r: Registers, angle: Int) -> Bool {
   r.a != 0
     and r.a == word.of_value(digits * value(factor.fraction) / value(registers.one))
     and r.exponent == more - tick_power() + factor.exponent
-}
-
-// A part holds fourteen places of a fraction of a half turn, and two parts are joined to make it.
-spec fn is_part(part: Word) -> Bool {
-  is_decimal(part) and part <= nines and value(part) < part_limit
-}
-
-spec fn joined(high: Word, low: Word) -> Int { value(high) * part_limit + value(low) }
-
-spec fn units_per_half_turn() -> Int { part_limit * part_limit }
-
-// Whether a fraction of a half turn isn't one of those that are folded to zero.
-spec fn is_off_axis(units: Int) -> Bool {
-  0 < units % (units_per_half_turn() / 2) < units_per_half_turn() / 2 - 1
-}
-
-// What `places_of_reciprocal_pi` returns, for claims, which mustn't call code (see plain.stet).
-spec fn plain_places(power: Int) -> Word {
-  require -word.width <= power <= max_exponent + part_size
-
-  (at, skipped) = ((power + word.width) / word.width, (power + word.width) % word.width)
-  next = if at < 8 { constants.reciprocal_pi[at + 1] } else { 0 }
-  plain.shift_right(
-    plain.shift_left(constants.reciprocal_pi[at], skipped)
-      | plain.shift_right(next, word.width - skipped),
-    2,
-  )
-}
-
-// The first 28 decimal places of 10^power / π.
-spec fn table_entry(power: Int) -> Int {
-  require -precision < power <= max_exponent
-
-  joined(plain_places(power), plain_places(power + part_size))
-}
-
-// The lowest digits of x, each multiplied by its entry.
-spec fn table_sum(x: Number, count: Int) -> Int {
-  require x.exponent >= 0 and count <= precision
-  claim result >= 0 and if x.digits == 0 { result == 0 }
-
-  if count <= 0 { return 0 }
-  table_sum(x, count - 1)
-    + plain.digit(x.digits, count - 1) * table_entry(x.exponent - precision + count)
-}
-
-// Whether A and C are no more than the sums of so many parts.
-spec fn has_collected(r: Registers, count: Int) -> Bool {
-  is_decimal(r.a) and is_decimal(r.c) and max(value(r.a), value(r.c)) <= count * part_limit
 }
