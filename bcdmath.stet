@@ -10,6 +10,7 @@ part theorems
 import ./core/angle
 import ./core/arcsine
 import ./core/exponential
+import ./core/geometry
 import ./core/logarithm
 import ./core/number
 import ./core/outcome
@@ -123,7 +124,7 @@ pub spec fn Calculator.is_outside_domain(self, function: Function) -> Bool {
   match function {
     :ln | :log10 => not is_positive
     :power => if @y.digits == 0 { not is_positive } else { @y.is_negative and @x.has_fraction() }
-    :tan => angle.is_odd_quarter_turn(@x, @angle_unit)
+    :tan => geometry.is_odd_quarter_turn(@x, @angle_unit)
     :asin | :acos => @x.is_more_than_one_in_size()
     :exp | :exp10 | :atan | :sin | :cos => false
   }

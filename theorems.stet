@@ -12,7 +12,7 @@ pub proof fn packed_form_reads_back(number: Number) {
 // signs and sizes. Each may be in degrees or in grads.
 pub proof fn full_turns_change_nothing(first: Calculator, second: Calculator) {
   require first.angle_unit is not :radians and second.angle_unit is not :radians
-  require angle.are_whole_turns_apart(first.in_ticks(), second.in_ticks())
+  require geometry.are_whole_turns_apart(first.in_ticks(), second.in_ticks())
 
   claim first.evaluate(:tan).value == second.evaluate(:tan).value
   claim first.evaluate(:tan).flag == second.evaluate(:tan).flag
@@ -30,16 +30,16 @@ pub proof fn waves_are_symmetric(first: Calculator, f: Function, second: Calcula
   require f is :sin | :cos and g is :sin | :cos
 
   spec (a, b) =
-    (angle.as_sine(f.wave(), first.in_ticks()), angle.as_sine(g.wave(), second.in_ticks()))
+    (geometry.as_sine(f.wave(), first.in_ticks()), geometry.as_sine(g.wave(), second.in_ticks()))
 
-  claim if angle.have_same_sine(a, b) { first.evaluate(f).is_same_as(second.evaluate(g)) }
-  claim if angle.have_same_sine(a, -b) { first.evaluate(f).is_opposite_of(second.evaluate(g)) }
+  claim if geometry.have_same_sine(a, b) { first.evaluate(f).is_same_as(second.evaluate(g)) }
+  claim if geometry.have_same_sine(a, -b) { first.evaluate(f).is_opposite_of(second.evaluate(g)) }
 
   passes_on_ratio(first, f)
   passes_on_ratio(second, g)
-  angle.elevations_agree(a, b)
-  angle.elevations_agree(a, -b)
-  angle.elevation_is_odd(b)
+  geometry.elevations_agree(a, b)
+  geometry.elevations_agree(a, -b)
+  geometry.elevation_is_odd(b)
   trigonometry.elevation_decides(
     f.wave(),
     first.x,
@@ -57,19 +57,19 @@ pub proof fn familiar_identities_hold(first: Calculator, second: Calculator) {
 
   spec total = first.in_ticks() + second.in_ticks()
 
-  claim if angle.are_whole_turns_apart(first.in_ticks(), second.in_ticks()) {
+  claim if geometry.are_whole_turns_apart(first.in_ticks(), second.in_ticks()) {
     first.evaluate(:sin).is_same_as(second.evaluate(:sin))
       and first.evaluate(:cos).is_same_as(second.evaluate(:cos))
   }
 
-  claim if total == angle.degrees(90) { first.evaluate(:sin).is_same_as(second.evaluate(:cos)) }
+  claim if total == geometry.degrees(90) { first.evaluate(:sin).is_same_as(second.evaluate(:cos)) }
 
-  claim if total == angle.degrees(180) {
+  claim if total == geometry.degrees(180) {
     first.evaluate(:sin).is_same_as(second.evaluate(:sin))
       and first.evaluate(:cos).is_opposite_of(second.evaluate(:cos))
   }
 
-  angle.familiar_angles_have_same_sine(first.in_ticks(), second.in_ticks())
+  geometry.familiar_angles_have_same_sine(first.in_ticks(), second.in_ticks())
   waves_are_symmetric(first, :sin, second, :sin)
   waves_are_symmetric(first, :sin, second, :cos)
   waves_are_symmetric(first, :cos, second, :cos)
@@ -94,7 +94,7 @@ pub proof fn signs_are_symmetric(first: Calculator, second: Calculator) {
 // In degrees and grads, a sine or a cosine that's truly zero is 0, and isn't an underflow.
 pub proof fn true_zeros_have_no_flag(calculator: Calculator, f: Function) {
   require calculator.angle_unit is not :radians and f is :sin | :cos
-  require angle.as_sine(f.wave(), calculator.in_ticks()) % angle.degrees(180) == 0
+  require geometry.as_sine(f.wave(), calculator.in_ticks()) % geometry.degrees(180) == 0
 
   claim calculator.evaluate(f).value == Number.zero() and calculator.evaluate(f).flag is none
 
@@ -150,7 +150,7 @@ claim Number.from_parts(false, 0x20_0000_0000, 0) is some(y)
   and y.power_equals(-15, 30_517_578_125, -15)
 
 // x as an angle, in a measure that's exact for both degrees and grads.
-pub spec fn Calculator.in_ticks(self) -> Int { angle.in_ticks(@x, @angle_unit) }
+pub spec fn Calculator.in_ticks(self) -> Int { geometry.in_ticks(@x, @angle_unit) }
 
 spec fn Function.wave(self) -> angle.Wave {
   if self is :sin { :sine } else { :cosine }

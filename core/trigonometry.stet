@@ -5,6 +5,7 @@ must not panic
 part proofs/trigonometry
 
 import ./angle { AngleUnit, Ratio, Wave }
+import ./geometry
 import ./number { Number }
 import ./outcome { Flag, Outcome, Steps }
 import ./registers { Registers }
@@ -15,7 +16,7 @@ pub fn tan(edit r: Registers, x: Number, unit: AngleUnit) -> Number fails Flag {
   proved require r.steps == Steps {}
 
   claim r.has_counted(old r, 660)
-  claim (fails :domain) == angle.is_odd_quarter_turn(x, unit)
+  claim (fails :domain) == geometry.is_odd_quarter_turn(x, unit)
 
   ratio_of(edit r, :tangent, x, unit)
 }

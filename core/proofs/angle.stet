@@ -113,7 +113,7 @@ proof fn odd_quarter_turns_in_ticks(x: Number, unit: AngleUnit) {
 // Angles that are whole turns apart fold to the same angle, and their tangents get the same sign.
 pub proof fn folds_alike(x: Number, x_unit: AngleUnit, z: Number, z_unit: AngleUnit) {
   require x_unit is not :radians and z_unit is not :radians
-  require are_whole_turns_apart(in_ticks(x, x_unit), in_ticks(z, z_unit))
+  require geometry.are_whole_turns_apart(in_ticks(x, x_unit), in_ticks(z, z_unit))
 
   spec (x_size, z_size) = (size_in_ticks(x, x_unit), size_in_ticks(z, z_unit))
   spec (x_fold, z_fold) = (fold_for(:tangent, x_size), fold_for(:tangent, z_size))
@@ -126,62 +126,5 @@ pub proof fn folds_alike(x: Number, x_unit: AngleUnit, z: Number, z_unit: AngleU
 
   odd_quarter_turns_in_ticks(x, x_unit)
   odd_quarter_turns_in_ticks(z, z_unit)  // Either angle may be under a degree.
-  pasts_match(in_ticks(x, x_unit), in_ticks(z, z_unit))
-}
-
-proof fn pasts_match(a: Int, b: Int) {
-  require are_whole_turns_apart(a, b)
-
-  spec past = a.abs() % degrees(180)
-
-  claim b.abs() % degrees(180)
-    == if (a < 0) == (b < 0) or past == 0 { past } else { degrees(180) - past }
-}
-
-// A sine's or a cosine's reduced angle, wave and sign depend on nothing but its elevation.
-pub proof fn folds_to_elevation(wave: Wave, size: Int) {
-  require size >= 0
-
-  spec (fold, height) = (fold_for(:wave(wave), size), elevation(as_sine(wave, size)))
-
-  claim folded(size) == min(height.abs(), degrees(90) - height.abs())
-  claim ((wave is :cosine) != fold.is_swapped) == (height.abs() > degrees(45))
-  claim height == 0
-    or (height < 0) == (fold.is_half_turned != (wave is :cosine and fold.is_mirrored))
-
-  unfold elevation(as_sine(wave, size))
-}
-
-pub proof fn elevations_agree(a: Int, b: Int) {
-  claim if have_same_sine(a, b) { elevation(a) == elevation(b) }
-
-  unfold have_same_sine(a, b)
-  unfold elevation(a)
-}
-
-pub proof fn elevation_is_odd(a: Int) {
-  claim elevation(-a) == -elevation(a)
-
-  unfold elevation(a)
-  unfold elevation(-a)
-}
-
-// An angle's sign negates its sine, and leaves its cosine alone.
-pub proof fn elevation_of_size(wave: Wave, x: Number, unit: AngleUnit) {
-  spec (angle, size) = (in_ticks(x, unit), in_ticks(x.size(), unit))
-  spec of_size = elevation(as_sine(wave, size))
-
-  claim elevation(as_sine(wave, angle))
-    == if wave is :sine and x.is_negative { -of_size } else { of_size }
-
-  elevation_is_odd(size)
-  elevations_agree(as_sine(wave, angle), as_sine(wave, size))
-}
-
-pub proof fn familiar_angles_have_same_sine(a: Int, b: Int) {
-  spec (cos_a, cos_b) = (as_sine(:cosine, a), as_sine(:cosine, b))
-
-  claim if are_whole_turns_apart(a, b) { have_same_sine(a, b) and have_same_sine(cos_a, cos_b) }
-  claim if a + b == degrees(90) { have_same_sine(a, cos_b) }
-  claim if a + b == degrees(180) { have_same_sine(a, b) and have_same_sine(cos_a, -cos_b) }
+  geometry.pasts_match(in_ticks(x, x_unit), in_ticks(z, z_unit))
 }

@@ -31,7 +31,7 @@ pub proof fn sign_comes_last(x: Number, z: Number, unit: AngleUnit) {
 
 pub proof fn fold_decides(x: Number, x_unit: AngleUnit, z: Number, z_unit: AngleUnit) {
   require x_unit is not :radians and z_unit is not :radians
-  require angle.are_whole_turns_apart(angle.in_ticks(x, x_unit), angle.in_ticks(z, z_unit))
+  require geometry.are_whole_turns_apart(geometry.in_ticks(x, x_unit), geometry.in_ticks(z, z_unit))
 
   claim outcome_of(:tangent, x, x_unit).is_same_as(outcome_of(:tangent, z, z_unit))
 
@@ -48,29 +48,29 @@ pub proof fn elevation_decides(
 ) {
   require x_unit is not :radians and z_unit is not :radians
 
-  spec a = angle.elevation(angle.as_sine(first, angle.in_ticks(x, x_unit)))
-  spec b = angle.elevation(angle.as_sine(second, angle.in_ticks(z, z_unit)))
+  spec a = geometry.elevation(geometry.as_sine(first, geometry.in_ticks(x, x_unit)))
+  spec b = geometry.elevation(geometry.as_sine(second, geometry.in_ticks(z, z_unit)))
   spec (of_x, of_z) = (outcome_of(:wave(first), x, x_unit), outcome_of(:wave(second), z, z_unit))
 
   claim if a == b { of_x.is_same_as(of_z) }
   claim if a == -b { of_x.is_opposite_of(of_z) }
 
-  angle.folds_to_elevation(first, angle.size_in_ticks(x, x_unit))
-  angle.folds_to_elevation(second, angle.size_in_ticks(z, z_unit))
-  angle.elevation_of_size(first, x, x_unit)
-  angle.elevation_of_size(second, z, z_unit)
+  geometry.folds_to_elevation(first, geometry.size_in_ticks(x, x_unit))
+  geometry.folds_to_elevation(second, geometry.size_in_ticks(z, z_unit))
+  geometry.elevation_of_size(first, x, x_unit)
+  geometry.elevation_of_size(second, z, z_unit)
 }
 
 pub proof fn zero_is_exact(wave: Wave, x: Number, unit: AngleUnit) {
-  spec as_sine = angle.as_sine(wave, angle.in_ticks(x, unit))
+  spec as_sine = geometry.as_sine(wave, geometry.in_ticks(x, unit))
 
-  require unit is not :radians and as_sine % angle.degrees(180) == 0
+  require unit is not :radians and as_sine % geometry.degrees(180) == 0
 
   spec shown = outcome_of(:wave(wave), x, unit)
 
   claim shown.value == Number.zero() and shown.flag is none
 
-  prove angle.elevation(as_sine) == 0
-  angle.folds_to_elevation(wave, angle.size_in_ticks(x, unit))
-  angle.elevation_of_size(wave, x, unit)
+  prove geometry.elevation(as_sine) == 0
+  geometry.folds_to_elevation(wave, geometry.size_in_ticks(x, unit))
+  geometry.elevation_of_size(wave, x, unit)
 }
