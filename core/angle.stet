@@ -1,21 +1,13 @@
-// Reduces an angle to a small one with the same tangent, apart from a sign and a reciprocal. Its
-// sine and cosine are the same too, apart from their signs and which is which.
+// What the keys for angles share: the units, the ratios, and what it means to reduce an angle.
 //
-// An angle in grads is first turned into degrees, exactly. So the two units share one reduction,
-// and an angle gets the same answer in both, even very near halfway.
+// A reduced angle is a small one with the same sine, cosine and tangent as the original, apart from
+// what its Fold says. degrees.stet and radians.stet find it.
 
 must not panic
 
-part proofs/angle
-
 import ./constants
-import ./geometry { degrees, fold_for, folded, in_ticks, is_odd_quarter_turn, size_in_ticks }
-import ./number { Number, max_exponent, precision }
-import ./outcome { Flag }
-import ./radians
 import ./registers { Registers }
 import ./plain { is_decimal }
-import ./word { Word, times_ten_to, value }
 
 pub type AngleUnit = degrees | radians | grads
 
@@ -44,112 +36,6 @@ pub inline fn Fold.negates(self, ratio: Ratio) -> Bool {
   }
 }
 
-// These are in billionths of a degree. Any angle that needs reducing is a whole number of those.
-const half_turn: Word = 0x180_000_000_000
-const quarter_turn: Word = 0x90_000_000_000
-const eighth_turn: Word = 0x45_000_000_000
-
-// From these powers of ten up, every multiple of a number leaves the same remainder when it's
-// divided by a half turn, or by a full turn.
-const settled_for_half_turns = 11
-const settled_for_full_turns = 12
-
-// Loads the reduced angle, in radians, for a ratio of an x that isn't negative. It fails if that's
-// a tangent, and x has none.
-pub inline fn reduce(edit r: Registers, ratio: Ratio, x: Number, unit: AngleUnit) -> Fold
-    fails Flag {
-  proved require not x.is_negative and r.has_room_for(329)
-
-  spec size = size_in_ticks(x, unit)
-
-  claim r.has_counted(old r, 329)
-  claim fails == (ratio is :tangent and is_odd_quarter_turn(x, unit))
-  claim if fails { fails :domain }
-  claim if succeeds { is_reduced(r) }
-  claim if succeeds and ratio is :tangent and r.a == 0 { not result.is_swapped }
-  claim if succeeds and x.digits == 0 { r.a == 0 and not result.is_swapped }
-  claim if succeeds and unit is not :radians {
-    result == fold_for(ratio, size) and holds_radians_of(r, 1_000_000 * folded(size))
-  }
-
-  if unit is :radians { return radians.reduce(edit r, ratio, x) }
-
-  proof odd_quarter_turns_in_ticks(x, unit)
-  load_degrees(edit r, x, unit)
-  power = power_of(x, unit)
-
-  // An angle that's under 1 degree, or 10 grads, needs no reducing.
-  if power < 0 {
-    proof small_angle_in_ticks(x, unit)
-    multiply_to_radians(edit r)
-    return Fold {}
-  }
-
-  // A tangent repeats every half turn, so it saves the additions of the last stage.
-  settled = if ratio is :tangent { settled_for_half_turns } else { settled_for_full_turns }
-  is_odd = remove_half_turns(edit r, min(power, settled))
-  proof turns_in_ticks(x, unit, settled)
-  if ratio is :tangent and r.a == quarter_turn { fail Flag.domain }
-
-  var fold = fold_degrees(edit r)
-  fold.is_half_turned = ratio is not :tangent and is_odd
-
-  // At 45 degrees the sine and the cosine are equal, so the sine has to stand for both.
-  if ratio is :wave(:cosine) and r.a == eighth_turn { fold.is_swapped = true }
-  proof word.values_compare_alike(r.a, eighth_turn)
-  proof word.power_is_a_factor(value(r.a), 6 + tick_power())
-  multiply_to_radians(edit r)
-  fold
-}
-
-// Whether the value is 0, or else an angle that's less than a radian.
-pub spec fn is_reduced(r: Registers) -> Bool {
-  is_decimal(r.a) and -120 <= r.exponent <= 6 and (r.a == 0 or r.is_below_one())
-}
-
-// The power of ten that turns an angle's digits into billionths of a degree or of a radian. A grad
-// is nine tenths of a degree. The tenth comes off here, and `load_degrees` supplies the nine.
-inline fn power_of(x: Number, unit: AngleUnit) -> Int {
-  if unit is :grads { x.exponent - 1 } else { x.exponent }
-}
-
-// Loads the size of an angle in degrees or grads, as degrees. Its digits go at the low end of A,
-// where there's room for an eleventh.
-inline fn load_degrees(edit r: Registers, x: Number, unit: AngleUnit) {
-  proved require unit is not :radians and r.has_room_for(1)
-
-  claim is_decimal(r.a) and value(r.a) == degree_digits(x, unit) and r.has_counted(old r, 1)
-  claim r.a < quarter_turn and (r.a == 0 or r.a >= number.unit_digits)
-  claim r.exponent == degree_power(x, unit) + word.width - precision
-
-  r.a = x.digits
-  if unit is :grads { r.a = r.difference(word.shift_left(r.a, 1), r.a) }
-  r.exponent = power_of(x, unit) + word.width - precision
-}
-
-inline fn multiply_to_radians(edit r: Registers) {
-  spec shifts = plain.leading_zeros(old r.a)
-
-  proved require r.has_value() and r.has_room_for(144)
-  proved require r.exponent <= word.width - precision
-  proved require r.a
-    <= if r.exponent == word.width - precision { eighth_turn } else { quarter_turn }
-  proved require r.exponent - plain.leading_zeros(r.a) >= -tick_power()
-
-  claim if old r.a == 0 { r.a == 0 } else { r.a != 0 and r.is_below_one() }
-  claim holds_radians_of(r, times_ten_to(value(old r.a), old r.exponent + tick_power())) by {
-    if old r.a != 0 { finds_leading_digits(old r.a, old r.exponent + tick_power()) }
-    word.of_value_reads_back(r.a)
-  }
-
-  // It's at most 45 degrees, which is less than a radian.
-  proof if r.a != 0 {
-    word.values_compare_alike(plain.shift_left(r.a, shifts), 0x4500_0000_0000_0000)
-  }
-
-  r.multiply(constants.radians_per_degree)
-}
-
 // Turns an angle in radians into the caller's unit.
 pub inline fn convert_radians_to(edit r: Registers, unit: AngleUnit) {
   proved require r.has_value() and r.has_room_for(144)
@@ -161,76 +47,7 @@ pub inline fn convert_radians_to(edit r: Registers, unit: AngleUnit) {
   }
 }
 
-// Takes A times 10^power as billionths of a degree, and leaves that modulo 180 degrees in A,
-// exactly. It returns whether it removed an odd number of half turns.
-fn remove_half_turns(edit r: Registers, power: Int) -> Bool {
-  proved require 0 <= power <= settled_for_full_turns and r.has_room_for(120)
-  proved require is_decimal(r.a) and r.a < half_turn
-
-  spec billionths = times_ten_to(value(old r.a), power)
-
-  claim r.a < half_turn and r.has_counted(old r, 120)
-  claim is_decimal(r.a) and value(r.a) == billionths % 180_000_000_000
-  claim result == (billionths % 360_000_000_000 >= 180_000_000_000)
-
-  r.b = half_turn
-  var is_odd = false
-  for shifts in 0..power {
-    // Only the last stage's count matters, since a shift multiplies the earlier ones by ten.
-    invariant times_ten_to(value(old r.a), shifts) % 360_000_000_000
-      == value(r.a) + if is_odd { 180_000_000_000 } else { 0 }
-    invariant r.has_counted(old r, 10 * shifts)
-
-    proof word.values_compare_alike(r.a, half_turn)
-    r.a = word.shift_left(r.a, 1)
-    is_odd = r.division_stage() % 2 == 1
-  }
-
-  proof word.values_compare_alike(r.a, half_turn)
-  is_odd
-}
-
-// Takes billionths of a degree in A, and folds them into 0 to 45 degrees. This is exact too.
-fn fold_degrees(edit r: Registers) -> Fold {
-  proved require is_decimal(r.a) and r.a < half_turn and r.has_room_for(2)
-
-  claim is_decimal(r.a) and r.a <= eighth_turn by bits
-  claim if result.is_swapped and old r.a != quarter_turn { r.a != 0 } by bits
-  claim r.exponent == word.width - precision and r.has_counted(old r, 2)
-  claim result == fold_for(:tangent, value(old r.a) * billionth())
-  claim value(r.a) * billionth() == folded(value(old r.a) * billionth())
-
-  is_mirrored = r.a > quarter_turn
-  if is_mirrored { r.a = r.difference(half_turn, r.a) }
-  proof word.values_compare_alike(r.a, eighth_turn)
-  is_swapped = r.a > eighth_turn
-  if is_swapped { r.a = r.difference(quarter_turn, r.a) }
-  r.exponent = word.width - precision
-  Fold { is_mirrored, is_swapped }
-}
-
-spec fn billionth() -> Int { degrees(1) / 1_000_000_000 }
-
-// There are 10^tick_power ticks in a billionth of a degree.
-spec fn tick_power() -> Int { max_exponent + 1 }
-
-// An angle's size is these digits times ten to this power, in billionths of a degree.
-spec fn degree_digits(x: Number, unit: AngleUnit) -> Int {
-  if unit is :grads { 9 * value(x.digits) } else { value(x.digits) }
-}
-
-spec fn degree_power(x: Number, unit: AngleUnit) -> Int {
-  if unit is :grads { x.exponent - 1 } else { x.exponent }
-}
-
-// Whether A and the exponent are just what converting an angle gives, whichever digits it was
-// written with. The angle is in millionths of a tick, since a register has six more
-// digits.
-spec fn holds_radians_of(r: Registers, angle: Int) -> Bool {
-  if angle == 0 { return r.a == 0 }
-  (digits, more) = word.leading_digits(angle)
-  factor = constants.radians_per_degree
-  r.a != 0
-    and r.a == word.of_value(digits * value(factor.fraction) / value(registers.one))
-    and r.exponent == more - tick_power() + factor.exponent
+// Whether the value is 0, or else an angle that's less than a radian.
+pub spec fn is_reduced(r: Registers) -> Bool {
+  is_decimal(r.a) and -120 <= r.exponent <= 6 and (r.a == 0 or r.is_below_one())
 }

@@ -5,9 +5,11 @@ must not panic
 part proofs/trigonometry
 
 import ./angle { AngleUnit, Ratio, Wave }
+import ./degrees
 import ./geometry
 import ./number { Number }
 import ./outcome { Flag, Outcome, Steps }
+import ./radians
 import ./registers { Registers }
 import ./sine
 import ./tangent
@@ -37,7 +39,10 @@ inline fn ratio_of(edit r: Registers, ratio: Ratio, x: Number, unit: AngleUnit) 
     fails Flag {
   proved require r.steps == Steps {}
 
-  fold = angle.reduce(edit r, ratio, x.size(), unit)
+  fold = match unit {
+    :degrees | :grads => degrees.reduce(edit r, ratio, x.size(), unit)
+    :radians => radians.reduce(edit r, ratio, x.size())
+  }
 
   // The sine and the tangent of 0 are 0. The others are the cosine and the cotangent.
   is_cofunction = (ratio is :wave(:cosine)) != fold.is_swapped

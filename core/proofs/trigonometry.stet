@@ -35,7 +35,7 @@ pub proof fn fold_decides(x: Number, x_unit: AngleUnit, z: Number, z_unit: Angle
 
   claim outcome_of(:tangent, x, x_unit).is_same_as(outcome_of(:tangent, z, z_unit))
 
-  angle.folds_alike(x, x_unit, z, z_unit)
+  degrees.folds_alike(x, x_unit, z, z_unit)
 }
 
 pub proof fn elevation_decides(

@@ -1,6 +1,6 @@
-// Lemmas about reducing an angle.
+// Lemmas about reducing an angle in degrees or grads.
 
-part of angle
+part of degrees
 
 proof fn remainder_settles(n: Int, settled: Int, power: Int) {
   require settled_for_half_turns <= settled <= settled_for_full_turns and power >= settled
