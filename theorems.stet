@@ -88,7 +88,7 @@ pub proof fn signs_are_symmetric(first: Calculator, second: Calculator) {
   passes_on_ratio(first, :cos)
   passes_on_ratio(second, :cos)
   trigonometry.sign_comes_last(first.x, second.x, first.angle_unit)
-  number.opposites_have_one_size(first.x, second.x)
+  arcsine_is_odd(first, second)
 }
 
 // In degrees and grads, a sine or a cosine that's truly zero is 0, and isn't an underflow.
@@ -99,7 +99,8 @@ pub proof fn true_zeros_have_no_flag(calculator: Calculator, f: Function) {
   claim calculator.evaluate(f).value == Number.zero() and calculator.evaluate(f).flag is none
 
   passes_on_ratio(calculator, f)
-  trigonometry.zero_is_exact(f.wave(), calculator.x, calculator.angle_unit)
+  geometry.half_turns_are_level(geometry.as_sine(f.wave(), calculator.in_ticks()))
+  trigonometry.zero_elevation_is_exact(f.wave(), calculator.x, calculator.angle_unit)
 }
 
 // A key that has nothing to do with angles gives the same value, flag and steps in every unit.
@@ -165,4 +166,12 @@ proof fn passes_on_ratio(calculator: Calculator, f: Function) {
 
   claim calculator.evaluate(f)
     .is_same_as(trigonometry.outcome_of(f.ratio(), calculator.x, calculator.angle_unit))
+}
+
+proof fn arcsine_is_odd(first: Calculator, second: Calculator) {
+  require first.angle_unit == second.angle_unit and first.x.is_opposite_of(second.x)
+
+  claim first.evaluate(:asin).is_opposite_of(second.evaluate(:asin))
+
+  number.opposites_have_one_size(first.x, second.x)
 }

@@ -61,12 +61,16 @@ pub inline fn reduce(edit r: Registers, ratio: Ratio, x: Number, unit: AngleUnit
   proof turns_in_ticks(x, unit, settled)
   if ratio is :tangent and r.a == quarter_turn { fail Flag.domain }
 
+  prove size % degrees(180) == value(r.a) * billionth()
+  prove if ratio is not :tangent { is_odd == (size % degrees(360) >= degrees(180)) }
   var fold = fold_to_eighth_turn(edit r)
   fold.is_half_turned = ratio is not :tangent and is_odd
 
   // At 45 degrees the sine and the cosine are equal, so the sine has to stand for both.
   if ratio is :wave(:cosine) and r.a == eighth_turn { fold.is_swapped = true }
-  proof word.values_compare_alike(r.a, eighth_turn)
+  proof geometry.half_turns_fold_alike(ratio, size)
+  prove value(r.a) * billionth() == folded(size)
+  prove fold == fold_for(ratio, size)
   proof word.power_is_a_factor(value(r.a), 6 + tick_power())
   multiply_to_radians(edit r)
   fold
@@ -148,11 +152,15 @@ fn remove_half_turns(edit r: Registers, power: Int) -> Bool {
 fn fold_to_eighth_turn(edit r: Registers) -> Fold {
   proved require is_decimal(r.a) and r.a < half_turn and r.has_room_for(2)
 
+  spec past = value(old r.a) * billionth()
+
   claim is_decimal(r.a) and r.a <= eighth_turn by bits
   claim if result.is_swapped and old r.a != quarter_turn { r.a != 0 } by bits
   claim r.exponent == word.width - precision and r.has_counted(old r, 2)
-  claim result == fold_for(:tangent, value(old r.a) * billionth())
-  claim value(r.a) * billionth() == folded(value(old r.a) * billionth())
+  claim result == fold_for(:tangent, past) and value(r.a) * billionth() == folded(past)
+  claim (r.a == eighth_turn) == (folded(past) == degrees(45)) by {
+    word.values_compare_alike(r.a, eighth_turn)
+  }
 
   is_mirrored = r.a > quarter_turn
   if is_mirrored { r.a = r.difference(half_turn, r.a) }

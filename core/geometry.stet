@@ -74,11 +74,15 @@ spec fn from_horizontal(size: Int) -> Int {
 
 // How far it is from the nearest axis.
 pub spec fn folded(size: Int) -> Int {
+  opaque
+
   min(from_horizontal(size), degrees(90) - from_horizontal(size))
 }
 
 // The steps that take it there.
 pub spec fn fold_for(ratio: Ratio, size: Int) -> Fold {
+  opaque
+
   Fold {
     is_half_turned: ratio is not :tangent and size % degrees(360) >= degrees(180),
     is_mirrored: size % degrees(180) > degrees(90),

@@ -4,7 +4,7 @@ must not panic
 
 part proofs/trigonometry
 
-import ./angle { AngleUnit, Ratio, Wave }
+import ./angle { AngleUnit, Fold, Ratio, Wave }
 import ./degrees
 import ./geometry
 import ./number { Number }

@@ -11,6 +11,25 @@ pub proof fn pasts_match(a: Int, b: Int) {
     == if (a < 0) == (b < 0) or past == 0 { past } else { degrees(180) - past }
 }
 
+// What's left after an angle's half turns is folded just as the whole angle is.
+pub proof fn half_turns_fold_alike(ratio: Ratio, size: Int) {
+  require size >= 0
+
+  spec past = size % degrees(180)
+  spec (whole, rest) = (fold_for(ratio, size), fold_for(:tangent, past))
+
+  claim folded(size) == folded(past) and whole.is_mirrored == rest.is_mirrored
+  claim whole.is_half_turned == (ratio is not :tangent and size % degrees(360) >= degrees(180))
+  claim whole.is_swapped
+    == (rest.is_swapped or ratio is :wave(:cosine) and folded(size) == degrees(45))
+
+  prove past % degrees(180) == past
+  unfold fold_for(ratio, size)
+  unfold fold_for(:tangent, past)
+  unfold folded(size)
+  unfold folded(past)
+}
+
 // A sine's or a cosine's reduced angle, wave and sign depend on nothing but its elevation.
 pub proof fn folds_to_elevation(wave: Wave, size: Int) {
   require size >= 0
@@ -22,13 +41,36 @@ pub proof fn folds_to_elevation(wave: Wave, size: Int) {
   claim height == 0
     or (height < 0) == (fold.is_half_turned != (wave is :cosine and fold.is_mirrored))
 
-  unfold elevation(as_sine(wave, size))
+  spec past = size % degrees(180)
+  spec is_odd = size % degrees(360) >= degrees(180)
+  prove size % degrees(360) == past + if is_odd { degrees(180) } else { 0 }
+  half_turns_negate_elevation(size, past, is_odd)
+}
+
+proof fn half_turns_negate_elevation(size: Int, past: Int, is_odd: Bool) {
+  require size >= 0 and 0 <= past < degrees(180)
+  require size % degrees(360) == past + if is_odd { degrees(180) } else { 0 }
+
+  spec sign = if is_odd { -1 } else { 1 }
+
+  claim elevation(size) == sign * min(past, degrees(180) - past)
+  claim elevation(degrees(90) - size) == sign * (degrees(90) - past)
+
+  unfold elevation(size)
+  unfold elevation(degrees(90) - size)
 }
 
 pub proof fn elevations_agree(a: Int, b: Int) {
   claim if have_same_sine(a, b) { elevation(a) == elevation(b) }
 
   unfold have_same_sine(a, b)
+  unfold elevation(a)
+}
+
+pub proof fn half_turns_are_level(a: Int) {
+  require a % degrees(180) == 0
+  claim elevation(a) == 0
+
   unfold elevation(a)
 }
 

@@ -59,18 +59,53 @@ pub proof fn elevation_decides(
   geometry.folds_to_elevation(second, geometry.size_in_ticks(z, z_unit))
   geometry.elevation_of_size(first, x, x_unit)
   geometry.elevation_of_size(second, z, z_unit)
+  if a == 0 and b == 0 {
+    zero_elevation_is_exact(first, x, x_unit)
+    zero_elevation_is_exact(second, z, z_unit)
+  } else if a.abs() == b.abs() {
+    reduced_angle_decides(first, x, x_unit, second, z, z_unit)
+  }
 }
 
-pub proof fn zero_is_exact(wave: Wave, x: Number, unit: AngleUnit) {
-  spec as_sine = geometry.as_sine(wave, geometry.in_ticks(x, unit))
+// Two waves that come to the same wave of the same reduced angle can only differ in their signs.
+proof fn reduced_angle_decides(
+  first: Wave,
+  x: Number,
+  x_unit: AngleUnit,
+  second: Wave,
+  z: Number,
+  z_unit: AngleUnit,
+) {
+  spec (x_size, z_size) =
+    (geometry.size_in_ticks(x.size(), x_unit), geometry.size_in_ticks(z.size(), z_unit))
+  spec (x_fold, z_fold) =
+    (geometry.fold_for(:wave(first), x_size), geometry.fold_for(:wave(second), z_size))
 
-  require unit is not :radians and as_sine % geometry.degrees(180) == 0
+  require x_unit is not :radians and z_unit is not :radians
+  require geometry.folded(x_size) == geometry.folded(z_size)
+  require ((first is :cosine) != x_fold.is_swapped) == ((second is :cosine) != z_fold.is_swapped)
+
+  spec (of_x, of_z) = (outcome_of(:wave(first), x, x_unit), outcome_of(:wave(second), z, z_unit))
+
+  claim if gets_minus_sign(first, x, x_fold) == gets_minus_sign(second, z, z_fold) {
+    of_x.is_same_as(of_z)
+  } else {
+    of_x.is_opposite_of(of_z)
+  }
+}
+
+spec fn gets_minus_sign(wave: Wave, x: Number, fold: Fold) -> Bool {
+  fold.is_half_turned != if wave is :sine { x.is_negative } else { fold.is_mirrored }
+}
+
+pub proof fn zero_elevation_is_exact(wave: Wave, x: Number, unit: AngleUnit) {
+  require unit is not :radians
+  require geometry.elevation(geometry.as_sine(wave, geometry.in_ticks(x, unit))) == 0
 
   spec shown = outcome_of(:wave(wave), x, unit)
 
   claim shown.value == Number.zero() and shown.flag is none
 
-  prove geometry.elevation(as_sine) == 0
   geometry.folds_to_elevation(wave, geometry.size_in_ticks(x, unit))
   geometry.elevation_of_size(wave, x, unit)
 }
