@@ -8,14 +8,18 @@ pub proof fn packed_form_reads_back(number: Number) {
   claim Number.from_packed(number.packed()) == number
 }
 
-// Two angles that are whole turns apart have the same tangent and the same flag, whatever their
-// signs and sizes. Each may be in degrees or in grads.
+// Two angles that are whole turns apart have the same sine, cosine and tangent, with the same
+// flags, whatever their signs and sizes. Each may be in degrees or in grads.
 pub proof fn full_turns_change_nothing(first: Calculator, second: Calculator) {
   require first.angle_unit is not :radians and second.angle_unit is not :radians
   require geometry.are_whole_turns_apart(first.in_ticks(), second.in_ticks())
 
   claim first.evaluate(:tan).value == second.evaluate(:tan).value
   claim first.evaluate(:tan).flag == second.evaluate(:tan).flag
+  claim first.evaluate(:sin).is_same_as(second.evaluate(:sin))
+      and first.evaluate(:cos).is_same_as(second.evaluate(:cos)) by {
+    familiar_identities_hold(first, second)
+  }
 
   passes_on_ratio(first, :tan)
   passes_on_ratio(second, :tan)

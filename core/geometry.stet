@@ -24,7 +24,7 @@ pub spec fn size_in_ticks(x: Number, unit: AngleUnit) -> Int {
 }
 
 pub spec fn in_ticks(x: Number, unit: AngleUnit) -> Int {
-  if x.is_negative { -size_in_ticks(x, unit) } else { size_in_ticks(x, unit) }
+  if unit is :grads { 9 * x.in_units() } else { 10 * x.in_units() }
 }
 
 // A right angle is 90 degrees, and 100 grads.
