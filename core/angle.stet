@@ -5,6 +5,7 @@
 
 must not panic
 
+import ./budget
 import ./constants
 import ./registers { Registers }
 import ./plain { is_decimal }
@@ -38,7 +39,7 @@ pub inline fn Fold.negates(self, ratio: Ratio) -> Bool {
 
 // Turns an angle in radians into the caller's unit.
 pub inline fn convert_radians_to(edit r: Registers, unit: AngleUnit) {
-  proved require r.has_value() and r.has_room_for(144)
+  proved require r.has_value() and r.has_room_for(budget.multiply)
 
   match unit {
     :degrees => r.multiply(constants.degrees_per_radian)

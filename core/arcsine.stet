@@ -4,6 +4,7 @@
 must not panic
 
 import ./angle { AngleUnit, Wave }
+import ./budget
 import ./constants
 import ./number { Number, unit_digits, whole_in_units }
 import ./outcome { Flag, Steps }
@@ -18,7 +19,7 @@ const pi = word.shift_left(constants.pi.fraction, 1)
 pub fn asin(edit r: Registers, x: Number, unit: AngleUnit) -> Number fails Flag {
   proved require r.steps == Steps {}
 
-  claim r.has_counted(old r, 1047)
+  claim r.has_counted(old r, budget.asin)
   claim (fails :domain) == x.is_more_than_one_in_size() and not fails :overflow
   claim if succeeds { is_within_quarter_turn(result, unit) }
 
@@ -30,7 +31,7 @@ pub fn asin(edit r: Registers, x: Number, unit: AngleUnit) -> Number fails Flag 
 pub fn acos(edit r: Registers, x: Number, unit: AngleUnit) -> Number fails Flag {
   proved require r.steps == Steps {}
 
-  claim r.has_counted(old r, 1047)
+  claim r.has_counted(old r, budget.acos)
   claim (fails :domain) == x.is_more_than_one_in_size() and not fails :overflow
   claim if succeeds { is_within_half_turn(result, unit) and not result.is_negative }
 
@@ -47,9 +48,9 @@ pub fn acos(edit r: Registers, x: Number, unit: AngleUnit) -> Number fails Flag 
 // Rounds an angle from 0 to π, in the caller's unit.
 fn rounded_angle(edit r: Registers, unit: AngleUnit, is_negative: Bool) -> Number fails Flag {
   proved require tangent.is_acute(r) or is_decimal(r.a) and r.exponent == 0 and r.a <= pi
-  proved require r.has_room_for(145)
+  proved require r.has_room_for(budget.rounded_angle)
 
-  claim r.has_counted(old r, 145) and if fails { fails :underflow }
+  claim r.has_counted(old r, budget.rounded_angle) and if fails { fails :underflow }
   claim if succeeds {
     is_within_half_turn(result, unit) and (is_negative or not result.is_negative)
   } by {
@@ -84,7 +85,7 @@ fn is_beyond_one(x: Number) -> Bool {
 fn load_acute_angle(edit r: Registers, wave: Wave, x: Number) {
   proved require x.exponent <= 0 and r.steps == Steps {}
 
-  claim tangent.is_acute(r) and r.has_counted(old r, 901)
+  claim tangent.is_acute(r) and r.has_counted(old r, budget.load_acute_angle)
 
   // At 0 and at 1, one of the sides is 0, and the angle is on an axis.
   if x.exponent == 0 {
@@ -105,10 +106,10 @@ fn load_acute_angle(edit r: Registers, wave: Wave, x: Number) {
 
 // Loads √((1 - x)(1 + x)). Near 1, 1 - x is exact, where 1 - x² would have lost most of its digits.
 fn load_other_side(edit r: Registers, x: Number) {
-  proved require x.exponent < 0 and r.has_room_for(435)
+  proved require x.exponent < 0 and r.has_room_for(budget.load_other_side)
 
   claim is_decimal(r.a) and tenth <= r.a < one and -15 <= r.exponent <= 1
-  claim r.has_counted(old r, 435)
+  claim r.has_counted(old r, budget.load_other_side)
 
   r.load(x)
   r.align(0)

@@ -8,6 +8,7 @@ must not panic
 part proofs/degrees
 
 import ./angle { AngleUnit, Fold, Ratio }
+import ./budget
 import ./constants
 import ./geometry { degrees, fold_for, folded, in_ticks, is_odd_quarter_turn, size_in_ticks }
 import ./number { Number, max_exponent, precision }
@@ -30,11 +31,11 @@ const settled_for_full_turns = 12
 // has none.
 pub inline fn reduce(edit r: Registers, ratio: Ratio, x: Number, unit: AngleUnit) -> Fold
     fails Flag {
-  proved require unit is not :radians and r.has_room_for(329)
+  proved require unit is not :radians and r.has_room_for(budget.reduce_degrees)
 
   spec size = size_in_ticks(x, unit)
 
-  claim r.has_counted(old r, 329)
+  claim r.has_counted(old r, budget.reduce_degrees)
   claim fails == (ratio is :tangent and is_odd_quarter_turn(x, unit))
   claim if fails { fails :domain }
   claim if succeeds { angle.is_reduced(r) }
@@ -99,7 +100,7 @@ inline fn load_degrees(edit r: Registers, x: Number, unit: AngleUnit) {
 inline fn multiply_to_radians(edit r: Registers) {
   spec shifts = plain.leading_zeros(old r.a)
 
-  proved require r.has_value() and r.has_room_for(144)
+  proved require r.has_value() and r.has_room_for(budget.multiply)
   proved require r.exponent <= word.width - precision
   proved require r.a
     <= if r.exponent == word.width - precision { eighth_turn } else { quarter_turn }
@@ -122,12 +123,12 @@ inline fn multiply_to_radians(edit r: Registers) {
 // Takes A times 10^power as billionths of a degree, and leaves that modulo 180 degrees in A,
 // exactly. It returns whether it removed an odd number of half turns.
 fn remove_half_turns(edit r: Registers, power: Int) -> Bool {
-  proved require 0 <= power <= settled_for_full_turns and r.has_room_for(120)
+  proved require 0 <= power <= settled_for_full_turns and r.has_room_for(budget.remove_half_turns)
   proved require is_decimal(r.a) and r.a < half_turn
 
   spec billionths = times_ten_to(value(old r.a), power)
 
-  claim r.a < half_turn and r.has_counted(old r, 120)
+  claim r.a < half_turn and r.has_counted(old r, budget.remove_half_turns)
   claim is_decimal(r.a) and value(r.a) == billionths % 180_000_000_000
   claim result == (billionths % 360_000_000_000 >= 180_000_000_000)
 
@@ -137,7 +138,7 @@ fn remove_half_turns(edit r: Registers, power: Int) -> Bool {
     // Only the last stage's count matters, since a shift multiplies the earlier ones by ten.
     invariant times_ten_to(value(old r.a), shifts) % 360_000_000_000
       == value(r.a) + if is_odd { 180_000_000_000 } else { 0 }
-    invariant r.has_counted(old r, 10 * shifts)
+    invariant r.has_counted(old r, budget.division_stage * shifts)
 
     proof word.values_compare_alike(r.a, half_turn)
     r.a = word.shift_left(r.a, 1)
@@ -150,13 +151,13 @@ fn remove_half_turns(edit r: Registers, power: Int) -> Bool {
 
 // Takes billionths of a degree in A, and folds them into 0 to 45 degrees. This is exact too.
 fn fold_to_eighth_turn(edit r: Registers) -> Fold {
-  proved require is_decimal(r.a) and r.a < half_turn and r.has_room_for(2)
+  proved require is_decimal(r.a) and r.a < half_turn and r.has_room_for(budget.fold_to_eighth_turn)
 
   spec past = value(old r.a) * billionth()
 
   claim is_decimal(r.a) and r.a <= eighth_turn by bits
   claim if result.is_swapped and old r.a != quarter_turn { r.a != 0 } by bits
-  claim r.exponent == word.width - precision and r.has_counted(old r, 2)
+  claim r.exponent == word.width - precision and r.has_counted(old r, budget.fold_to_eighth_turn)
   claim result == fold_for(:tangent, past) and value(r.a) * billionth() == folded(past)
   claim (r.a == eighth_turn) == (folded(past) == degrees(45)) by {
     word.values_compare_alike(r.a, eighth_turn)

@@ -2,6 +2,7 @@
 
 must not panic
 
+import ./budget
 import ./constants
 import ./number { Number }
 import ./outcome { Flag, Steps }
@@ -18,7 +19,7 @@ pub type Base = e | ten
 pub fn exp(edit r: Registers, x: Number) -> Number fails Flag {
   proved require r.steps == Steps {}
 
-  claim r.has_counted(old r, 341)
+  claim r.has_counted(old r, budget.exp)
 
   r.load(x)
   exponentiate(edit r, :e, x.is_negative)
@@ -28,7 +29,7 @@ pub fn exp(edit r: Registers, x: Number) -> Number fails Flag {
 pub fn exp10(edit r: Registers, x: Number) -> Number fails Flag {
   proved require r.steps == Steps {}
 
-  claim r.has_counted(old r, 341)
+  claim r.has_counted(old r, budget.exp10)
 
   r.load(x)
   exponentiate(edit r, :ten, x.is_negative)
@@ -39,7 +40,7 @@ pub fn exp10(edit r: Registers, x: Number) -> Number fails Flag {
 pub fn exponentiate(edit r: Registers, base: Base, is_negative: Bool) fails Flag {
   proved require r.has_value() and pseudo.uses_are_at_most(r, 9)
 
-  spec most = if base is :ten { 340 } else { 196 }
+  spec most = if base is :ten { budget.exponentiate_ten } else { budget.exponentiate_e }
 
   proved require r.has_room_for(most)
 
@@ -71,11 +72,11 @@ inline fn multiply_by_ln_10(edit r: Registers) {
   proved require is_decimal(r.a)
     and r.a <= registers.one
     and r.exponent == 0
-    and r.has_room_for(144)
+    and r.has_room_for(budget.multiply)
 
   spec ln_10 = plain.shift_left(constants.ln_10.fraction, 1)
 
-  claim is_decimal(r.a) and r.has_counted(old r, 144)
+  claim is_decimal(r.a) and r.has_counted(old r, budget.multiply)
   claim value(r.a) <= value(ln_10)
 
   r.multiply(constants.ln_10)
@@ -90,11 +91,11 @@ inline fn multiply_by_ln_10(edit r: Registers) {
 // Multiplies 1 + A's remainder by the factors that Q counts. The product is kept at a tenth of its
 // size, since it may come out at just over 10.
 inline fn multiply_factors(edit r: Registers) {
-  proved require is_decimal(r.a) and r.has_room_for(73)
+  proved require is_decimal(r.a) and r.has_room_for(budget.multiply_factors)
   proved require plain.digit(r.q, last_stage) <= 3
   proved require every stage in 1..last_stage + 1 { plain.digit(r.q, last_stage - stage) <= 9 }
 
-  claim is_decimal(r.a) and r.has_counted(old r, 73)
+  claim is_decimal(r.a) and r.has_counted(old r, budget.multiply_factors)
 
   r.a = r.sum(tenth, word.shift_right(r.a, last_stage + 2))
   for stage in reverse 0..last_stage + 1 {
@@ -140,12 +141,12 @@ spec fn product_limit(stage: Int, uses: Int) -> Int {
 // returns n, and leaves the remainder as the value.
 fn remove_decades(edit r: Registers, base: Base, is_negative: Bool) -> Int {
   require r.exponent <= 2
-  proved require r.has_value() and r.has_room_for(31)
+  proved require r.has_value() and r.has_room_for(budget.remove_decades)
 
   spec logarithm_of_ten = 10 * value(if base is :e { constants.ln_10.fraction } else { tenth })
 
   claim is_decimal(r.a) and value(r.a) <= logarithm_of_ten and r.exponent == 0
-  claim -1000 <= result <= 999 and r.has_counted(old r, 31)
+  claim -1000 <= result <= 999 and r.has_counted(old r, budget.remove_decades)
 
   // The remainder gets shifted left, so B has to be a tenth of the logarithm.
   r.align(max(r.exponent + 1, 1))
@@ -156,7 +157,7 @@ fn remove_decades(edit r: Registers, base: Base, is_negative: Bool) -> Int {
 
   var decades = 0
   for done in 0..r.exponent {
-    invariant r.can_divide() and r.has_counted(old r, 10 * done)
+    invariant r.can_divide() and r.has_counted(old r, budget.division_stage * done)
     invariant 0 <= decades < word.times_ten_to(1, done)
 
     decades = decades * 10 + Int(r.division_stage())

@@ -2,6 +2,7 @@
 
 must not panic
 
+import ./budget
 import ./constants
 import ./number { Number, unit_digits }
 import ./outcome { Flag, Steps }
@@ -13,7 +14,7 @@ import ./word { Word, value }
 pub fn ln(edit r: Registers, x: Number) -> Number fails Flag {
   proved require r.steps == Steps {}
 
-  claim r.has_counted(old r, 480)
+  claim r.has_counted(old r, budget.ln)
 
   if x.is_negative or x.is_zero() { fail Flag.domain }
   load_ln(edit r, x)
@@ -23,7 +24,7 @@ pub fn ln(edit r: Registers, x: Number) -> Number fails Flag {
 pub fn log10(edit r: Registers, x: Number) -> Number fails Flag {
   proved require r.steps == Steps {}
 
-  claim r.has_counted(old r, 480)
+  claim r.has_counted(old r, budget.log10)
 
   if x.is_negative or x.is_zero() { fail Flag.domain }
   load_ln_of_ratio(edit r, x)
@@ -38,7 +39,7 @@ pub fn load_ln(edit r: Registers, x: Number) {
   proved require r.steps == Steps {}
 
   claim is_decimal(r.a) and -10 <= r.exponent <= 2
-  claim r.has_counted(old r, 334) and pseudo.uses_are_at_most(r, 9)
+  claim r.has_counted(old r, budget.load_ln) and pseudo.uses_are_at_most(r, 9)
 
   load_ln_of_ratio(edit r, x)
   add_decades(edit r, decades(x), constants.ln_10.fraction)
@@ -57,7 +58,7 @@ fn load_ln_of_ratio(edit r: Registers, x: Number) {
   proved require r.steps == Steps {}
 
   claim is_decimal(r.a) and -10 <= r.exponent <= 0
-  claim r.has_counted(old r, 316) and pseudo.uses_are_at_most(r, 9)
+  claim r.has_counted(old r, budget.load_ln_of_ratio) and pseudo.uses_are_at_most(r, 9)
 
   if x.digits == unit_digits {
     r.load(Number.zero())
@@ -92,10 +93,12 @@ fn load_ln_of_ratio(edit r: Registers, x: Number) {
 // Adds the logarithm of 10^count. `fraction` is a tenth of the logarithm of 10.
 fn add_decades(edit r: Registers, count: Int, fraction: Word) {
   require 0 <= count <= 99
-  proved require r.has_value() and r.exponent <= 0 and r.has_room_for(18)
+  proved require r.has_value() and r.exponent <= 0 and r.has_room_for(budget.add_decades)
   proved require is_decimal(fraction) and fraction < one
 
-  claim is_decimal(r.a) and old r.exponent <= r.exponent <= 2 and r.has_counted(old r, 18)
+  claim is_decimal(r.a)
+    and old r.exponent <= r.exponent <= 2
+    and r.has_counted(old r, budget.add_decades)
 
   if count == 0 { return }
   r.align(0)
@@ -103,7 +106,8 @@ fn add_decades(edit r: Registers, count: Int, fraction: Word) {
   r.q = word.of_two_digits(count)
   while r.q != 0 {
     invariant is_decimal(r.a) and is_decimal(r.q) and 0 <= r.exponent <= 2
-    invariant r.q < 0x100 >> (4 * r.exponent) and r.has_counted(old r, 9 * r.exponent)
+    invariant r.q < 0x100 >> (4 * r.exponent)
+      and r.has_counted(old r, budget.multiplication_stage * r.exponent)
 
     r.multiplication_stage()
     r.exponent += 1

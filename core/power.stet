@@ -2,6 +2,7 @@
 
 must not panic
 
+import ./budget
 import ./exponential
 import ./logarithm
 import ./number { Number }
@@ -12,7 +13,7 @@ import ./whole_power
 pub fn raise(edit r: Registers, base: Number, x: Number) -> Number fails Flag {
   proved require r.steps == Steps {}
 
-  claim r.has_counted(old r, 675)
+  claim r.has_counted(old r, budget.raise)
   claim if succeeds and result.digits != 0 {
     result.is_negative == (base.is_negative and x.is_odd())
   }

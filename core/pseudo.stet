@@ -7,6 +7,7 @@ must not panic
 
 part proofs/pseudo
 
+import ./budget
 import ./constants
 import ./outcome { factor_count }
 import ./registers { Registers, one }
@@ -82,10 +83,12 @@ inline fn finish_stage(edit r: Registers, stage: Int, count: Word) {
 pub inline fn invert(edit r: Registers, kind: Kind, first: Int, last: Int) {
   require r.b > 0
   proved require kind.has_stage(first) and kind.has_stage(last) and 0 <= last - first < 9
-  proved require r.has_room_for(315) and uses_are_at_most(r, 0) and can_invert(r, kind, first)
+  proved require r.has_room_for(budget.invert)
+    and uses_are_at_most(r, 0)
+    and can_invert(r, kind, first)
 
   claim is_decimal(r.a) and r.exponent == -first
-  claim r.has_counted(old r, 315) and uses_are_at_most(r, 9)
+  claim r.has_counted(old r, budget.invert) and uses_are_at_most(r, 9)
 
   r.q = 0
   for stage in first..last + 1 {
@@ -96,7 +99,7 @@ pub inline fn invert(edit r: Registers, kind: Kind, first: Int, last: Int) {
     }
 
     invariant is_decimal(r.q) and plain.leading_zeros(r.q) >= word.width - (stage - first)
-    invariant r.has_counted(old r, 18 * (stage - first))
+    invariant r.has_counted(old r, budget.inversion_stage * (stage - first))
     invariant every j in 0..factor_count {
       r.steps.uses[j] <= if j < stage { 9 } else { 0 }
     }
@@ -108,9 +111,11 @@ pub inline fn invert(edit r: Registers, kind: Kind, first: Int, last: Int) {
 
   // What's left is so small that the function is a straight line there.
   r.divide(word.width - (last - first + 1))
+  spec stages = last - first + 1
+  spec dividing = budget.inversion_stage * stages + budget.division_stage * (word.width - stages)
   for stage in reverse first..last + 1 {
     invariant is_decimal(r.a) and is_decimal(r.q)
-    invariant r.has_counted(old r, 160 + 8 * (last - first + 1) + 9 * (last + 1 - stage))
+    invariant r.has_counted(old r, dividing + budget.multiplication_stage * (last + 1 - stage))
 
     r.b = kind.entry(stage)
     r.multiplication_stage()
@@ -121,12 +126,12 @@ pub inline fn invert(edit r: Registers, kind: Kind, first: Int, last: Int) {
 
 // Subtracts B from A as often as it can, growing B each time, and returns how often.
 inline fn inversion_stage(edit r: Registers, kind: Kind, stage: Int) -> Word {
-  proved require kind.has_stage(stage) and r.has_room_for(18)
+  proved require kind.has_stage(stage) and r.has_room_for(budget.inversion_stage)
   proved require can_invert(r, kind, stage)
 
   claim is_decimal(r.a) and is_decimal(r.b) and stays_within_one(r, stage)
   claim value(r.a) < value(r.b) by { word.values_compare_alike(r.a, r.b) }
-  claim result <= 9 and r.has_counted(old r, 18)
+  claim result <= 9 and r.has_counted(old r, budget.inversion_stage)
 
   var count: Word = 0
   while r.a >= r.b {
@@ -181,10 +186,10 @@ pub spec fn stays_within_one(r: Registers, stage: Int) -> Bool {
 // the stage `first`, and the remainder ends up scaled for the stage after `last`.
 pub inline fn decompose(edit r: Registers, kind: Kind, first: Int, last: Int) {
   proved require kind.has_stage(first) and kind.has_stage(last) and first <= last < 8
-  proved require r.has_room_for(80) and uses_are_at_most(r, 9)
+  proved require r.has_room_for(budget.decompose) and uses_are_at_most(r, 9)
   proved require is_decimal(r.a) and value(r.a) < 11 * value(kind.plain_entry(first))
 
-  claim is_decimal(r.a) and r.has_counted(old r, 80)
+  claim is_decimal(r.a) and r.has_counted(old r, budget.decompose)
 
   // The first count is an ordinary quotient, which may be ten. The others are single digits.
   claim plain.digit(r.q, last - first) == value(old r.a) / value(kind.plain_entry(first))
@@ -198,7 +203,7 @@ pub inline fn decompose(edit r: Registers, kind: Kind, first: Int, last: Int) {
 
   r.q = 0
   for stage in first..last + 1 {
-    invariant is_decimal(r.a) and r.has_counted(old r, 10 * (stage - first))
+    invariant is_decimal(r.a) and r.has_counted(old r, budget.division_stage * (stage - first))
     invariant plain.leading_zeros(r.q) >= word.width - (stage - first)
     invariant if stage == first {
       r.a == old r.a

@@ -5,6 +5,7 @@ must not panic
 part proofs/radians
 
 import ./angle { Fold, Ratio }
+import ./budget
 import ./constants
 import ./number { Number, max_exponent, precision }
 import ./registers { Registers }
@@ -25,9 +26,9 @@ const diagonal: Word = 0x25_0000_0000_0000
 
 // Loads the reduced angle, for a ratio of x's size.
 pub inline fn reduce(edit r: Registers, ratio: Ratio, x: Number) -> Fold {
-  proved require r.has_room_for(329)
+  proved require r.has_room_for(budget.reduce_radians)
 
-  claim angle.is_reduced(r) and r.has_counted(old r, 329)
+  claim angle.is_reduced(r) and r.has_counted(old r, budget.reduce_radians)
   claim if r.a == 0 { not result.is_swapped }
   claim (r.a == 0) == (x.digits == 0)
 
@@ -50,9 +51,9 @@ pub inline fn reduce(edit r: Registers, ratio: Ratio, x: Number) -> Fold {
 // those products carried an odd number of half turns past the point.
 fn divide_by_pi(edit r: Registers, x: Number) -> Bool {
   require x.exponent >= 0
-  proved require r.has_room_for(181)
+  proved require r.has_room_for(budget.divide_by_pi)
 
-  claim is_part(r.a) and is_part(r.c) and r.has_counted(old r, 181)
+  claim is_part(r.a) and is_part(r.c) and r.has_counted(old r, budget.divide_by_pi)
   claim joined(r.a, r.c) == table_sum(x, precision) % units_per_half_turn()
 
   (r.a, r.c) = (0, 0)
@@ -116,9 +117,9 @@ fn places_of_reciprocal_pi(power: Int) -> Word {
 // Takes a fraction of a half turn in A and C, and folds it into 0 to 1/4. Subtracting from 0.99…9
 // and 0.49…9, in place of 1 and 1/2, saves a borrow between the registers.
 fn fold_fraction(edit r: Registers) -> Fold {
-  proved require is_part(r.a) and is_part(r.c) and r.has_room_for(4)
+  proved require is_part(r.a) and is_part(r.c) and r.has_room_for(budget.fold_fraction)
 
-  claim is_decimal(r.a) and -13 <= r.exponent <= -1 and r.has_counted(old r, 4)
+  claim is_decimal(r.a) and -13 <= r.exponent <= -1 and r.has_counted(old r, budget.fold_fraction)
   claim if r.exponent == -1 { registers.one <= r.a < plain.shift_left(diagonal, 2) }
   claim if old r.a == 0 and old r.c == 0 { not result.is_swapped }
   claim if is_off_axis(joined(old r.a, old r.c)) { r.a != 0 }

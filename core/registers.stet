@@ -6,6 +6,7 @@ must not panic
 
 part proofs/registers
 
+import ./budget
 import ./number { Number, max_exponent, precision }
 import ./outcome { Flag, Steps, max_additions }
 import ./plain { is_decimal }
@@ -131,7 +132,7 @@ pub fn Registers.align(edit self, exponent: Int) {
 pub inline fn Registers.division_stage(edit self) -> Word {
   require @b > 0
   proved require is_decimal(@a) and is_decimal(@b) and value(@a) < 11 * value(@b)
-  proved require @has_room_for(10)
+  proved require @has_room_for(budget.division_stage)
 
   claim @a < @b and @b == old @b and value(@a) < value(@b) by { word.values_compare_alike(@a, @b) }
   claim is_decimal(@a) and value(old @a) == result * value(@b) + value(@a)
@@ -155,10 +156,12 @@ pub inline fn Registers.division_stage(edit self) -> Word {
 // That digit is then used up.
 pub inline fn Registers.multiplication_stage(edit self) {
   proved require is_decimal(@a) and is_decimal(@b) and @b < one and is_decimal(@q)
-  proved require @has_room_for(9)
+  proved require @has_room_for(budget.multiplication_stage)
 
   claim is_decimal(@a) and value(@a) == value(old @a) / 10 + plain.digit(old @q, 0) * value(@b)
-  claim is_decimal(@q) and @q == plain.shift_right(old @q, 1) and @has_counted(old self, 9)
+  claim is_decimal(@q)
+    and @q == plain.shift_right(old @q, 1)
+    and @has_counted(old self, budget.multiplication_stage)
 
   @a = word.shift_right(@a, 1)
   prove @a < one and plain.digit(@q, 0) <= 9 by bits
@@ -173,11 +176,11 @@ pub inline fn Registers.multiplication_stage(edit self) {
 }
 
 pub fn Registers.multiply(edit self, factor: Factor) {
-  proved require @has_value() and factor.is_normal() and @has_room_for(144)
+  proved require @has_value() and factor.is_normal() and @has_room_for(budget.multiply)
 
   spec shifts = plain.leading_zeros(old @a)
 
-  claim is_decimal(@a) and (@a == 0) == (old @a == 0) and @has_counted(old self, 144)
+  claim is_decimal(@a) and (@a == 0) == (old @a == 0) and @has_counted(old self, budget.multiply)
   claim if old @a == 0 {
     @a == 0 and @exponent == old @exponent
   } else {
@@ -197,7 +200,8 @@ pub fn Registers.multiply(edit self, factor: Factor) {
     // A is the product of B and the multiplier's digits that have been used up.
     invariant is_decimal(@a)
       and value(@a) == value(word.lowest_at_top(multiplier, place)) * value(@b) / value(one)
-    invariant @q == plain.shift_right(multiplier, place) and @has_counted(old self, 9 * place)
+    invariant @q == plain.shift_right(multiplier, place)
+      and @has_counted(old self, budget.multiplication_stage * place)
 
     proof word.next_digit_at_top(multiplier, place)
     prove plain.shift_right(@q, 1) == plain.shift_right(multiplier, place + 1) by bits
@@ -216,16 +220,16 @@ pub spec fn Registers.can_divide(self) -> Bool {
 // Replaces A with the first `size` digits of A / B.
 pub fn Registers.divide(edit self, size: Int) {
   require 1 <= size <= word.width and @b > 0
-  proved require @can_divide() and @has_room_for(10 * size)
+  proved require @can_divide() and @has_room_for(budget.division_stage * size)
 
   spec quotient = word.times_ten_to(value(old @a), size - 1) / value(old @b)
 
-  claim is_decimal(@a) and @has_counted(old self, 10 * size)
+  claim is_decimal(@a) and @has_counted(old self, budget.division_stage * size)
   claim value(@a) == word.times_ten_to(quotient, word.width - size)
 
   @c = 0
   for done in 0..size {
-    invariant @can_divide() and @has_counted(old self, 10 * done)
+    invariant @can_divide() and @has_counted(old self, budget.division_stage * done)
     invariant is_decimal(@c) and plain.leading_zeros(@c) >= word.width - done
     invariant word.times_ten_to(value(old @a), done) == 10 * value(@c) * value(@b) + value(@a)
 
@@ -237,9 +241,11 @@ pub fn Registers.divide(edit self, size: Int) {
 }
 
 pub fn Registers.load_ratio(edit self, numerator: Factor, denominator: Factor) {
-  proved require numerator.is_normal() and denominator.is_normal() and @has_room_for(150)
+  proved require numerator.is_normal()
+    and denominator.is_normal()
+    and @has_room_for(budget.load_ratio)
 
-  claim @has_value() and @has_counted(old self, 150)
+  claim @has_value() and @has_counted(old self, budget.load_ratio)
   claim value(@a) == 10 * (value(numerator.fraction) * value(tenth) / value(denominator.fraction))
   claim @exponent == numerator.exponent - denominator.exponent
 
@@ -252,14 +258,14 @@ pub fn Registers.load_ratio(edit self, numerator: Factor, denominator: Factor) {
 // Replaces the value with the first fourteen digits of its square root. A is left as a Factor's
 // fraction.
 pub fn Registers.square_root(edit self) {
-  proved require @has_value() and @a != 0 and @has_room_for(289)
+  proved require @has_value() and @a != 0 and @has_room_for(budget.square_root)
 
   // The value is split into an even power of ten, and a fraction that's from 0.01 to under 1.
   spec shifts = plain.leading_zeros(old @a)
   spec power = old @exponent - shifts
   spec fraction = plain.shift_right(plain.shift_left(old @a, shifts), 2 - power.floor_mod(2))
 
-  claim is_decimal(@a) and tenth <= @a < one and @has_counted(old self, 289)
+  claim is_decimal(@a) and tenth <= @a < one and @has_counted(old self, budget.square_root)
   claim @exponent == power.floor_div(2) + 1
   claim value(@a) * value(@a) <= value(fraction) * value(one) < (value(@a) + 10) * (value(@a) + 10)
 
@@ -275,7 +281,8 @@ pub fn Registers.square_root(edit self) {
   @multiplication_stage()
   @b = 0
   for stage in 1..word.width - 1 {
-    invariant @can_find_root_digit(stage) and @has_counted(old self, 9 + 20 * (stage - 1))
+    invariant @can_find_root_digit(stage)
+      and @has_counted(old self, budget.multiplication_stage + budget.root_stage * (stage - 1))
     invariant @square_and_shortfall(stage) == value(fraction) * value(one)
 
     @root_stage(stage)
@@ -290,9 +297,9 @@ pub fn Registers.square_root(edit self) {
 // half a unit from A, so this is a division by a B that grows.
 fn Registers.root_stage(edit self, stage: Int) {
   require 1 <= stage < word.width - 1
-  proved require @has_room_for(20) and @can_find_root_digit(stage)
+  proved require @has_room_for(budget.root_stage) and @can_find_root_digit(stage)
 
-  claim @can_find_root_digit(stage + 1) and @has_counted(old self, 20)
+  claim @can_find_root_digit(stage + 1) and @has_counted(old self, budget.root_stage)
   claim @square_and_shortfall(stage + 1) == (old self).square_and_shortfall(stage)
 
   unit = word.shift_right(one, stage)
@@ -347,14 +354,14 @@ spec fn Registers.square_and_shortfall(self, stage: Int) -> Int {
 
 // Rounds the value to ten digits. A half goes away from zero.
 pub fn Registers.rounded(edit self, is_negative: Bool) -> Number fails Flag {
-  proved require @has_value() and @has_room_for(1)
+  proved require @has_value() and @has_room_for(budget.rounded)
 
   spec shifts = plain.leading_zeros(old @a)
   spec nearest = (value(plain.shift_left(old @a, shifts)) + 500_000) / 1_000_000
   spec carries = nearest == 10_000_000_000
   spec exponent = old @exponent - shifts + if carries { 1 } else { 0 }
 
-  claim @has_counted(old self, 1)
+  claim @has_counted(old self, budget.rounded)
   claim (fails :overflow) == (old @a != 0 and exponent > max_exponent)
   claim (fails :underflow) == (old @a != 0 and exponent < -max_exponent)
   claim if succeeds {

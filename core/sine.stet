@@ -3,6 +3,7 @@
 must not panic
 
 import ./angle { Wave }
+import ./budget
 import ./number { Number }
 import ./outcome { Steps }
 import ./registers { Factor, Registers, one, tenth }
@@ -16,7 +17,7 @@ pub fn load_wave(edit r: Registers, wave: Wave) {
   proved require is_decimal(r.a) and -120 <= r.exponent and (r.a == 0 or r.is_below_one())
   proved require r.steps == Steps {}
 
-  claim r.has_value() and r.has_counted(old r, 914)
+  claim r.has_value() and r.has_counted(old r, budget.load_wave)
   claim r.a != 0 and r.a <= one and r.exponent <= 0
 
   if r.a == 0 {

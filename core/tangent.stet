@@ -6,6 +6,7 @@ must not panic
 part proofs/tangent
 
 import ./angle { AngleUnit }
+import ./budget
 import ./constants
 import ./number { Number }
 import ./outcome { Flag, Steps }
@@ -25,7 +26,10 @@ pub fn load_tangent(edit r: Registers, is_reciprocal: Bool) {
   proved require is_decimal(r.a) and r.a != 0 and -120 <= r.exponent and r.is_below_one()
   proved require r.steps == Steps {}
 
-  claim is_decimal(r.a) and r.a != 0 and -150 <= r.exponent <= 150 and r.has_counted(old r, 330)
+  claim is_decimal(r.a)
+    and r.a != 0
+    and -150 <= r.exponent <= 150
+    and r.has_counted(old r, budget.load_tangent)
 
   turn_from_axis(edit r)
   rise = Factor.normalized(r.a, r.exponent)
@@ -37,10 +41,10 @@ pub fn load_tangent(edit r: Registers, is_reciprocal: Bool) {
 fn turn_from_axis(edit r: Registers) {
   require r.a != 0
   proved require is_decimal(r.a) and -120 <= r.exponent and r.is_below_one()
-  proved require r.has_room_for(180) and pseudo.uses_are_at_most(r, 0)
+  proved require r.has_room_for(budget.turn_from_axis) and pseudo.uses_are_at_most(r, 0)
 
   claim is_decimal(r.a) and r.a != 0 and is_decimal(r.b) and r.b != 0
-  claim -135 <= r.exponent < 0 and r.has_counted(old r, 180)
+  claim -135 <= r.exponent < 0 and r.has_counted(old r, budget.turn_from_axis)
 
   r.normalize()
   first = -r.exponent
@@ -59,12 +63,12 @@ fn turn_from_axis(edit r: Registers) {
 // may count ten, since its entry is just under 1.
 inline fn rotate(edit r: Registers, first: Int, last: Int) {
   proved require 1 <= first <= last <= finest_stage and last - first < 5
-  proved require is_decimal(r.a) and r.has_room_for(100)
+  proved require is_decimal(r.a) and r.has_room_for(budget.rotate)
   proved require plain.digit(r.q, last - first) >= 1
   proved require every stage in first..last + 1 { plain.digit(r.q, last - stage) <= 10 }
 
   claim is_decimal(r.a) and r.a != 0 and is_decimal(r.b) and r.b != 0
-  claim r.has_counted(old r, 100)
+  claim r.has_counted(old r, budget.rotate)
 
   // The vector starts with a length of 0.1, since at 1 a slope of just over 10^-j wouldn't fit.
   r.a = word.shift_right(r.a, 1)
@@ -72,7 +76,7 @@ inline fn rotate(edit r: Registers, first: Int, last: Int) {
   for stage in reverse first..last + 1 {
     invariant is_in_bounds(r, stage) and if stage == first { r.a != 0 }
     invariant r.q == plain.shift_right(old r.q, last + 1 - stage)
-    invariant r.has_counted(old r, 20 * (last + 1 - stage))
+    invariant r.has_counted(old r, budget.rotation_stage * (last + 1 - stage))
 
     prove plain.digit(r.q, 0) == plain.digit(old r.q, last - stage) by bits
     prove plain.shift_right(r.q, 1) == plain.shift_right(old r.q, last + 1 - stage) by bits
@@ -83,10 +87,12 @@ inline fn rotate(edit r: Registers, first: Int, last: Int) {
 
 // Shifts A right, and turns the vector as often as Q's last digit says.
 inline fn rotation_stage(edit r: Registers, stage: Int) {
-  proved require 1 <= stage <= finest_stage and plain.digit(r.q, 0) <= 10 and r.has_room_for(20)
+  proved require 1 <= stage <= finest_stage
+    and plain.digit(r.q, 0) <= 10
+    and r.has_room_for(budget.rotation_stage)
   proved require is_in_bounds(r, stage + 1)
 
-  claim is_in_bounds(r, stage) and r.has_counted(old r, 20)
+  claim is_in_bounds(r, stage) and r.has_counted(old r, budget.rotation_stage)
   claim if plain.digit(r.q, 0) >= 1 { r.a != 0 }
 
   r.a = word.shift_right(r.a, 1)
@@ -105,7 +111,7 @@ inline fn rotation_stage(edit r: Registers, stage: Int) {
 pub fn atan(edit r: Registers, x: Number, unit: AngleUnit) -> Number fails Flag {
   proved require r.steps == Steps {}
 
-  claim r.has_counted(old r, 461)
+  claim r.has_counted(old r, budget.atan)
 
   if x.is_zero() { return Number.zero() }
   load_arctangent(edit r, Factor.of(x))
@@ -116,9 +122,9 @@ pub fn atan(edit r: Registers, x: Number, unit: AngleUnit) -> Number fails Flag 
 // Loads the angle that has this slope, in radians.
 pub fn load_arctangent(edit r: Registers, slope: Factor) {
   proved require slope.is_normal() and -129 <= slope.exponent <= 130
-  proved require r.has_room_for(316) and pseudo.uses_are_at_most(r, 0)
+  proved require r.has_room_for(budget.load_arctangent) and pseudo.uses_are_at_most(r, 0)
 
-  claim is_acute(r) and r.has_counted(old r, 316)
+  claim is_acute(r) and r.has_counted(old r, budget.load_arctangent)
 
   if slope.exponent <= 0 {
     (r.a, r.b) = (slope.fraction, tenth)
@@ -136,11 +142,13 @@ pub fn load_arctangent(edit r: Registers, slope: Factor) {
 // Loads the angle whose tangent is A / B × 10^-first.
 fn turn_to_axis(edit r: Registers, first: Int) {
   require first >= 1
-  proved require first <= 130 and r.has_room_for(315) and pseudo.uses_are_at_most(r, 0)
+  proved require first <= 130
+    and r.has_room_for(budget.turn_to_axis)
+    and pseudo.uses_are_at_most(r, 0)
   proved require is_decimal(r.a) and is_decimal(r.b) and value(r.a) <= 10 * value(r.b)
   proved require tenth <= r.a < registers.one and tenth / 16 <= r.b <= tenth
 
-  claim is_decimal(r.a) and -131 <= r.exponent < 0 and r.has_counted(old r, 315)
+  claim is_decimal(r.a) and -131 <= r.exponent < 0 and r.has_counted(old r, budget.turn_to_axis)
 
   if first > finest_stage {
     r.load_ratio(Factor.normalized(r.a, -first), Factor.normalized(r.b, 0))

@@ -5,6 +5,7 @@ must not panic
 part proofs/trigonometry
 
 import ./angle { AngleUnit, Fold, Ratio, Wave }
+import ./budget
 import ./degrees
 import ./geometry
 import ./number { Number }
@@ -17,7 +18,7 @@ import ./tangent
 pub fn tan(edit r: Registers, x: Number, unit: AngleUnit) -> Number fails Flag {
   proved require r.steps == Steps {}
 
-  claim r.has_counted(old r, 660)
+  claim r.has_counted(old r, budget.tan)
   claim (fails :domain) == geometry.is_odd_quarter_turn(x, unit)
 
   ratio_of(edit r, :tangent, x, unit)
@@ -26,7 +27,7 @@ pub fn tan(edit r: Registers, x: Number, unit: AngleUnit) -> Number fails Flag {
 pub fn sin_or_cos(edit r: Registers, wave: Wave, x: Number, unit: AngleUnit) -> Number fails Flag {
   proved require r.steps == Steps {}
 
-  claim r.has_counted(old r, 1244)
+  claim r.has_counted(old r, budget.sin_or_cos)
   claim if fails { fails :underflow }
   claim if succeeds { not result.is_more_than_one_in_size() } by {
     number.compares_with_one(result)

@@ -7,6 +7,7 @@ must not panic
 
 part proofs/whole_power
 
+import ./budget
 import ./number { Number, precision }
 import ./outcome { Steps }
 import ./registers { Factor, Registers }
@@ -60,7 +61,7 @@ pub fn short_count(base: Number, x: Number) -> Int? {
 pub fn load(edit r: Registers, base: Number, n: Int) {
   proved require is_short(base, n) and r.steps == Steps {}
 
-  claim r.has_value() and r.has_counted(old r, 420)
+  claim r.has_value() and r.has_counted(old r, budget.load_whole_power)
   claim 10_000_000_000 <= first_eleven(r.a) < 100_000_000_000 by { first_eleven_are_in_range(r.a) }
   claim r.a != 0
     and first_eleven(r.a) == base.power_digits(n, r.exponent - plain.leading_zeros(r.a) - 10)
@@ -73,7 +74,7 @@ pub fn load(edit r: Registers, base: Number, n: Int) {
   prove n.abs() * size_of(base) <= 30 and n.abs() <= 30
   for done in 1..n.abs() {
     invariant is_decimal(r.a) and value(r.a) == raised(value(r.c), done)
-    invariant r.has_counted(old r, 9 * (precision - zeros) * (done - 1))
+    invariant r.has_counted(old r, budget.multiplication_stage * (precision - zeros) * (done - 1))
 
     proof raised_grows(value(r.c), done + 1, value(r.c), n.abs())
     multiply_by_c(edit r, precision - zeros)
@@ -88,7 +89,7 @@ pub fn load(edit r: Registers, base: Number, n: Int) {
 
   prove -3240 <= n * (base.exponent - (precision - 1) + zeros) <= 3240
   prove -20 <= r.exponent <= 20
-  prove r.has_counted(old r, 420)
+  prove r.has_counted(old r, budget.load_whole_power)
   proof if n < 0 { reciprocal_has_digits(product, r.a) } else { product_has_digits(product) }
   r.exponent += n * (base.exponent - (precision - 1) + zeros)
   proof trailing_zeros_only_scale(base, n, r.exponent - plain.leading_zeros(r.a) - 10)
@@ -99,13 +100,15 @@ pub fn load(edit r: Registers, base: Number, n: Int) {
 fn multiply_by_c(edit r: Registers, size: Int) {
   spec product = value(old r.a) * value(old r.c)
 
-  proved require 1 <= size <= precision and r.has_room_for(9 * size)
+  proved require 1 <= size <= precision and r.has_room_for(budget.multiplication_stage * size)
   proved require is_decimal(r.a)
     and is_decimal(r.c)
     and value(r.a) * value(r.c) < value(registers.one)
   proved require plain.leading_zeros(r.c) == word.width - size
 
-  claim is_decimal(r.a) and value(r.a) == product and r.has_counted(old r, 9 * size)
+  claim is_decimal(r.a)
+    and value(r.a) == product
+    and r.has_counted(old r, budget.multiplication_stage * size)
 
   proof shifted_factor_fits(r.a, r.c, size)
   (r.a, r.b, r.q) = (0, word.shift_left(r.a, size - 1), r.c)
@@ -117,7 +120,7 @@ fn multiply_by_c(edit r: Registers, size: Int) {
       and is_decimal(r.q)
       and plain.leading_zeros(r.q) >= word.width - size + done
     invariant value(r.a) + 10 * value(r.q) * value(r.b) == times_ten_to(product, size - done)
-    invariant r.has_counted(old r, 9 * done)
+    invariant r.has_counted(old r, budget.multiplication_stage * done)
 
     r.multiplication_stage()
   }
