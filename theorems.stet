@@ -54,8 +54,8 @@ pub proof fn waves_are_symmetric(first: Calculator, f: Function, second: Calcula
   )
 }
 
-// That says nothing of angles that its terms leave out. They have to cover the rules that people
-// know: full turns change nothing, sin a = cos(90 - a) = sin(180 - a), and cos(180 - a) = -cos a.
+// The rules that people know are special cases of that one: full turns change nothing,
+// sin a = cos(90 - a) = sin(180 - a), and cos(180 - a) = -cos a.
 pub proof fn familiar_identities_hold(first: Calculator, second: Calculator) {
   require first.angle_unit is not :radians and second.angle_unit is not :radians
 
@@ -143,7 +143,8 @@ pub proof fn halves_round_away(calculator: Calculator, n: Int, half: Int, expone
   short_powers_round_correctly(calculator, n, exponent)
 }
 
-// That says nothing of powers that its terms leave out. They have to cover 1.05^5 and 2^-15.
+// If no power met its conditions, that rule would be true but useless. So here are two that do:
+// 1.05^5 and 2^-15.
 claim Number.from_parts(false, 0x10_5000_0000, 0) is some(y)
   and Number.from_parts(false, 0x50_0000_0000, 0) is some(x)
   and x.equals_whole(5)

@@ -7,7 +7,7 @@ must not panic
 
 import ./budget
 import ./constants
-import ./registers { Registers }
+import ./registers { Registers, guard_digits }
 import ./plain { is_decimal }
 
 pub type AngleUnit = degrees | radians | grads
@@ -48,7 +48,8 @@ pub inline fn convert_radians_to(edit r: Registers, unit: AngleUnit) {
   }
 }
 
-// Whether the value is 0, or else an angle that's less than a radian.
+// Whether the value is 0, or else an angle that's less than a radian. A 0 keeps the exponent that
+// it was reduced with.
 pub spec fn is_reduced(r: Registers) -> Bool {
-  is_decimal(r.a) and -120 <= r.exponent <= 6 and (r.a == 0 or r.is_below_one())
+  is_decimal(r.a) and -120 <= r.exponent <= guard_digits and (r.a == 0 or r.is_below_one())
 }

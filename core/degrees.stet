@@ -11,9 +11,9 @@ import ./angle { AngleUnit, Fold, Ratio }
 import ./budget
 import ./constants
 import ./geometry { degrees, fold_for, folded, in_ticks, is_odd_quarter_turn, size_in_ticks }
-import ./number { Number, max_exponent, precision }
+import ./number { Number, max_exponent }
 import ./outcome { Flag }
-import ./registers { Registers }
+import ./registers { Registers, guard_digits }
 import ./plain { is_decimal }
 import ./word { Word, times_ten_to, value }
 
@@ -42,7 +42,7 @@ pub inline fn reduce(edit r: Registers, ratio: Ratio, x: Number, unit: AngleUnit
   claim if succeeds and ratio is :tangent and r.a == 0 { not result.is_swapped }
   claim if succeeds and x.digits == 0 { r.a == 0 and not result.is_swapped }
   claim if succeeds {
-    result == fold_for(ratio, size) and holds_radians_of(r, 1_000_000 * folded(size))
+    result == fold_for(ratio, size) and holds_radians_of(r, guard_scale * folded(size))
   }
 
   proof odd_quarter_turns_in_ticks(x, unit)
@@ -72,7 +72,7 @@ pub inline fn reduce(edit r: Registers, ratio: Ratio, x: Number, unit: AngleUnit
   proof geometry.half_turns_fold_alike(ratio, size)
   prove value(r.a) * billionth() == folded(size)
   prove fold == fold_for(ratio, size)
-  proof word.power_is_a_factor(value(r.a), 6 + tick_power())
+  proof word.power_is_a_factor(value(r.a), guard_digits + tick_power())
   multiply_to_radians(edit r)
   fold
 }
@@ -90,20 +90,19 @@ inline fn load_degrees(edit r: Registers, x: Number, unit: AngleUnit) {
 
   claim is_decimal(r.a) and value(r.a) == degree_digits(x, unit) and r.has_counted(old r, 1)
   claim r.a < quarter_turn and (r.a == 0 or r.a >= number.unit_digits)
-  claim r.exponent == degree_power(x, unit) + word.width - precision
+  claim r.exponent == degree_power(x, unit) + guard_digits
 
   r.a = x.digits
   if unit is :grads { r.a = r.difference(word.shift_left(r.a, 1), r.a) }
-  r.exponent = power_of(x, unit) + word.width - precision
+  r.exponent = power_of(x, unit) + guard_digits
 }
 
 inline fn multiply_to_radians(edit r: Registers) {
   spec shifts = plain.leading_zeros(old r.a)
 
   proved require r.has_value() and r.has_room_for(budget.multiply)
-  proved require r.exponent <= word.width - precision
-  proved require r.a
-    <= if r.exponent == word.width - precision { eighth_turn } else { quarter_turn }
+  proved require r.exponent <= guard_digits
+  proved require r.a <= if r.exponent == guard_digits { eighth_turn } else { quarter_turn }
   proved require r.exponent - plain.leading_zeros(r.a) >= -tick_power()
 
   claim if old r.a == 0 { r.a == 0 } else { r.a != 0 and r.is_below_one() }
@@ -157,7 +156,7 @@ fn fold_to_eighth_turn(edit r: Registers) -> Fold {
 
   claim is_decimal(r.a) and r.a <= eighth_turn by bits
   claim if result.is_swapped and old r.a != quarter_turn { r.a != 0 } by bits
-  claim r.exponent == word.width - precision and r.has_counted(old r, budget.fold_to_eighth_turn)
+  claim r.exponent == guard_digits and r.has_counted(old r, budget.fold_to_eighth_turn)
   claim result == fold_for(:tangent, past) and value(r.a) * billionth() == folded(past)
   claim (r.a == eighth_turn) == (folded(past) == degrees(45)) by {
     word.values_compare_alike(r.a, eighth_turn)
@@ -168,7 +167,7 @@ fn fold_to_eighth_turn(edit r: Registers) -> Fold {
   proof word.values_compare_alike(r.a, eighth_turn)
   is_swapped = r.a > eighth_turn
   if is_swapped { r.a = r.difference(quarter_turn, r.a) }
-  r.exponent = word.width - precision
+  r.exponent = guard_digits
   Fold { is_mirrored, is_swapped }
 }
 
@@ -186,9 +185,12 @@ spec fn degree_power(x: Number, unit: AngleUnit) -> Int {
   if unit is :grads { x.exponent - 1 } else { x.exponent }
 }
 
+// The smallest angles fill a register's guard digits with zeros that are worth less than a tick.
+// So a size in ticks is multiplied by this, to count those too.
+const guard_scale = 10.pow(guard_digits)
+
 // Whether A and the exponent are just what converting an angle gives, whichever digits it was
-// written with. The size is in millionths of a tick, since a register has six more
-// digits.
+// written with. The size is in ticks, times `guard_scale`.
 spec fn holds_radians_of(r: Registers, size: Int) -> Bool {
   if size == 0 { return r.a == 0 }
   (digits, more) = word.leading_digits(size)

@@ -39,8 +39,8 @@ pub spec fn are_whole_turns_apart(a: Int, b: Int) -> Bool {
   (b - a) % degrees(360) == 0
 }
 
-// The rule about full turns says nothing of angles that this leaves out. It has to cover -0.5 and
-// 359.5 degrees, which are just one turn apart, and so are -0.5 and 399.5 grads.
+// If that definition were too narrow, the rule about full turns would be true but useless. So here
+// are two pairs that it has to accept: -0.5 and 359.5 degrees, and -0.5 and 399.5 grads.
 claim Number.from_parts(true, 0x50_0000_0000, -1) is some(x)
   and Number.from_parts(false, 0x35_9500_0000, 2) is some(z)
   and Number.from_parts(false, 0x39_9500_0000, 2) is some(w)

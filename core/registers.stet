@@ -16,7 +16,9 @@ pub const one: Word = 0x1000_0000_0000_0000
 pub const tenth: Word = 0x0100_0000_0000_0000
 
 const half: Word = 0x0500_0000_0000_0000
-const guard_digits = word.width - precision
+
+// A register has this many more digits than a Number.
+pub const guard_digits = word.width - precision
 
 // Between operations, the value so far is a × 10^exponent, and the other registers are free.
 pub data Registers {

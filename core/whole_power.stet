@@ -8,7 +8,7 @@ must not panic
 part proofs/whole_power
 
 import ./budget
-import ./number { Number, precision }
+import ./number { Number, max_exponent, precision }
 import ./outcome { Steps }
 import ./registers { Factor, Registers }
 import ./plain { is_decimal }
@@ -16,6 +16,10 @@ import ./word { Word, raised, scaled, times_ten_to, value }
 
 // A product's digits have to fit in a Factor, in case it's divided by.
 const max_size = word.width - 1
+
+// The furthest that a short power moves the point. It has at most two factors for each digit, and
+// each moves the point as far as the base's last digit is from it, which is at most 108 places.
+const max_shift = 2 * max_size * (max_exponent + precision - 1)
 
 // Whether |n| times the base's significant digits is at most 15, if a leading 1 counts as half.
 pub spec fn is_short(base: Number, n: Int) -> Bool {
@@ -87,7 +91,7 @@ pub fn load(edit r: Registers, base: Number, n: Int) {
     r.load_ratio(Factor.of(Number.one()), Factor.normalized(r.a, r.exponent))
   }
 
-  prove -3240 <= n * (base.exponent - (precision - 1) + zeros) <= 3240
+  prove -max_shift <= n * (base.exponent - (precision - 1) + zeros) <= max_shift
   prove -20 <= r.exponent <= 20
   prove r.has_counted(old r, budget.load_whole_power)
   proof if n < 0 { reciprocal_has_digits(product, r.a) } else { product_has_digits(product) }

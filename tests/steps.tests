@@ -209,7 +209,7 @@ test "a short whole power counts its multiplications, and uses no factors" {
 }
 
 test "a whole power that isn't short has the steps of its logarithm and exponential alone" {
-  // Each is just past a limit. The counts are those from before any power was multiplied out.
+  // Each is just too long to be short. Finding that out mustn't add to its count.
   expect power_steps("2", "16") == (136, "35172224")
   expect power_steps("23456789", "2") == (276, "3497481284")
   expect power_steps("1.05", "7").0 == 315

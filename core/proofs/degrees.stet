@@ -47,7 +47,8 @@ proof fn small_angle_in_ticks(x: Number, unit: AngleUnit) {
   require power < 0
 
   claim 0 <= size_in_ticks(x, unit) < degrees(9)
-  claim times_ten_to(digits, power + 6 + tick_power()) == 1_000_000 * size_in_ticks(x, unit)
+  claim times_ten_to(digits, power + guard_digits + tick_power())
+    == guard_scale * size_in_ticks(x, unit)
 
   size_from_digits(x, unit)
   word.values_compare_alike(x.digits, 0x99_9999_9999)

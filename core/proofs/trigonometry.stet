@@ -91,6 +91,8 @@ proof fn reduced_angle_decides(
     of_x.is_same_as(of_z)
   } else {
     of_x.is_opposite_of(of_z)
+  } by {
+    cases geometry.folded(x_size) == 0
   }
 }
 
