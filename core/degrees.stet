@@ -121,7 +121,7 @@ inline fn multiply_to_radians(edit r: Registers) {
 
 // Takes A times 10^power as billionths of a degree, and leaves that modulo 180 degrees in A,
 // exactly. It returns whether it removed an odd number of half turns.
-fn remove_half_turns(edit r: Registers, power: Int) -> Bool {
+inline fn remove_half_turns(edit r: Registers, power: Int) -> Bool {
   proved require 0 <= power <= settled_for_full_turns and r.has_room_for(budget.remove_half_turns)
   proved require is_decimal(r.a) and r.a < half_turn
 

@@ -1,4 +1,4 @@
-// The keys that take an angle. Each reduces it, finds a ratio of what's left, and signs that.
+// The keys that take an angle. Each reduces it, finds a ratio of what's left, and adds the sign.
 
 must not panic
 
@@ -41,11 +41,12 @@ inline fn ratio_of(edit r: Registers, ratio: Ratio, x: Number, unit: AngleUnit) 
   proved require r.steps == Steps {}
 
   fold = match unit {
-    :degrees | :grads => degrees.reduce(edit r, ratio, x.size(), unit)
     :radians => radians.reduce(edit r, ratio, x.size())
+    :degrees | :grads => degrees.reduce(edit r, ratio, x.size(), unit)
   }
 
-  // The sine and the tangent of 0 are 0. The others are the cosine and the cotangent.
+  // This says whether the reduced angle's cosine or cotangent is needed. If not, the answer is its
+  // sine or tangent, and both of those are 0 at 0.
   is_cofunction = (ratio is :wave(:cosine)) != fold.is_swapped
   if r.a == 0 and not is_cofunction { return Number.zero() }
 

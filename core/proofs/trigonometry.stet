@@ -92,6 +92,7 @@ proof fn reduced_angle_decides(
   } else {
     of_x.is_opposite_of(of_z)
   } by {
+    cases (first is :cosine) != x_fold.is_swapped
     cases geometry.folded(x_size) == 0
   }
 }
