@@ -1,7 +1,7 @@
 import bcdmath { AngleUnit, Calculator, Function, Number }
 import random
-import ./helpers { display, draw, in_radians, is_close, negated, number, outcome }
-import ./reference { real, to_degrees }
+import ./helpers { display, draw, in_radians, negated, number, outcome }
+import ./truth { is_right }
 
 fn in_both_units(function: Function, x: Str) -> (Text, Text) {
   (display(outcome(function, number(x))), display(in_radians(function, number(x))))
@@ -25,25 +25,25 @@ test in_both_units {
   :acos, "-2"           => ("domain", "domain")
 }
 
-fn is_right(x: Number) -> Bool {
-  (arcsine, arccosine) = (reference.asin(real(x)), reference.acos(real(x)))
-  is_close(in_radians(:asin, x), arcsine)
-    and is_close(in_radians(:acos, x), arccosine)
-    and is_close(outcome(:asin, x), to_degrees(arcsine))
-    and is_close(outcome(:acos, x), to_degrees(arccosine))
+fn expect_right_inverses(x: Number) {
+  for angle_unit in AngleUnit.all {
+    calculator = Calculator { x, angle_unit }
+    expect is_right(calculator, :asin) and is_right(calculator, :acos)
+  }
 }
 
 test "arcsines and arccosines agree with the series" (seed: u64) {
   var rng = random.new(seed)
   for x in [draw(edit rng, -99, -1), draw(edit rng, -9, -1), draw(edit rng, -1, -1)] {
-    expect is_right(if rng.below(2) == 0 { x } else { negated(x) })
+    expect_right_inverses(if rng.below(2) == 0 { x } else { negated(x) })
   }
 }
 
 test "they're right where the two sides are nearly equal, or one is nearly ten times the other" {
   middle = each(7071067812, 9950371902, 995037190)
   x = number("{middle + each(-1..2)}e-10")
-  expect is_right(x) and is_right(negated(x))
+  expect_right_inverses(x)
+  expect_right_inverses(negated(x))
 }
 
 test "either inverse accepts any sine or cosine" (seed: u64, angle_unit: AngleUnit) {

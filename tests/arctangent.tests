@@ -1,6 +1,8 @@
+import bcdmath { AngleUnit, Calculator }
 import random
-import ./helpers { display, draw, in_grads, in_radians, is_close, negated, number, outcome }
+import ./helpers { display, draw, in_grads, in_radians, negated, number, outcome }
 import ./reference { real }
+import ./truth { is_right }
 
 fn atan(x: Str) -> (Text, Text) {
   (display(outcome(:atan, number(x))), display(in_radians(:atan, number(x))))
@@ -30,8 +32,6 @@ test "an arctangent is never more than a right angle" (seed: u64) {
 test "arctangents agree with the series" (seed: u64) {
   var rng = random.new(seed)
   for x in [draw(edit rng, -99, 99), draw(edit rng, -9, 9), negated(draw(edit rng, -1, 0))] {
-    truth = reference.atan(real(x))
-    expect is_close(in_radians(:atan, x), truth)
-    expect is_close(outcome(:atan, x), reference.to_degrees(truth))
+    for angle_unit in AngleUnit.all { expect is_right(Calculator { x, angle_unit }, :atan) }
   }
 }

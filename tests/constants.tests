@@ -36,9 +36,9 @@ test "each factor is its constant, with fifteen significant digits" {
     (constants.ln_10, reference.ln_10),
     (constants.log10_e, over(whole(1), reference.ln_10)),
     (constants.pi, pi),
-    (constants.radians_per_degree, reference.to_radians(whole(1))),
-    (constants.degrees_per_radian, reference.to_degrees(whole(1))),
-    (constants.grads_per_radian, reference.to_grads(whole(1))),
+    (constants.radians_per_degree, reference.to_radians(whole(1), :degrees)),
+    (constants.degrees_per_radian, reference.from_radians(whole(1), :degrees)),
+    (constants.grads_per_radian, reference.from_radians(whole(1), :grads)),
   )
 
   expect digits(factor.fraction) == register_digits(truth, -factor.exponent)

@@ -1,7 +1,7 @@
-import bcdmath { Number }
+import bcdmath { Calculator, Number }
 import random
-import ./helpers { display, draw, is_close, negated, number, outcome }
-import ./reference { real, times }
+import ./helpers { display, draw, negated, number, outcome }
+import ./truth { is_right }
 
 fn exp(x: Str) -> Text { display(outcome(:exp, number(x))) }
 
@@ -46,12 +46,11 @@ test "an underflow gives zero, and an overflow gives nothing" {
 test "powers of e and of ten agree with the series" (seed: u64) {
   var rng = random.new(seed)
   large = number("{1_000_000_000 + rng.below(1_279_000_000)}e-7")
-  for x in [large, negated(large)] { expect is_close(outcome(:exp, x), reference.exp(real(x))) }
+  for x in [large, negated(large)] { expect is_right(Calculator { x }, :exp) }
 
   small = draw(edit rng, -13, 0)
   for x in [small, negated(small)] {
-    expect is_close(outcome(:exp, x), reference.exp(real(x)))
-    expect is_close(outcome(:exp10, x), reference.exp(times(real(x), reference.ln_10)))
+    expect is_right(Calculator { x }, :exp) and is_right(Calculator { x }, :exp10)
   }
 }
 

@@ -1,7 +1,6 @@
 import bcdmath { AngleUnit, Calculator, Function, Number, Steps }
 import random
-import ./helpers { display, draw, in_grads, is_close, negated, number, outcome }
-import ./reference { real }
+import ./helpers { display, draw, in_grads, negated, number, outcome }
 
 fn grads(function: Function, x: Str) -> Text { display(in_grads(function, number(x))) }
 
@@ -71,28 +70,6 @@ test "of the whole grads, just the odd multiples of 100 have no tangent" {
   for n in -800..=800 {
     expect (grads(:tan, "{n}") == "domain") == (n.floor_mod(200) == 100)
   }
-}
-
-fn is_right(x: Number) -> Bool {
-  (sine, cosine) = (reference.sin_of_grads(real(x)), reference.cos_of_grads(real(x)))
-  is_close(in_grads(:sin, x), sine)
-    and is_close(in_grads(:cos, x), cosine)
-    and (cosine.is_zero() or is_close(in_grads(:tan, x), reference.over(sine, cosine)))
-}
-
-test "every whole grad of a turn is right" {
-  for n in 0..=400 { expect is_right(number("{n}")) }
-}
-
-test "half turns are counted rightly at every exponent" {
-  digits = each("1", "7.123456789", "9.753197531")
-  for exponent in -97..=99 { expect is_right(number("{digits}e{exponent}")) }
-}
-
-test "sines, cosines and tangents agree with the series, also just off an axis" (seed: u64) {
-  var rng = random.new(seed)
-  near_axis = number("{(1 + rng.below(9)) * 1_000_000_000 + rng.below(2001) - 1000}e-7")
-  for x in [near_axis, draw(edit rng, -8, 2), negated(draw(edit rng, 0, 14))] { expect is_right(x) }
 }
 
 // Tries n × 10^exponent grads, which is nine tenths as many degrees. It takes one more subtraction.

@@ -1,12 +1,10 @@
-import bcdmath { Calculator, Function, Number, Outcome }
+import bcdmath { AngleUnit, Calculator, Function, Number, Outcome }
 import random
-import ./reference { Real }
 
-// The most that an answer may be off, in units of its last digit. Perfect rounding would be 0.5.
-pub const tolerance = 0.51
+pub const ratios = [Function.sin, Function.cos, Function.tan]
 
-// A power magnifies the error in its base's logarithm by up to 230 times.
-pub const power_tolerance = 0.53
+// The units in which a right angle is a whole number, and that number.
+pub const exact_units = [(AngleUnit.degrees, 90), (AngleUnit.grads, 100)]
 
 pub fn number(text: Str) -> Number {
   Number.parse(text) catch e { panic("{text}: {e}") }
@@ -26,10 +24,6 @@ pub fn in_grads(function: Function, x: Number) -> Outcome {
 pub fn display(outcome: Outcome) -> Text {
   if outcome.flag is some(flag) { return flag.name }
   "{outcome.value else panic("there's neither a value nor a flag")}"
-}
-
-pub fn is_close(outcome: Outcome, truth: Real, limit: F64 = tolerance) -> Bool {
-  outcome.flag is none and outcome.value is some(value) and reference.error(value, truth) <= limit
 }
 
 // Returns a positive number. Half of them are just above or below a power of ten.

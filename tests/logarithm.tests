@@ -1,6 +1,7 @@
+import bcdmath { Calculator }
 import random
-import ./helpers { display, draw, is_close, number, outcome }
-import ./reference { real }
+import ./helpers { display, draw, number, outcome }
+import ./truth { is_right }
 
 fn ln(x: Str) -> Text { display(outcome(:ln, number(x))) }
 
@@ -41,7 +42,6 @@ test "the steps say how often each factor was used" {
 test "logarithms agree with the series" (seed: u64) {
   var rng = random.new(seed)
   for x in [draw(edit rng, -99, 99), draw(edit rng, -1, 0)] {
-    expect is_close(outcome(:ln, x), reference.ln(real(x)))
-    expect is_close(outcome(:log10, x), reference.log10(real(x)))
+    expect is_right(Calculator { x }, :ln) and is_right(Calculator { x }, :log10)
   }
 }

@@ -1,93 +1,11 @@
 // Whole outcomes, value and flag, for any key on any calculator. The other files choose arguments
 // that suit their function. This one gives each key either sign and any size of both operands, in
-// every angle unit, and works out from the series what should happen.
+// every angle unit.
 
 import bcdmath { AngleUnit, Calculator, Function, Number }
 import random
-import ./helpers { draw, negated, number, power_tolerance, tolerance }
-import ./reference { Real, error, ln_10, modulo, real, times, whole }
-
-// Returns none outside the function's domain.
-fn true_value(calculator: Calculator, function: Function) -> Real? {
-  x = real(calculator.x)
-  is_in_degrees = calculator.angle_unit is :degrees
-  is_in_grads = calculator.angle_unit is :grads
-  match function {
-    :ln | :log10 if x.sign() <= 0 => none
-    :ln => reference.ln(x)
-    :log10 => reference.log10(x)
-    :exp => exp(x)
-    :exp10 => exp(times(x, ln_10))
-    :power => power(real(calculator.y), x)
-    :tan if is_in_degrees => tan_of_degrees(x)
-    :tan if is_in_grads => tan_of_grads(x)
-    :tan => reference.tan(x)
-    :atan if is_in_degrees => reference.to_degrees(reference.atan(x))
-    :atan if is_in_grads => reference.to_grads(reference.atan(x))
-    :atan => reference.atan(x)
-    :sin if is_in_degrees => reference.sin_of_degrees(x)
-    :sin if is_in_grads => reference.sin_of_grads(x)
-    :sin => reference.sin(x)
-    :cos if is_in_degrees => reference.cos_of_degrees(x)
-    :cos if is_in_grads => reference.cos_of_grads(x)
-    :cos => reference.cos(x)
-    :asin | :acos if x.abs().compare(whole(1)) > 0 => none
-    :asin if is_in_degrees => reference.to_degrees(reference.asin(x))
-    :asin if is_in_grads => reference.to_grads(reference.asin(x))
-    :asin => reference.asin(x)
-    :acos if is_in_degrees => reference.to_degrees(reference.acos(x))
-    :acos if is_in_grads => reference.to_grads(reference.acos(x))
-    :acos => reference.acos(x)
-  }
-}
-
-// The series can't reach e^1e99. Beyond e^±240, all that matters is which end of the range it's
-// past.
-fn exp(x: Real) -> Real {
-  reference.exp(if x.abs().compare(whole(240)) > 0 { whole(240 * x.sign()) } else { x })
-}
-
-fn power(y: Real, x: Real) -> Real? {
-  if y.is_zero() {
-    return if x.sign() > 0 { whole(0) } else { none }
-  }
-
-  size = exp(times(x, reference.ln(y.abs())))
-  if not y.negative or modulo(x, whole(2)).is_zero() { return size }
-  if modulo(x, whole(2)) == whole(1) { size.neg() } else { none }
-}
-
-fn tan_of_degrees(x: Real) -> Real? {
-  angle = modulo(x, whole(180))
-  if angle == whole(90) { none } else { reference.tan(reference.to_radians(angle)) }
-}
-
-fn tan_of_grads(x: Real) -> Real? {
-  angle = modulo(x, whole(200))
-  if angle == whole(100) { none } else { reference.tan(reference.from_grads(angle)) }
-}
-
-const largest = number("9.999999999e99")
-const smallest = number("1e-99")
-
-fn is_right(calculator: Calculator, function: Function) -> Bool {
-  outcome = calculator.evaluate(function)
-  truth = true_value(calculator, function) else return outcome.flag == :domain
-  limit = if function is :power { power_tolerance } else { tolerance }
-
-  // A flag stands for the ten-digit number just outside the range, which has the same tolerance.
-  size = truth.abs()
-  match outcome.flag {
-    none => outcome.value is some(value) and error(value, truth) <= limit
-    some(:domain) => false
-    some(:overflow) => size.compare(real(largest)) > 0 and error(largest, size) >= 1.0 - limit
-    some(:underflow) => {
-      not size.is_zero()
-        and size.compare(real(smallest)) < 0
-        and error(smallest, size) >= 1.0 - limit
-    }
-  }
-}
+import ./helpers { draw, negated, number }
+import ./truth { is_right }
 
 // Zero, the ends of the range, and numbers at or beside a place where some function changes method.
 const landmarks: List<Number> = [

@@ -1,7 +1,8 @@
 import bcdmath { Calculator, Number, Outcome }
 import random
-import ./helpers { display, draw, is_close, negated, number, power_tolerance }
-import ./reference { real, times }
+import ./helpers { display, draw, negated, number }
+import ./reference { real }
+import ./truth { is_right }
 
 fn raise(y: Number, x: Number) -> Outcome { Calculator { x, y }.evaluate(:power) }
 
@@ -119,8 +120,6 @@ test "powers agree with the series, out to the ends of the range" (seed: u64) {
     size = reference.whole(1 + rng.below(227))
     leading = reference.over(size, ln_y).abs().decimal()
     x = number("{leading.first_bytes(10)}e{leading.size - 10 - reference.places}")
-    for signed in [x, negated(x)] {
-      expect is_close(raise(y, signed), reference.exp(times(real(signed), ln_y)), power_tolerance)
-    }
+    for signed in [x, negated(x)] { expect is_right(Calculator { x: signed, y }, :power) }
   }
 }

@@ -1,7 +1,7 @@
 // A plain version of each function, by power series on big integers. It shares no constant and no
 // arithmetic with the package.
 
-import bcdmath { Number }
+import bcdmath { AngleUnit, Number }
 import big { Integer }
 
 // A Real counts units of 10^-160. That leaves sixty digits of the smallest number, and of the
@@ -85,14 +85,22 @@ fn atan_near_zero(x: Real) -> Real { odd_series(x, times(x, x).neg()) }
 pub const pi: Real =
   atan_near_zero(part(unit, 5)).mul_int(16).sub(atan_near_zero(part(unit, 239)).mul_int(4))
 
-pub fn to_radians(degrees: Real) -> Real { part(times(degrees, pi), 180) }
+// Each unit is measured against π by itself. Grads don't go by way of degrees, as the package's do.
+fn half_turn(angle_unit: AngleUnit) -> Real {
+  match angle_unit {
+    :degrees => whole(180)
+    :radians => pi
+    :grads => whole(200)
+  }
+}
 
-pub fn to_degrees(radians: Real) -> Real { over(radians.mul_int(180), pi) }
+pub fn to_radians(angle: Real, angle_unit: AngleUnit) -> Real {
+  quotient(angle.mul(pi), half_turn(angle_unit))
+}
 
-// There are 100 grads to a right angle. These don't go by way of degrees, as the package does.
-pub fn from_grads(grads: Real) -> Real { part(times(grads, pi), 200) }
-
-pub fn to_grads(radians: Real) -> Real { over(radians.mul_int(200), pi) }
+pub fn from_radians(radians: Real, angle_unit: AngleUnit) -> Real {
+  quotient(radians.mul(half_turn(angle_unit)), pi)
+}
 
 pub fn atan(x: Real) -> Real {
   // Halving the angle twice brings it within reach of the series.
@@ -116,30 +124,20 @@ pub fn acos(x: Real) -> Real {
   if x == unit { whole(0) } else { part(pi, 2).sub(asin(x)) }
 }
 
-pub fn tan(x: Real) -> Real {
-  (cosine, sine) = cos_and_sin(x.sub(pi.mul(quotient(x, pi))))
-  over(sine, cosine)
+// The series only comes near 0 on an axis, so the true zeros are picked out first.
+pub fn sin(x: Real, angle_unit: AngleUnit) -> Real {
+  if modulo(x, half_turn(angle_unit)).is_zero() { return whole(0) }
+  cos_and_sin(without_turns(to_radians(x, angle_unit))).1
 }
 
-pub fn sin(x: Real) -> Real { cos_and_sin(without_turns(x)).1 }
-
-pub fn cos(x: Real) -> Real { cos_and_sin(without_turns(x)).0 }
-
-// The series only comes near 0 at a half turn, so the true zeros are picked out first.
-pub fn sin_of_degrees(x: Real) -> Real {
-  if modulo(x, whole(180)).is_zero() { whole(0) } else { sin(to_radians(x)) }
+pub fn cos(x: Real, angle_unit: AngleUnit) -> Real {
+  if modulo(x, half_turn(angle_unit)).mul_int(2) == half_turn(angle_unit) { return whole(0) }
+  cos_and_sin(without_turns(to_radians(x, angle_unit))).0
 }
 
-pub fn cos_of_degrees(x: Real) -> Real {
-  if modulo(x, whole(180)) == whole(90) { whole(0) } else { cos(to_radians(x)) }
-}
-
-pub fn sin_of_grads(x: Real) -> Real {
-  if modulo(x, whole(200)).is_zero() { whole(0) } else { sin(from_grads(x)) }
-}
-
-pub fn cos_of_grads(x: Real) -> Real {
-  if modulo(x, whole(200)) == whole(100) { whole(0) } else { cos(from_grads(x)) }
+pub fn tan(x: Real, angle_unit: AngleUnit) -> Real? {
+  cosine = cos(x, angle_unit)
+  if cosine.is_zero() { none } else { over(sin(x, angle_unit), cosine) }
 }
 
 fn without_turns(x: Real) -> Real {

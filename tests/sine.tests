@@ -1,7 +1,5 @@
 import bcdmath { Function, Number }
-import random
-import ./helpers { display, draw, in_radians, is_close, negated, number, outcome }
-import ./reference { real }
+import ./helpers { display, in_radians, number, outcome }
 
 fn degrees(function: Function, x: Str) -> Text { display(outcome(function, number(x))) }
 
@@ -51,47 +49,4 @@ test radians {
   :sin, "1e22"           => "-0.8522008498"
   :cos, "1e22"           => "0.5232147854"
   :sin, "9.999999999e99" => "-0.9612081681"
-}
-
-fn is_right_in_degrees(x: Number) -> Bool {
-  is_close(outcome(:sin, x), reference.sin_of_degrees(real(x)))
-    and is_close(outcome(:cos, x), reference.cos_of_degrees(real(x)))
-}
-
-fn is_right_in_radians(x: Number) -> Bool {
-  is_close(in_radians(:sin, x), reference.sin(real(x)))
-    and is_close(in_radians(:cos, x), reference.cos(real(x)))
-}
-
-test "every whole degree of a turn is right" {
-  for n in 0..=360 { expect is_right_in_degrees(number("{n}")) }
-}
-
-test "sines and cosines agree with the series" (seed: u64) {
-  var rng = random.new(seed)
-  for x in [draw(edit rng, -97, -1), draw(edit rng, -8, 2), negated(draw(edit rng, 0, 99))] {
-    expect is_right_in_degrees(x) and is_right_in_radians(x)
-  }
-}
-
-test "an angle just off a multiple of a quarter turn is right" (seed: u64) {
-  var rng = random.new(seed)
-  quarters = 1 + rng.below(11)
-  offset = rng.below(2001) - 1000
-  expect is_right_in_degrees(number("{quarters * 900_000_000 + offset}e-7"))
-  expect is_right_in_radians(number("{quarters * 157_079_633 + offset}e-8"))
-}
-
-test "the radians that are nearest to a multiple of a quarter turn are right" {
-  x = each("8248.251512", "8188094882e64", "4125967807e14", "6266629807e47")
-  expect is_right_in_radians(number(x))
-}
-
-// A tangent can't tell if one half turn too many was removed, but a sine changes its sign.
-test "half turns are counted rightly at every exponent" {
-  digits = each("1", "7.123456789", "9.753197531")
-  for exponent in 0..=99 {
-    x = number("{digits}e{exponent}")
-    expect is_right_in_degrees(x) and is_right_in_radians(x)
-  }
 }

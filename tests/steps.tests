@@ -67,8 +67,8 @@ test "a tangent's rotations make up the angle to the nearest axis" (seed: u64) {
   x = draw(edit rng, 0, 9)
   for (result, angle) in [
     (in_radians(:tan, x), real(x)),
-    (outcome(:tan, x), reference.to_radians(real(x))),
-    (in_grads(:tan, x), reference.from_grads(real(x))),
+    (outcome(:tan, x), reference.to_radians(real(x), :degrees)),
+    (in_grads(:tan, x), reference.to_radians(real(x), :grads)),
   ] {
     past = modulo(angle, quarter_turn)
     expect make_up(uses(result), rotation_angles, smaller(past, quarter_turn.sub(past)), 5)

@@ -3,7 +3,7 @@
 import bcdmath { AngleUnit, Calculator, Function, Number }
 import big { Integer }
 import random
-import ./helpers { display, draw, negated, number }
+import ./helpers { display, draw, exact_units, negated, number }
 import ./reference
 
 fn opposite(shown: Str) -> Text {
@@ -14,9 +14,6 @@ fn opposite(shown: Str) -> Text {
 fn shown(function: Function, x: Number, angle_unit: AngleUnit) -> Text {
   display(Calculator { x, angle_unit }.evaluate(function))
 }
-
-// The units in which a right angle is a whole number, and that number.
-const exact_units = [(AngleUnit.degrees, 90), (AngleUnit.grads, 100)]
 
 // Tries every sine and cosine within two turns that has the same size as the sine of a ×
 // 10^-places.
