@@ -1,5 +1,5 @@
 import random
-import ./tests/helpers { draw, negated, number }
+import ./tests/helpers { display, draw, negated, number }
 
 test "each answer becomes the next argument" {
   var calculator = Calculator {}
@@ -61,6 +61,24 @@ test "choosing a unit leaves both operands, and it stays until another is chosen
   calculator.angle_unit = :degrees
   expect calculator.apply(:asin).flag is none
   expect calculator.x == number("45")
+}
+
+test "a logarithm and a power have the steps that they have in degrees" {
+  (function, x, answer) = each((Function.ln, "2", "0.6931471806"), (Function.power, "10", "1024"))
+  in_degrees = Calculator { x: number(x), y: number("2") }
+  pressed = Calculator { ..in_degrees, angle_unit: each(AngleUnit.all) }.evaluate(function)
+  expect display(pressed) == answer and pressed.steps == in_degrees.evaluate(function).steps
+}
+
+test "a key that has nothing to do with angles ignores the unit" (seed: u64, unit: AngleUnit) {
+  var rng = random.new(seed)
+  (size, y) = (draw(edit rng, -3, 3), draw(edit rng, -3, 3))
+  for x in [size, negated(size)] {
+    for function in [Function.ln, Function.log10, Function.exp, Function.exp10, Function.power] {
+      expect Calculator { x, y, angle_unit: unit }.evaluate(function)
+        == Calculator { x, y }.evaluate(function)
+    }
+  }
 }
 
 test "an underflow stores zero" {

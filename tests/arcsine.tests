@@ -1,28 +1,48 @@
 import bcdmath { AngleUnit, Calculator, Function, Number }
 import random
-import ./helpers { display, draw, in_radians, negated, number, outcome }
+import ./helpers { draw, negated, number, shown }
 import ./truth { is_right }
 
-fn in_both_units(function: Function, x: Str) -> (Text, Text) {
-  (display(outcome(function, number(x))), display(in_radians(function, number(x))))
-}
+test shown {
+  :asin, "0", :degrees            => "0"
+  :asin, "0.5", :degrees          => "30"
+  :asin, "1", :degrees            => "90"
+  :asin, "-1", :degrees           => "-90"
+  :asin, "1e-99", :degrees        => "5.729577951e-98"
+  :asin, "1.000000001", :degrees  => "domain"
+  :asin, "-10", :degrees          => "domain"
+  :acos, "1", :degrees            => "0"
+  :acos, "0.5", :degrees          => "60"
+  :acos, "0", :degrees            => "90"
+  :acos, "-0.5", :degrees         => "120"
+  :acos, "-1", :degrees           => "180"
+  :acos, "0.9999876543", :degrees => "0.2847055523"
+  :acos, "0.9999999999", :degrees => "0.0008102846845"
+  :acos, "-2", :degrees           => "domain"
 
-test in_both_units {
-  :asin, "0"            => ("0", "0")
-  :asin, "0.5"          => ("30", "0.5235987756")
-  :asin, "1"            => ("90", "1.570796327")
-  :asin, "-1"           => ("-90", "-1.570796327")
-  :asin, "1e-99"        => ("5.729577951e-98", "1e-99")
-  :asin, "1.000000001"  => ("domain", "domain")
-  :asin, "-10"          => ("domain", "domain")
-  :acos, "1"            => ("0", "0")
-  :acos, "0.5"          => ("60", "1.047197551")
-  :acos, "0"            => ("90", "1.570796327")
-  :acos, "-0.5"         => ("120", "2.094395102")
-  :acos, "-1"           => ("180", "3.141592654")
-  :acos, "0.9999876543" => ("0.2847055523", "0.004969049286")
-  :acos, "0.9999999999" => ("0.0008102846845", "1.414213562e-5")
-  :acos, "-2"           => ("domain", "domain")
+  :asin, "0", :radians            => "0"
+  :asin, "0.5", :radians          => "0.5235987756"
+  :asin, "1", :radians            => "1.570796327"
+  :asin, "-1", :radians           => "-1.570796327"
+  :asin, "1e-99", :radians        => "1e-99"
+  :asin, "1.000000001", :radians  => "domain"
+  :asin, "-10", :radians          => "domain"
+  :acos, "1", :radians            => "0"
+  :acos, "0.5", :radians          => "1.047197551"
+  :acos, "0", :radians            => "1.570796327"
+  :acos, "-0.5", :radians         => "2.094395102"
+  :acos, "-1", :radians           => "3.141592654"
+  :acos, "0.9999876543", :radians => "0.004969049286"
+  :acos, "0.9999999999", :radians => "1.414213562e-5"
+  :acos, "-2", :radians           => "domain"
+
+  :asin, "0.5", :grads            => "33.33333333"
+  :asin, "-1", :grads             => "-100"
+  :acos, "0.8", :grads            => "40.96655294"
+  :acos, "1", :grads              => "0"
+  :acos, "0", :grads              => "100"
+  :acos, "-1", :grads             => "200"
+  :asin, "2", :grads              => "domain"
 }
 
 fn expect_right_inverses(x: Number) {

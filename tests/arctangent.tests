@@ -1,31 +1,41 @@
 import bcdmath { AngleUnit, Calculator }
 import random
-import ./helpers { display, draw, in_grads, in_radians, negated, number, outcome }
+import ./helpers { draw, negated, number, press, shown }
 import ./reference { real }
 import ./truth { is_right }
 
-fn atan(x: Str) -> (Text, Text) {
-  (display(outcome(:atan, number(x))), display(in_radians(:atan, number(x))))
-}
+test shown {
+  :atan, "0", :degrees               => "0"
+  :atan, "1", :degrees               => "45"
+  :atan, "-1", :degrees              => "-45"
+  :atan, "1.732050808", :degrees     => "60.00000001"
+  :atan, "1e-99", :degrees           => "5.729577951e-98"
+  :atan, "-9.999999999e99", :degrees => "-90"
 
-test atan {
-  "0"               => ("0", "0")
-  "1"               => ("45", "0.7853981634")
-  "-1"              => ("-45", "-0.7853981634")
-  "1.732050808"     => ("60.00000001", "1.047197551")
-  "1e-99"           => ("5.729577951e-98", "1e-99")
-  "-9.999999999e99" => ("-90", "-1.570796327")
+  :atan, "0", :radians               => "0"
+  :atan, "1", :radians               => "0.7853981634"
+  :atan, "-1", :radians              => "-0.7853981634"
+  :atan, "1.732050808", :radians     => "1.047197551"
+  :atan, "1e-99", :radians           => "1e-99"
+  :atan, "-9.999999999e99", :radians => "-1.570796327"
+
+  :atan, "1", :grads                 => "50"
+  :atan, "0.12", :grads              => "7.60308157"
+  :atan, "-2", :grads                => "-70.48327647"
+  :atan, "-9.999999999e99", :grads   => "-100"
+  :atan, "1e-99", :grads             => "6.366197724e-98"
 }
 
 test "an arctangent is never more than a right angle" (seed: u64) {
   var rng = random.new(seed)
   x = draw(edit rng, 7, 20)
-  for (result, right_angle) in [
-    (outcome(:atan, x), "90"),
-    (in_radians(:atan, x), "1.570796327"),
-    (in_grads(:atan, x), "100"),
+  for (unit, right_angle) in [
+    (AngleUnit.degrees, "90"),
+    (AngleUnit.radians, "1.570796327"),
+    (AngleUnit.grads, "100"),
   ] {
-    expect result.value is some(angle) and real(angle).compare(real(number(right_angle))) <= 0
+    expect press(:atan, x, unit).value is some(angle)
+      and real(angle).compare(real(number(right_angle))) <= 0
   }
 }
 

@@ -10,14 +10,16 @@ pub fn number(text: Str) -> Number {
   Number.parse(text) catch e { panic("{text}: {e}") }
 }
 
-pub fn outcome(function: Function, x: Number) -> Outcome { Calculator { x }.evaluate(function) }
+// Presses a key that's a function of x. A key that has to do with angles has to be given its unit.
+pub fn press(function: Function, x: Number, unit: AngleUnit? = none) -> Outcome {
+  require unit is not none or function is :ln | :log10 | :exp | :exp10
 
-pub fn in_radians(function: Function, x: Number) -> Outcome {
-  Calculator { x, angle_unit: :radians }.evaluate(function)
+  Calculator { x, angle_unit: unit else :degrees }.evaluate(function)
 }
 
-pub fn in_grads(function: Function, x: Number) -> Outcome {
-  Calculator { x, angle_unit: :grads }.evaluate(function)
+// The same, from text to text.
+pub fn shown(function: Function, x: Str, unit: AngleUnit? = none) -> Text {
+  display(press(function, number(x), unit))
 }
 
 // The answer, or the flag's name if there is one.

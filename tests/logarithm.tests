@@ -1,42 +1,36 @@
 import bcdmath { Calculator }
 import random
-import ./helpers { display, draw, number, outcome }
+import ./helpers { draw, number, press, shown }
 import ./truth { is_right }
 
-fn ln(x: Str) -> Text { display(outcome(:ln, number(x))) }
+test shown {
+  :ln, "1"                 => "0"
+  :ln, "2"                 => "0.6931471806"
+  :ln, "0.5"               => "-0.6931471806"
+  :ln, "10"                => "2.302585093"
+  :ln, "0.1"               => "-2.302585093"
+  :ln, "1.000000001"       => "9.999999995e-10"
+  :ln, "0.9999999999"      => "-1e-10"
+  :ln, "9.999999999e99"    => "230.2585093"
+  :ln, "1e-99"             => "-227.9559242"
+  :ln, "0"                 => "domain"
+  :ln, "-1"                => "domain"
 
-fn log10(x: Str) -> Text { display(outcome(:log10, number(x))) }
-
-test ln {
-  "1"              => "0"
-  "2"              => "0.6931471806"
-  "0.5"            => "-0.6931471806"
-  "10"             => "2.302585093"
-  "0.1"            => "-2.302585093"
-  "1.000000001"    => "9.999999995e-10"
-  "0.9999999999"   => "-1e-10"
-  "9.999999999e99" => "230.2585093"
-  "1e-99"          => "-227.9559242"
-  "0"              => "domain"
-  "-1"             => "domain"
-}
-
-test log10 {
-  "2"              => "0.3010299957"
-  "0.002"          => "-2.698970004"
-  "1.000000001"    => "4.342944817e-10"
-  "9.999999999e99" => "100"
-  "0"              => "domain"
-  "-1e-99"         => "domain"
+  :log10, "2"              => "0.3010299957"
+  :log10, "0.002"          => "-2.698970004"
+  :log10, "1.000000001"    => "4.342944817e-10"
+  :log10, "9.999999999e99" => "100"
+  :log10, "0"              => "domain"
+  :log10, "-1e-99"         => "domain"
 }
 
 test "the common logarithm of every power of ten is exact" {
-  for n in -99..=99 { expect log10("1e{n}") == "{n}" }
+  for n in -99..=99 { expect shown(:log10, "1e{n}") == "{n}" }
 }
 
 test "the steps say how often each factor was used" {
   // This is 2 × 1.1 × 1.1 × 1.01.
-  expect outcome(:ln, number("2.4442")).steps.uses == [1, 2, 1, 0, 0, 0, 0, 0, 0, 0, 0, 0, 0, 0]
+  expect press(:ln, number("2.4442")).steps.uses == [1, 2, 1, 0, 0, 0, 0, 0, 0, 0, 0, 0, 0, 0]
 }
 
 test "logarithms agree with the series" (seed: u64) {

@@ -3,7 +3,7 @@
 
 import bcdmath { AngleUnit, Calculator, Function, Outcome, Steps }
 import random
-import ./helpers { display, draw, in_grads, in_radians, negated, number, outcome }
+import ./helpers { display, draw, negated, number, press, ratios }
 import ./reference { Real, ln_10, modulo, over, pi, real, ten_to_minus, times, whole }
 
 const factor_logarithms: List<Real> =
@@ -30,8 +30,8 @@ test "a logarithm's factors make up what's left of x after its decades" (seed: u
   var rng = random.new(seed)
   for x in [draw(edit rng, -99, 99), draw(edit rng, -1, 0)] {
     ratio = modulo(reference.ln(real(x)).abs().add(ten_to_minus(50)), ln_10)
-    expect make_up(uses(outcome(:ln, x)), factor_logarithms, ratio, 8)
-    expect uses(outcome(:log10, x)) == uses(outcome(:ln, x))
+    expect make_up(uses(press(:ln, x)), factor_logarithms, ratio, 8)
+    expect uses(press(:log10, x)) == uses(press(:ln, x))
   }
 }
 
@@ -39,13 +39,13 @@ test "an exponential's factors make up the digits of its answer" (seed: u64) {
   var rng = random.new(seed)
   size = draw(edit rng, -9, 1)
   for x in [size, negated(size)] {
-    expect make_up(uses(outcome(:exp, x)), factor_logarithms, modulo(real(x), ln_10), 7)
+    expect make_up(uses(press(:exp, x)), factor_logarithms, modulo(real(x), ln_10), 7)
   }
 
   fraction = draw(edit rng, -9, -1)
   for x in [fraction, negated(fraction)] {
     digits = times(modulo(real(x), whole(1)), ln_10)
-    expect make_up(uses(outcome(:exp10, x)), factor_logarithms, digits, 7)
+    expect make_up(uses(press(:exp10, x)), factor_logarithms, digits, 7)
   }
 }
 
@@ -54,7 +54,7 @@ test "a power's factors are its logarithm's and its exponential's together" (see
 
   // The product stays between 0 and ln 10, so there are no decades to remove from it.
   (y, x) = (draw(edit rng, 0, 0), draw(edit rng, -3, -1))
-  of_logarithm = uses(outcome(:ln, y))
+  of_logarithm = uses(press(:ln, y))
   of_both = uses(Calculator { x, y }.evaluate(:power))
   rest = List.filled_by(14, j => of_both[j] - of_logarithm[j])
   expect rest.all(count => count >= 0)
@@ -65,26 +65,23 @@ test "a tangent's rotations make up the angle to the nearest axis" (seed: u64) {
   var rng = random.new(seed)
   quarter_turn = over(pi, whole(2))
   x = draw(edit rng, 0, 9)
-  for (result, angle) in [
-    (in_radians(:tan, x), real(x)),
-    (outcome(:tan, x), reference.to_radians(real(x), :degrees)),
-    (in_grads(:tan, x), reference.to_radians(real(x), :grads)),
-  ] {
-    past = modulo(angle, quarter_turn)
-    expect make_up(uses(result), rotation_angles, smaller(past, quarter_turn.sub(past)), 5)
+  for unit in AngleUnit.all {
+    past = modulo(reference.to_radians(real(x), unit), quarter_turn)
+    to_axis = smaller(past, quarter_turn.sub(past))
+    expect make_up(uses(press(:tan, x, unit)), rotation_angles, to_axis, 5)
   }
 
   small = draw(edit rng, -9, -1)
-  expect make_up(uses(in_radians(:tan, small)), rotation_angles, real(small), 5)
+  expect make_up(uses(press(:tan, small, :radians)), rotation_angles, real(small), 5)
 }
 
 test "a sine's or a cosine's rotations are the tangent's" (seed: u64) {
   var rng = random.new(seed)
   for x in [draw(edit rng, -9, 2), negated(draw(edit rng, 0, 99))] {
     for function in [Function.sin, Function.cos] {
-      expect uses(outcome(function, x)) == uses(outcome(:tan, x))
-      expect uses(in_radians(function, x)) == uses(in_radians(:tan, x))
-      expect uses(in_grads(function, x)) == uses(in_grads(:tan, x))
+      for unit in AngleUnit.all {
+        expect uses(press(function, x, unit)) == uses(press(:tan, x, unit))
+      }
     }
   }
 }
@@ -93,15 +90,19 @@ test "an arctangent's rotations make up the angle to the nearest axis" (seed: u6
   var rng = random.new(seed)
   x = draw(edit rng, -9, 9)
   angle = reference.atan(smaller(real(x), over(whole(1), real(x))))
-  expect make_up(uses(outcome(:atan, x)), rotation_angles, angle, 5)
+  for unit in AngleUnit.all {
+    expect make_up(uses(press(:atan, x, unit)), rotation_angles, angle, 5)
+  }
 }
 
 test "an arcsine's or an arccosine's rotations make up the angle to the nearest axis" (seed: u64) {
   var rng = random.new(seed)
   for x in [draw(edit rng, -9, -1), draw(edit rng, -1, -1)] {
     angle = smaller(reference.asin(real(x)), reference.acos(real(x)))
-    expect make_up(uses(outcome(:asin, x)), rotation_angles, angle, 5)
-    expect make_up(uses(outcome(:acos, negated(x))), rotation_angles, angle, 5)
+    for unit in AngleUnit.all {
+      expect make_up(uses(press(:asin, x, unit)), rotation_angles, angle, 5)
+      expect make_up(uses(press(:acos, negated(x), unit)), rotation_angles, angle, 5)
+    }
   }
 }
 
@@ -114,59 +115,59 @@ fn summary(steps: Steps) -> (Int, Text) {
 test "the additions are those that the method needs" {
   // 2.4442 is 2 × 1.1² × 1.01. One subtraction finds its gap from 1. Each of the four factors takes
   // an addition and a subtraction, and then an addition of its logarithm.
-  expect summary(outcome(:ln, number("2.4442")).steps) == (1 + 4 * 3, "121")
+  expect summary(press(:ln, number("2.4442")).steps) == (1 + 4 * 3, "121")
 
   // Each of the 12 factors takes a subtraction and an addition. One more adds the remainder to 1.
-  expect summary(outcome(:exp, number("1")).steps) == (12 * 2 + 1, "13210221")
+  expect summary(press(:exp, number("1")).steps) == (12 * 2 + 1, "13210221")
 
   // Multiplying 12 by ln 10 takes 1 + 2 additions, and 27.63102111|59 is rounded up by another.
-  expect summary(outcome(:ln, number("1e12")).steps) == (3 + 1, "")
+  expect summary(press(:ln, number("1e12")).steps) == (3 + 1, "")
 
   // The angle is too small to rotate by, and dividing it by 1 takes 2 + 5 subtractions.
-  expect summary(in_radians(:tan, number("2.5e-20")).steps) == (7, "")
+  expect summary(press(:tan, number("2.5e-20"), :radians).steps) == (7, "")
 
   // Dividing 1 by 3 gives a 0 and fourteen 3s. That's taken from π/2, which is then rounded up.
-  expect summary(in_radians(:atan, number("3e20")).steps) == (14 * 3 + 1 + 1, "")
+  expect summary(press(:atan, number("3e20"), :radians).steps) == (14 * 3 + 1 + 1, "")
 }
 
 test "a sine's additions are those of each part of its method" {
   // The cotangent is 4e19, which takes 4 subtractions, and 4 additions to square. One more adds 1.
   // The root takes 33 and twice its digit, and dividing 1 by that takes 2 + 5.
-  expect summary(in_radians(:sin, number("2.5e-20")).steps) == (4 + 4 + 1 + 33 + 2 * 4 + 7, "")
+  expect summary(press(:sin, number("2.5e-20"), :radians).steps) == (4 + 4 + 1 + 33 + 2 * 4 + 7, "")
 
   // 450 is brought down to 90 by subtracting 180 twice, and then folded to 0.
-  expect summary(outcome(:sin, number("450")).steps) == (3, "")
-  expect summary(outcome(:cos, number("450")).steps) == (3, "")
+  expect summary(press(:sin, number("450"), :degrees).steps) == (3, "")
+  expect summary(press(:cos, number("450"), :degrees).steps) == (3, "")
 
   // An underflow is only found at the end, so it has all the steps of a larger angle.
-  tiny = outcome(:sin, number("1e-99"))
-  expect tiny.flag == :underflow and tiny.steps == outcome(:sin, number("1e-50")).steps
+  tiny = press(:sin, number("1e-99"), :degrees)
+  expect tiny.flag == :underflow and tiny.steps == press(:sin, number("1e-50"), :degrees).steps
 }
 
 test "an arcsine's additions are those of each part of its method" {
   // 1 - x and 1 + x are both 1, and their product takes another addition. Its root takes 33 + 2.
   // Dividing by 1 takes 2 + 5 subtractions, once for the slope and once for its arctangent.
-  expect summary(in_radians(:asin, number("2.5e-20")).steps) == (2 + 1 + 35 + 2 * 7, "")
+  expect summary(press(:asin, number("2.5e-20"), :radians).steps) == (2 + 1 + 35 + 2 * 7, "")
 
   // The angle for 1 is 0, which takes no work. That's taken from π, and then rounded up.
-  expect summary(in_radians(:acos, number("-1")).steps) == (2, "")
+  expect summary(press(:acos, number("-1"), :radians).steps) == (2, "")
 }
 
 test "an angle in grads takes one more subtraction than the same angle in degrees" {
   (grads, degrees) = each(("0.5", "0.45"), ("50", "45"), ("500", "450"), ("3e20", "2.7e20"))
-  function = each(Function.sin, Function.cos, Function.tan)
-  (additions, rotations) = summary(outcome(function, number(degrees)).steps)
-  expect summary(in_grads(function, number(grads)).steps) == (additions + 1, rotations)
+  function = each(ratios)
+  (additions, rotations) = summary(press(function, number(degrees), :degrees).steps)
+  expect summary(press(function, number(grads), :grads).steps) == (additions + 1, rotations)
 }
 
 test "an inverse in grads counts the multiplication that converts it" {
   // The angle takes 2 + 5 subtractions, as in radians, and as many additions to multiply. Another
   // rounds 1.591549430|9 up.
-  expect summary(in_grads(:atan, number("2.5e-20")).steps) == (7 + 7 + 1, "")
+  expect summary(press(:atan, number("2.5e-20"), :grads).steps) == (7 + 7 + 1, "")
 }
 
-fn answer_and_steps(function: Function, x: Str, angle_unit: AngleUnit) -> (Text, (Int, Text)) {
-  result = Calculator { x: number(x), angle_unit }.evaluate(function)
+fn answer_and_steps(function: Function, x: Str, unit: AngleUnit) -> (Text, (Int, Text)) {
+  result = press(function, number(x), unit)
   (display(result), summary(result.steps))
 }
 
@@ -183,13 +184,13 @@ test answer_and_steps {
 }
 
 test "a tangent can use its first rotation ten times" {
-  uses = in_radians(:tan, number("0.09999999999")).steps.uses
+  uses = press(:tan, number("0.09999999999"), :radians).steps.uses
   expect uses == [0, 0, 10, 0, 0, 0, 0, 0, 0, 0, 0, 0, 0, 0]
 }
 
 test "ten to a whole power only uses factors if the power is negative" {
-  expect summary(outcome(:exp10, number("16")).steps) == (8, "")
-  expect summary(outcome(:exp10, number("-16")).steps) == (67, "32326732")
+  expect summary(press(:exp10, number("16")).steps) == (8, "")
+  expect summary(press(:exp10, number("-16")).steps) == (67, "32326732")
 }
 
 fn power_steps(y: Str, x: Str) -> (Int, Text) {
@@ -227,21 +228,21 @@ test "a power takes no steps if either operand is 0" {
 
 test "an outcome with a flag has the steps that were taken before it was found" {
   // 450 is brought down to 90 by subtracting 180 twice.
-  undefined = outcome(:tan, number("450"))
+  undefined = press(:tan, number("450"), :degrees)
   expect undefined.flag == :domain and summary(undefined.steps) == (2, "")
 
   // These are only out of range once they're rounded. They have the same factors as 10^0.5, and
   // take the digits of their whole parts more subtractions. A negative one takes yet another.
-  (additions, factors) = summary(outcome(:exp10, number("0.5")).steps)
-  (huge, tiny) = (outcome(:exp10, number("123.5")), outcome(:exp10, number("-123.5")))
+  (additions, factors) = summary(press(:exp10, number("0.5")).steps)
+  (huge, tiny) = (press(:exp10, number("123.5")), press(:exp10, number("-123.5")))
   expect huge.flag == :overflow and summary(huge.steps) == (additions + 6, factors)
   expect tiny.flag == :underflow and summary(tiny.steps) == (additions + 7, factors)
 
-  expect outcome(:ln, number("-1")).steps == Steps {}
+  expect press(:ln, number("-1")).steps == Steps {}
 }
 
 test "the counts start again at each key" {
   var calculator = Calculator { x: number("2") }
   _ = calculator.apply(:exp)
-  expect calculator.apply(:ln).steps == outcome(:ln, number("7.389056099")).steps
+  expect calculator.apply(:ln).steps == press(:ln, number("7.389056099")).steps
 }
