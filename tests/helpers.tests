@@ -22,6 +22,10 @@ pub fn shown(function: Function, x: Str, unit: AngleUnit? = none) -> Text {
   display(press(function, number(x), unit))
 }
 
+pub fn raise(y: Number, x: Number) -> Outcome { Calculator { x, y }.evaluate(:power) }
+
+pub fn shown_power(y: Str, x: Str) -> Text { display(raise(number(y), number(x))) }
+
 // The answer, or the flag's name if there is one.
 pub fn display(outcome: Outcome) -> Text {
   if outcome.flag is some(flag) { return flag.name }

@@ -1,14 +1,12 @@
-import bcdmath { Calculator, Number, Outcome }
+// The domain, the sign and the accuracy of y^x. whole_power.tests has the halves.
+
+import bcdmath { Calculator }
 import random
-import ./helpers { display, draw, negated, number }
+import ./helpers { draw, negated, number, raise, shown_power }
 import ./reference { real }
 import ./truth { is_right }
 
-fn raise(y: Number, x: Number) -> Outcome { Calculator { x, y }.evaluate(:power) }
-
-fn power(y: Str, x: Str) -> Text { display(raise(number(y), number(x))) }
-
-test power {
+test shown_power {
   "2", "0.5"                => "1.414213562"
   "0.25", "-1.5"            => "8"
   "1.000000001", "1e9"      => "2.718281827"
@@ -36,38 +34,6 @@ test power {
   "-1", "1e-99"             => "domain"
 }
 
-test "a whole power that's exactly halfway rounds away from zero" {
-  (y, x, answer) = each(
-    ("1.05", "5", "1.276281563"),
-    ("1.15", "5", "2.011357188"),
-    ("0.505", "4", "0.06503775063"),
-    ("0.000505", "4", "6.503775063e-14"),
-    ("-1.5", "9", "-38.44335938"),
-    ("-1.00005", "2", "1.000100003"),
-    ("2", "-15", "3.051757813e-5"),
-    ("32768", "-1", "3.051757813e-5"),
-    ("1.00005e49", "2", "1.000100003e98"),
-    ("5e-6", "15", "3.051757813e-80"),
-  )
-
-  expect power(y, x) == answer
-}
-
-test "a whole power that's just short of halfway rounds toward zero" {
-  // It's 10.007010984996.
-  expect power("3.163386", "2") == "10.00701098"
-}
-
-test "a half that's out of range is flagged" {
-  before = Calculator { x: number("5"), y: number("1.05e20") }
-  var calculator = copy before
-  expect calculator.apply(:power).flag == :overflow
-  expect calculator == before
-
-  tiny = raise(number("1.05e-20"), number("5"))
-  expect tiny.flag == :underflow and tiny.value == Number.zero()
-}
-
 test "a negative base's power is negative just when x is odd, however many digits x has" {
   for size in 1..=10 {
     for last_digit in 0..=9 {
@@ -75,8 +41,8 @@ test "a negative base's power is negative just when x is odd, however many digit
       for filler in ["7", "2"] {
         x = "{filler.repeat(size - 1)}{last_digit}"
         expected = if last_digit % 2 == 1 { "-1" } else { "1" }
-        expect power("-1", x) == expected and power("-1", "-{x}") == expected
-        expect power("-1", "{x}0") == "1" and power("1", x) == "1"
+        expect shown_power("-1", x) == expected and shown_power("-1", "-{x}") == expected
+        expect shown_power("-1", "{x}0") == "1" and shown_power("1", x) == "1"
       }
     }
   }
@@ -100,13 +66,13 @@ test "a whole power that fits in ten digits is exact" {
   for base in 2..=200 {
     var n = 1, exact = base
     while exact < 10_000_000_000 {
-      expect power("{base}", "{n}") == "{exact}"
-      expect power("{exact}", "1") == "{exact}"
+      expect shown_power("{base}", "{n}") == "{exact}"
+      expect shown_power("{exact}", "1") == "{exact}"
       n += 1
       exact *= base
     }
 
-    expect power("{base * base}", "0.5") == "{base}"
+    expect shown_power("{base * base}", "0.5") == "{base}"
   }
 }
 

@@ -3,7 +3,7 @@
 
 import bcdmath { AngleUnit, Calculator, Function, Outcome, Steps }
 import random
-import ./helpers { display, draw, negated, number, press, ratios }
+import ./helpers { display, draw, negated, number, press, raise, ratios }
 import ./reference { Real, ln_10, modulo, over, pi, real, ten_to_minus, times, whole }
 
 const factor_logarithms: List<Real> =
@@ -55,7 +55,7 @@ test "a power's factors are its logarithm's and its exponential's together" (see
   // The product stays between 0 and ln 10, so there are no decades to remove from it.
   (y, x) = (draw(edit rng, 0, 0), draw(edit rng, -3, -1))
   of_logarithm = uses(press(:ln, y))
-  of_both = uses(Calculator { x, y }.evaluate(:power))
+  of_both = uses(raise(y, x))
   rest = List.filled_by(14, j => of_both[j] - of_logarithm[j])
   expect rest.all(count => count >= 0)
   expect make_up(rest, factor_logarithms, times(real(x), reference.ln(real(y))), 7)
@@ -193,9 +193,7 @@ test "ten to a whole power only uses factors if the power is negative" {
   expect summary(press(:exp10, number("-16")).steps) == (67, "32326732")
 }
 
-fn power_steps(y: Str, x: Str) -> (Int, Text) {
-  summary(Calculator { x: number(x), y: number(y) }.evaluate(:power).steps)
-}
+fn power_steps(y: Str, x: Str) -> (Int, Text) { summary(raise(number(y), number(x)).steps) }
 
 test "a short whole power counts its multiplications, and uses no factors" {
   // Each of four multiplications by 105 takes 1 + 5 additions, and another rounds the half up.

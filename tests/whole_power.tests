@@ -3,10 +3,40 @@
 import bcdmath { Calculator, Number }
 import big { Integer }
 import random
-import ./helpers { display, negated, number }
+import ./helpers { display, negated, number, raise, shown_power }
 import ./reference
 
-fn power(y: Number, n: Int) -> Text { display(Calculator { x: number("{n}"), y }.evaluate(:power)) }
+test "a whole power that's exactly halfway rounds away from zero" {
+  (y, x, answer) = each(
+    ("1.05", "5", "1.276281563"),
+    ("1.15", "5", "2.011357188"),
+    ("0.505", "4", "0.06503775063"),
+    ("0.000505", "4", "6.503775063e-14"),
+    ("-1.5", "9", "-38.44335938"),
+    ("-1.00005", "2", "1.000100003"),
+    ("2", "-15", "3.051757813e-5"),
+    ("32768", "-1", "3.051757813e-5"),
+    ("1.00005e49", "2", "1.000100003e98"),
+    ("5e-6", "15", "3.051757813e-80"),
+  )
+
+  expect shown_power(y, x) == answer
+}
+
+test "a whole power that's just short of halfway rounds toward zero" {
+  // It's 10.007010984996.
+  expect shown_power("3.163386", "2") == "10.00701098"
+}
+
+test "a half that's out of range is flagged" {
+  before = Calculator { x: number("5"), y: number("1.05e20") }
+  var calculator = copy before
+  expect calculator.apply(:power).flag == :overflow
+  expect calculator == before
+
+  tiny = raise(number("1.05e-20"), number("5"))
+  expect tiny.flag == :underflow and tiny.value == Number.zero()
+}
 
 // y^n rounded as on paper, or the flag that it should get.
 fn on_paper(y: Number, n: Int) -> Text {
@@ -36,6 +66,10 @@ fn on_paper(y: Number, n: Int) -> Text {
 expect on_paper(number("-1.5"), 9) == "-38.44335938"
 expect on_paper(number("3"), -1) == "0.3333333333"
 expect on_paper(number("1e50"), 2) == "overflow"
+
+fn expect_as_on_paper(y: Number, n: Int) {
+  expect (y, n, display(raise(y, number("{n}")))) == (y, n, on_paper(y, n))
+}
 
 fn is_half(digits: Int) -> Bool { 10.pow(10) <= digits < 10.pow(11) and digits % 10 == 5 }
 
@@ -81,7 +115,7 @@ test "every half rounds away from zero" {
     reach = 99 / n.abs() - 1
     size = with_exponent(digits, rng.below(2 * reach + 1) - reach)
     y = if rng.below(2) == 0 { negated(size) } else { size }
-    expect (y, n, power(y, n)) == (y, n, on_paper(y, n))
+    expect_as_on_paper(y, n)
   }
 }
 
@@ -91,7 +125,7 @@ test "a half rounds the same way for either sign of y, wherever its point is" {
     for (digits, _) in [group[0], group[group.size - 1]] {
       for exponent in -99..=99 {
         size = with_exponent(digits, exponent)
-        for y in [size, negated(size)] { expect (y, n, power(y, n)) == (y, n, on_paper(y, n)) }
+        for y in [size, negated(size)] { expect_as_on_paper(y, n) }
       }
     }
   }
@@ -108,7 +142,7 @@ test "a short whole power is always its true value correctly rounded" (seed: u64
         reach = if rng.below(4) == 0 { 99 } else { 99 / count }
         positive = with_exponent(digits, rng.below(2 * reach + 1) - reach)
         y = if rng.below(2) == 0 { negated(positive) } else { positive }
-        for n in [count, -count] { expect (y, n, power(y, n)) == (y, n, on_paper(y, n)) }
+        for n in [count, -count] { expect_as_on_paper(y, n) }
       }
     }
   }
