@@ -71,7 +71,6 @@ pub inline fn reduce(edit r: Registers, ratio: Ratio, x: Number, unit: AngleUnit
   if ratio is :wave(:cosine) and r.a == eighth_turn { fold.is_swapped = true }
   proof geometry.half_turns_fold_alike(ratio, size)
   prove value(r.a) * billionth() == folded(size)
-  prove fold == fold_for(ratio, size)
   proof word.power_is_a_factor(value(r.a), guard_digits + tick_power())
   multiply_to_radians(edit r)
   fold
@@ -158,9 +157,7 @@ fn fold_to_eighth_turn(edit r: Registers) -> Fold {
   claim if result.is_swapped and old r.a != quarter_turn { r.a != 0 } by bits
   claim r.exponent == guard_digits and r.has_counted(old r, budget.fold_to_eighth_turn)
   claim result == fold_for(:tangent, past) and value(r.a) * billionth() == folded(past)
-  claim (r.a == eighth_turn) == (folded(past) == degrees(45)) by {
-    word.values_compare_alike(r.a, eighth_turn)
-  }
+  claim (r.a == eighth_turn) == (folded(past) == degrees(45))
 
   is_mirrored = r.a > quarter_turn
   if is_mirrored { r.a = r.difference(half_turn, r.a) }

@@ -82,7 +82,6 @@ fn load_ln_of_ratio(edit r: Registers, x: Number) {
     word.values_compare_alike(plain.shift_left(r.a, first - 1), r.b)
   }
 
-  prove if first > 0 { plain.shift_left(r.a, first - 1) < r.b } by bits
   r.a = word.shift_left(r.a, first)
 
   // Treating the rest as a straight line is off by 10^-2·last, and the answer is about 10^-first.

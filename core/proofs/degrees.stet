@@ -96,7 +96,6 @@ proof fn odd_quarter_turns_in_ticks(x: Number, unit: AngleUnit) {
 
   if degree_power(x, unit) < 0 {
     small_angle_in_ticks(x, unit)
-    word.values_compare_alike(x.digits, 0x99_9999_9999)
   } else {
     large_angle_in_ticks(x, unit)
     prove size_in_ticks(x, unit) % degrees(180)
@@ -106,7 +105,6 @@ proof fn odd_quarter_turns_in_ticks(x: Number, unit: AngleUnit) {
       word.power_is_a_factor(value(x.digits), x.exponent - 1)
       prove x.billionths() == 10 * tenths
       prove times_ten_to(degree_digits(x, unit), degree_power(x, unit)) == 9 * tenths
-      prove 9 * tenths % 180_000_000_000 == 9 * (tenths % 20_000_000_000)
     }
   }
 }

@@ -22,12 +22,6 @@ pub proof fn half_turns_fold_alike(ratio: Ratio, size: Int) {
   claim whole.is_half_turned == (ratio is not :tangent and size % degrees(360) >= degrees(180))
   claim whole.is_swapped
     == (rest.is_swapped or ratio is :wave(:cosine) and folded(size) == degrees(45))
-
-  prove past % degrees(180) == past
-  unfold fold_for(ratio, size)
-  unfold fold_for(:tangent, past)
-  unfold folded(size)
-  unfold folded(past)
 }
 
 // A sine's or a cosine's reduced angle, wave and sign depend on nothing but its elevation.
@@ -43,7 +37,6 @@ pub proof fn folds_to_elevation(wave: Wave, size: Int) {
 
   spec past = size % degrees(180)
   spec is_odd = size % degrees(360) >= degrees(180)
-  prove size % degrees(360) == past + if is_odd { degrees(180) } else { 0 }
   half_turns_negate_elevation(size, past, is_odd)
 }
 
@@ -56,7 +49,6 @@ proof fn half_turns_negate_elevation(size: Int, past: Int, is_odd: Bool) {
   claim elevation(size) == sign * min(past, degrees(180) - past)
   claim elevation(degrees(90) - size) == sign * (degrees(90) - past)
 
-  unfold elevation(size)
   unfold elevation(degrees(90) - size)
 }
 
@@ -70,8 +62,6 @@ pub proof fn elevations_agree(a: Int, b: Int) {
 pub proof fn half_turns_are_level(a: Int) {
   require a % degrees(180) == 0
   claim elevation(a) == 0
-
-  unfold elevation(a)
 }
 
 pub proof fn elevation_is_odd(a: Int) {

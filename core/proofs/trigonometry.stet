@@ -60,8 +60,9 @@ pub proof fn elevation_decides(
   geometry.elevation_of_size(first, x, x_unit)
   geometry.elevation_of_size(second, z, z_unit)
   if a == 0 and b == 0 {
+    // Both answers are 0, which has no sign, so their folds needn't agree.
     zero_elevation_is_exact(first, x, x_unit)
-    zero_elevation_is_exact(second, z, z_unit)
+    zero_elevation_is_exact(second, z, z_unit)  // The same goes for the other one.
   } else if a.abs() == b.abs() {
     reduced_angle_decides(first, x, x_unit, second, z, z_unit)
   }
