@@ -37,6 +37,12 @@ pub inline fn Fold.negates(self, ratio: Ratio) -> Bool {
   }
 }
 
+// Whether a ratio of the angle is the reduced angle's cosine or cotangent, apart from its sign. If
+// not, it's the sine or the tangent.
+pub inline fn Fold.needs_cofunction(self, ratio: Ratio) -> Bool {
+  (ratio is :wave(:cosine)) != @is_swapped
+}
+
 // Turns an angle in radians into the caller's unit.
 pub inline fn convert_radians_to(edit r: Registers, unit: AngleUnit) {
   proved require r.has_value() and r.has_room_for(budget.multiply)

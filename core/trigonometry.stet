@@ -45,9 +45,7 @@ inline fn ratio_of(edit r: Registers, ratio: Ratio, x: Number, unit: AngleUnit) 
     :degrees | :grads => degrees.reduce(edit r, ratio, x.size(), unit)
   }
 
-  // This says whether the reduced angle's cosine or cotangent is needed. If not, the answer is its
-  // sine or tangent, and both of those are 0 at 0.
-  is_cofunction = (ratio is :wave(:cosine)) != fold.is_swapped
+  is_cofunction = fold.needs_cofunction(ratio)
   if r.a == 0 and not is_cofunction { return Number.zero() }
 
   // The theorems about equal angles depend on this. They show that two angles are reduced to the

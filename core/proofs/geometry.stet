@@ -24,16 +24,16 @@ pub proof fn half_turns_fold_alike(ratio: Ratio, size: Int) {
     == (rest.is_swapped or ratio is :wave(:cosine) and folded(size) == degrees(45))
 }
 
-// A sine's or a cosine's reduced angle, wave and sign depend on nothing but its elevation.
+// A sine's or a cosine's reduced angle, wave and sign depend on nothing but its elevation. This
+// calls Fold's methods, so that it checks them against geometry too.
 pub proof fn folds_to_elevation(wave: Wave, size: Int) {
   require size >= 0
 
   spec (fold, height) = (fold_for(:wave(wave), size), elevation(as_sine(wave, size)))
 
   claim folded(size) == min(height.abs(), degrees(90) - height.abs())
-  claim ((wave is :cosine) != fold.is_swapped) == (height.abs() > degrees(45))
-  claim height == 0
-    or (height < 0) == (fold.is_half_turned != (wave is :cosine and fold.is_mirrored))
+  claim fold.needs_cofunction(:wave(wave)) == (height.abs() > degrees(45))
+  claim height == 0 or (height < 0) == fold.negates(:wave(wave))
 
   spec past = size % degrees(180)
   spec is_odd = size % degrees(360) >= degrees(180)

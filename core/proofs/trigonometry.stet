@@ -62,7 +62,7 @@ pub proof fn elevation_decides(
   if a == 0 and b == 0 {
     // Both answers are 0, which has no sign, so their folds needn't agree.
     zero_elevation_is_exact(first, x, x_unit)
-    zero_elevation_is_exact(second, z, z_unit)  // The same goes for the other one.
+    zero_elevation_is_exact(second, z, z_unit)
   } else if a.abs() == b.abs() {
     reduced_angle_decides(first, x, x_unit, second, z, z_unit)
   }
@@ -84,7 +84,7 @@ proof fn reduced_angle_decides(
 
   require x_unit is not :radians and z_unit is not :radians
   require geometry.folded(x_size) == geometry.folded(z_size)
-  require ((first is :cosine) != x_fold.is_swapped) == ((second is :cosine) != z_fold.is_swapped)
+  require x_fold.needs_cofunction(:wave(first)) == z_fold.needs_cofunction(:wave(second))
 
   spec (of_x, of_z) = (outcome_of(:wave(first), x, x_unit), outcome_of(:wave(second), z, z_unit))
 
@@ -93,7 +93,7 @@ proof fn reduced_angle_decides(
   } else {
     of_x.is_opposite_of(of_z)
   } by {
-    cases (first is :cosine) != x_fold.is_swapped
+    cases x_fold.needs_cofunction(:wave(first))
     cases geometry.folded(x_size) == 0
   }
 }
